@@ -1,0 +1,15 @@
+# Notes
+
+## Open questions
+- **What does the profiler write?** SPEC.md gives no line format, so README.md defines one. It asks two things of the profiler, since without them a loss can't be seen, or recovered from without guessing: every line has a serial number, and a begin line gives the number of its caller's begin line.
+- **Is there one buffer, or one for each thread?** One series of numbers covers all threads, so lost lines could have come from any of them. A loss therefore cuts every section that is open at the time, even in a paused job.
+- **Is a job a child of the section that it interrupts?** Here it isn't. A job has its own call path, which stays the same on every thread, and the interrupted section isn't running meanwhile.
+- **Should a frame with lost lines be compared at all?** SPEC.md keeps out only the cut sections. Here the whole frame is left out too, since the lost lines could hold whole sections, or the start of another frame.
+
+## Rules that must always hold
+1. A section's own ticks plus its children's ticks equal its running time exactly.
+2. A paused job is charged nothing until it resumes, and keeps its call path on any thread.
+3. A section that was cut by lost lines is marked incomplete. One that isn't marked has its true time.
+4. Time is never put under a guessed caller.
+5. An incomplete section never counts in the comparison.
+6. A path is ranked only if it took longer in slow frames, and the one that grew most comes first.
