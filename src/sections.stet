@@ -1,0 +1,16 @@
+import ./call_paths { PathId }
+import ./records { Number, Tick }
+
+// The ticks from `from` up to, but not including, `to`.
+pub data Span { from: Tick, to: Tick } where from < to
+
+// One run of a timed section.
+pub data Section {
+  number: Number,
+  path: PathId,
+  own: List<Span> = [],  // when it was running and none of its children were
+  is_complete: Bool = true,
+}
+
+// Totals are i128s because those of several threads can add up to more than an Int holds.
+pub fn Section.own_ticks(self) -> i128 { @own.sum(span => i128(span.to - span.from)) }
