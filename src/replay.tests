@@ -1,0 +1,42 @@
+import ./folded { Folded }
+import ./trace { Reader }
+
+// Folds a trace whose lines are separated by " | ", and returns the output in the same form.
+fn fold(lines: Str) -> Text {
+  var reader = Reader(), folded = Folded()
+  for line in lines.split('|') { reader.add_line(line, section => folded.add(section)) }
+  replay = reader.finish(section => folded.add(section))
+  folded.text(replay.paths).lines().join(" | ")
+}
+
+fn expect_refused(lines: Str, line_number: Int, why: Contradiction) {
+  expect fold(lines) fails trace.BadLine(bad)
+    and bad == trace.BadLine { line_number, problem: why.message }
+}
+
+test "a section's own ticks leave out its children's" {
+  expect fold("1 10 t begin - a | 2 12 t begin 1 b | 3 17 t end 2 | 4 20 t end 1") == "a 5 | a;b 5"
+}
+
+test "a section may call itself, and take no time" {
+  expect fold("1 0 t begin - a | 2 3 t begin 1 a | 3 3 t end 2 | 4 4 t end 1") == "a 4 | a;a 0"
+}
+
+test "threads nest separately, and an idle one is charged nothing" {
+  expect fold(
+    "1 0 t begin - a | 2 1 u begin - b | 3 5 t end 1 | 4 9 u end 2 | 5 20 t begin - b | 6 21 t end 5"
+  ) == "a 5 | b 9"
+}
+
+test "a section that never ends is incomplete, and runs to the last line" {
+  expect fold("1 0 t begin - a | 2 2 t begin 1 b | 3 9 u frame")
+    == "a;[incomplete] 2 | a;b;[incomplete] 7"
+}
+
+test "a line that contradicts the earlier ones is refused" {
+  expect_refused("1 0 t frame | 1 0 t frame", 2, :number_not_rising)
+  expect_refused("1 5 t frame | # comment | 2 4 u frame", 3, :tick_went_back)
+  expect_refused("1 0 t begin - a | 2 0 u begin 1 b", 2, :wrong_caller)
+  expect_refused("1 0 t begin - a | 2 0 t begin 1 b | 3 0 t end 1", 3, :wrong_end)
+  expect_refused("1 0 t begin - a | 2 0 t end 1 | 3 0 t end 1", 3, :wrong_end)
+}

@@ -1,0 +1,39 @@
+// Reads a trace a line at a time, so that it never has to be held in memory.
+import ./records
+import ./replay { Replay }
+import ./sections { Section }
+
+pub data BadLine { line_number: Int, problem: Text }
+
+pub type Reader {
+  replay: Replay = Replay(),
+  line_number: Int = 0,
+  closed: List<Section> = [],  // empty between calls, and kept to save an allocation for each line
+}
+
+pub fn Reader.new() -> Reader { Reader {} }
+
+// Passes each section that the line closes to `on_section`.
+pub fn Reader.add_line(edit self, line: [u8], on_section: fn(Section)) {
+  @line_number += 1
+  {
+    if records.parse(line) is some(record) { @replay.apply(record, edit @closed) }
+  } catch e {
+    problem = match e {
+      records.Malformed(malformed) => malformed.message
+      replay.Contradiction(contradiction) => contradiction.message
+    }
+
+    fail BadLine { line_number: @line_number, problem }
+  }
+
+  for section in @closed { on_section(section) }
+  @closed.clear()
+}
+
+// Passes on the sections that never ended.
+pub fn Reader.finish(take self, on_section: fn(Section)) -> Replay {
+  @replay.cut_open_sections(edit @closed)
+  for section in @closed { on_section(section) }
+  @replay
+}
