@@ -18,6 +18,7 @@ pub table Contradiction | message: Str {
 pub type Replay {
   pub readonly paths: CallPaths = CallPaths(),
   threads: Map<Text, Thread> = Map(),
+  paused: Map<Number, List<Section>> = Map(),  // each job's open sections, outermost first
   last_number: Int = 0,
   now: Tick = 0,
 }
@@ -35,28 +36,33 @@ pub fn Replay.apply(edit self, record: Record, edit closed: List<Section>) {
   edit thread = @threads.get_or_insert(record.thread, Thread(@now))
   thread.run_until(@now)
   match record.event {
-    :begin(caller, name) => {
-      if caller is some(number) and not thread.is_innermost(number) {
-        fail Contradiction.wrong_caller
-      }
-
-      caller_path = if caller is none { none } else { thread.open.last()?.path }
-      thread.begin(Section { number: record.number, path: @paths.extend(caller_path, name) })
+    :begin(none, name) => {
+      path = @paths.extend(none, name)
+      thread.begin(Section { number: record.number, job: record.number, path })
+    }
+    :begin(some(number), name) => {
+      caller = thread.innermost_if(number) else fail Contradiction.wrong_caller
+      path = @paths.extend(caller.path, name)
+      thread.begin(Section { number: record.number, job: caller.job, path })
     }
     :end(number) => {
-      if not thread.is_innermost(number) { fail Contradiction.wrong_end }
+      if thread.innermost_if(number) is none { fail Contradiction.wrong_end }
       closed.push(thread.end())
     }
-    :pause(_) => fail Contradiction.not_running
-    :resume(_) => fail Contradiction.not_paused
+    :pause(job) => @paused[job] = thread.pause(job) else fail Contradiction.not_running
+    :resume(job) => thread.resume(@paused.swap_remove(job) else fail Contradiction.not_paused)
     :frame => {}
   }
 }
 
 // Closes all that's still open as incomplete. Call it at the end of the trace.
 pub fn Replay.cut_open_sections(edit self, edit closed: List<Section>) {
+  var open = List<Section>()
   for _, edit thread in @threads {
     thread.run_until(@now)
-    for section in take thread.end_all() { closed.push(Section { ..section, is_complete: false }) }
+    open.append(thread.end_all())
   }
+
+  for _, sections in take replace(edit @paused, Map()) { open.append(sections) }
+  for section in take open { closed.push(Section { ..section, is_complete: false }) }
 }

@@ -1,10 +1,13 @@
 import ./folded { Folded }
 import ./trace { Reader }
 
-// Folds a trace whose lines are separated by " | ", and returns the output in the same form.
+// Folds a trace. A bar stands for a line break, both in the trace and in the output.
 fn fold(lines: Str) -> Text {
   var reader = Reader(), folded = Folded()
-  for line in lines.split('|') { reader.add_line(line, section => folded.add(section)) }
+  for line in lines.replace("|", "\n").lines() {
+    reader.add_line(line, section => folded.add(section))
+  }
+
   replay = reader.finish(section => folded.add(section))
   folded.text(replay.paths).lines().join(" | ")
 }
@@ -23,9 +26,15 @@ test "a section may call itself, and take no time" {
 }
 
 test "threads nest separately, and an idle one is charged nothing" {
-  expect fold(
-    "1 0 t begin - a | 2 1 u begin - b | 3 5 t end 1 | 4 9 u end 2 | 5 20 t begin - b | 6 21 t end 5"
-  ) == "a 5 | b 9"
+  lines = """
+    1 0 t begin - a
+    2 1 u begin - b
+    3 5 t end 1
+    4 9 u end 2
+    5 20 t begin - b
+    6 21 t end 5
+    """
+  expect fold(lines) == "a 5 | b 9"
 }
 
 test "a section that never ends is incomplete, and runs to the last line" {
@@ -39,4 +48,40 @@ test "a line that contradicts the earlier ones is refused" {
   expect_refused("1 0 t begin - a | 2 0 u begin 1 b", 2, :wrong_caller)
   expect_refused("1 0 t begin - a | 2 0 t begin 1 b | 3 0 t end 1", 3, :wrong_end)
   expect_refused("1 0 t begin - a | 2 0 t end 1 | 3 0 t end 1", 3, :wrong_end)
+}
+
+test "a job keeps its path on another thread, and is charged nothing while it's paused" {
+  lines = """
+    1 0 t begin - job
+    2 1 t begin 1 read
+    3 3 t pause 1
+    4 100 u resume 1
+    5 104 u end 2
+    6 112 u end 1
+    """
+  expect fold(lines) == "job 9 | job;read 6"
+}
+
+test "a section waits while a job runs on top of it" {
+  lines = """
+    1 0 t begin - job
+    2 1 t pause 1
+    3 2 u begin - wait
+    4 4 u resume 1
+    5 8 u end 1
+    6 16 u end 3
+    """
+  expect fold(lines) == "job 5 | wait 10"
+}
+
+test "a job that never resumes is incomplete, and stops at its pause" {
+  expect fold("1 0 t begin - job | 2 3 t pause 1 | 3 50 t frame") == "job;[incomplete] 3"
+}
+
+test "only the running job can pause, and only a paused one can resume" {
+  expect_refused("1 0 t begin - job | 2 0 u pause 1", 2, :not_running)
+  expect_refused("1 0 t begin - job | 2 0 t begin 1 a | 3 0 t pause 2", 3, :not_running)
+  expect_refused("1 0 t begin - job | 2 0 t begin - other | 3 0 t pause 1", 3, :not_running)
+  expect_refused("1 0 t begin - job | 2 0 u resume 1", 2, :not_paused)
+  expect_refused("1 0 t begin - job | 2 0 t pause 1 | 3 0 t end 1", 3, :wrong_end)
 }

@@ -7,6 +7,7 @@ pub data Span { from: Tick, to: Tick } where from < to
 // One run of a timed section.
 pub data Section {
   number: Number,
+  job: Number,  // the outermost section on its call path, which may be itself
   path: PathId,
   own: List<Span> = [],  // when it was running and none of its children were
   is_complete: Bool = true,

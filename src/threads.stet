@@ -1,4 +1,6 @@
-// What one thread has open. This is the only place where a section is charged.
+// What one thread has open. This is the only place where a section is charged, so a job that has
+// been taken off its thread can't be. A job that begins or resumes goes on top of what was open,
+// which then waits for it to pause or end.
 import ./records { Number, Tick }
 import ./sections { Section, Span }
 
@@ -20,8 +22,10 @@ pub fn Thread.run_until(edit self, now: Tick) {
   @charged_until = now
 }
 
-pub fn Thread.is_innermost(self, number: Number) -> Bool {
-  @open.last() is some(innermost) and innermost.number == number
+// Returns the innermost section if it has this number.
+pub fn Thread.innermost_if(self, number: Number) -> read Section? {
+  innermost = try @open.last()
+  if innermost.number == number { innermost } else { none }
 }
 
 pub fn Thread.begin(edit self, take section: Section) { @open.push(section) }
@@ -29,5 +33,13 @@ pub fn Thread.begin(edit self, take section: Section) { @open.push(section) }
 pub fn Thread.end(edit self) -> Section {
   @open.pop() else panic("the caller has checked which section is innermost")
 }
+
+// Removes and returns the sections of the job that's running, or returns none if it's another job.
+pub fn Thread.pause(edit self, job: Number) -> List<Section>? {
+  if @open.last()?.job != job { return none }
+  @open.split_off(try @open.find_last_where(section => section.number == job))
+}
+
+pub fn Thread.resume(edit self, take sections: List<Section>) { @open.append(sections) }
 
 pub fn Thread.end_all(edit self) -> List<Section> { @open.split_off(0) }
