@@ -21,7 +21,13 @@ Fold is cli.Cli { file as "FILE" }
 fn read_trace(file: cli.FileOrDash?, on_section: fn(Section)) -> Replay {
   var reader = trace.Reader()
   io.reader_or_stdin(file?.path()).each_line(line => reader.add_line(line, on_section))
-  reader.finish(on_section)
+  replay = reader.finish(on_section)
+  lost = replay.losses.line_count()
+  if lost > 0 {
+    io.print_error("framefold: the trace has lost {lost.with_noun("line", "lines")}")
+  }
+
+  replay
 }
 
 fn run_fold(options: Fold) -> Text {

@@ -18,6 +18,16 @@ test "fold reads a file or standard input" with scenarios {
   })
 }
 
+test "lost lines are reported, and aren't an error" with scenarios {
+  with_tool(() => {
+    expect run_command("fold", input: "1 0 main begin - update\n4 10 main end 1\n")
+      == CommandResult {
+        stdout: "update;[incomplete] 0\n",
+        stderr: "framefold: the trace has lost 2 lines\n",
+      }
+  })
+}
+
 test "a bad line gives exit code 1 and no output" with scenarios {
   with_tool(() => {
     expect run_command("fold", input: nested + "\n5 11 main begin -\n")

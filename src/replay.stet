@@ -1,6 +1,7 @@
 // Rebuilds the nesting of sections from a trace's records.
 import ./call_paths { CallPaths }
-import ./records { Number, Record, Tick }
+import ./losses { Losses }
+import ./records { Event, Number, Record, Tick }
 import ./sections { Section }
 import ./threads { Thread }
 
@@ -8,7 +9,6 @@ import ./threads { Thread }
 pub table Contradiction | message: Str {
   number_not_rising     | "the line's number isn't above the last one"
   tick_went_back        | "the tick is earlier than the last one"
-  lost_lines            | "lines are missing before this one"
   wrong_caller          | "the caller isn't the innermost section on this thread"
   wrong_end             | "the section that ends isn't the innermost one on this thread"
   not_running           | "the job that pauses isn't the one that this thread is running"
@@ -17,10 +17,12 @@ pub table Contradiction | message: Str {
 
 pub type Replay {
   pub readonly paths: CallPaths = CallPaths(),
+  pub readonly losses: Losses = Losses(),
   threads: Map<Text, Thread> = Map(),
   paused: Map<Number, List<Section>> = Map(),  // each job's open sections, outermost first
   last_number: Int = 0,
   now: Tick = 0,
+  unbroken_since: Tick = 0,  // no line has been lost since this tick
 }
 
 pub fn Replay.new() -> Replay { Replay {} }
@@ -29,11 +31,12 @@ pub fn Replay.new() -> Replay { Replay {} }
 pub fn Replay.apply(edit self, record: Record, edit closed: List<Section>) {
   if record.number <= @last_number { fail Contradiction.number_not_rising }
   if record.tick < @now { fail Contradiction.tick_went_back }
-  if record.number - 1 > @last_number { fail Contradiction.lost_lines }
+  if record.number - 1 > @last_number { @cross_gap(record, edit closed) }
   @last_number = record.number
   @now = record.tick
 
-  edit thread = @threads.get_or_insert(record.thread, Thread(@now))
+  edit thread = @threads.get_or_insert(record.thread, Thread(@unbroken_since))
+  recover_named(record.event, edit thread, edit @losses, edit @paths)
   thread.run_until(@now)
   match record.event {
     :begin(none, name) => {
@@ -43,26 +46,66 @@ pub fn Replay.apply(edit self, record: Record, edit closed: List<Section>) {
     :begin(some(number), name) => {
       caller = thread.innermost_if(number) else fail Contradiction.wrong_caller
       path = @paths.extend(caller.path, name)
-      thread.begin(Section { number: record.number, job: caller.job, path })
+      thread.begin(Section {
+        number: record.number,
+        job: caller.job,
+        path,
+        has_known_path: caller.has_known_path,
+      })
     }
     :end(number) => {
       if thread.innermost_if(number) is none { fail Contradiction.wrong_end }
       closed.push(thread.end())
     }
     :pause(job) => @paused[job] = thread.pause(job) else fail Contradiction.not_running
-    :resume(job) => thread.resume(@paused.swap_remove(job) else fail Contradiction.not_paused)
+    :resume(job) => if @paused.swap_remove(job) is some(sections) {
+      thread.resume(sections)
+    } else {
+      section = @losses.recover(job, edit @paths) else fail Contradiction.not_paused
+      if section.job != job { fail Contradiction.not_paused }
+      thread.begin(section)
+    }
     :frame => {}
   }
 }
 
-// Closes all that's still open as incomplete. Call it at the end of the trace.
-pub fn Replay.cut_open_sections(edit self, edit closed: List<Section>) {
+// After a gap, nothing is known to be open until a line names it. It has then been running since
+// the thread's last line or the gap, so it has to be put back before those ticks are charged.
+fn recover_named(event: Event, edit thread: Thread, edit losses: Losses, edit paths: CallPaths) {
+  match event {
+    :begin(some(number), _) | :end(number) => if thread.innermost_if(number) is none
+        and thread.may_hide_sections() {
+      if losses.recover(number, edit paths) is some(section) { thread.begin(section) }
+    }
+    :pause(job) => if losses.recover(job, edit paths) is some(section) {
+      thread.put_beneath(section)
+    }
+    :begin(none, _) | :resume(_) | :frame => {}
+  }
+}
+
+// The lines before `next` were lost. They could have come from any thread and run any paused job,
+// so they cut every open section, and the ticks that they cover are charged to none.
+fn Replay.cross_gap(edit self, next: Record, edit closed: List<Section>) {
+  @losses.add_gap(@last_number + 1, next.number - 1)
+  @unbroken_since = next.tick
+  for section in take @cut_open_sections() {
+    @losses.add_cut(section)
+    closed.push(section)
+  }
+}
+
+// Closes all that's open, as incomplete. Call it at the end of the trace too.
+pub fn Replay.cut_open_sections(edit self) -> List<Section> {
   var open = List<Section>()
   for _, edit thread in @threads {
     thread.run_until(@now)
     open.append(thread.end_all())
   }
 
-  for _, sections in take replace(edit @paused, Map()) { open.append(sections) }
-  for section in take open { closed.push(Section { ..section, is_complete: false }) }
+  for _, sections in @paused { open.extend(sections) }
+  @threads = Map()
+  @paused = Map()
+  for edit section in open { section.is_complete = false }
+  open
 }

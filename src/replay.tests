@@ -85,3 +85,67 @@ test "only the running job can pause, and only a paused one can resume" {
   expect_refused("1 0 t begin - job | 2 0 u resume 1", 2, :not_paused)
   expect_refused("1 0 t begin - job | 2 0 t pause 1 | 3 0 t end 1", 3, :wrong_end)
 }
+
+test "a loss cuts what's open, and later sections still find their callers" {
+  lines = """
+    1 0 t begin - a
+    2 1 t begin 1 b
+    3 3 u frame
+    7 100 u frame
+    8 104 t begin 1 c
+    9 112 t end 8
+    10 128 t end 1
+    """
+  expect fold(lines) == "a;[incomplete] 21 | a;b;[incomplete] 2 | a;c 8"
+}
+
+test "a section whose begin line was lost is unknown, and so is its caller" {
+  lines = """
+    1 0 t begin - a
+    3 10 t begin 2 c
+    4 12 t end 3
+    5 16 t end 2
+    6 24 t end 1
+    """
+  expect fold(lines) == "[unknown];[incomplete] 4 | [unknown];c 2 | a;[incomplete] 8"
+}
+
+test "a trace may have lost its first lines" {
+  expect fold("5 10 t frame | 6 13 t end 2") == "[unknown];[incomplete] 3"
+}
+
+test "a job that's paused during a loss is incomplete, since it may have run" {
+  lines = """
+    1 0 t begin - job
+    2 1 t begin 1 read
+    3 3 t pause 1
+    6 50 t frame
+    7 100 u resume 1
+    8 104 u end 2
+    9 112 u end 1
+    """
+  expect fold(lines) == "job;[incomplete] 9 | job;read;[incomplete] 6"
+}
+
+test "a job whose resume line was lost takes its later sections along when it pauses" {
+  lines = """
+    1 0 t begin - job
+    2 1 t pause 1
+    5 10 u begin 4 parse
+    6 12 u pause 1
+    7 100 t resume 1
+    8 104 t end 5
+    9 112 t end 4
+    10 128 t end 1
+    """
+  expect fold(lines) == "[unknown];[incomplete] 8 | [unknown];parse 6 | job;[incomplete] 17"
+}
+
+test "a loss excuses only what it could explain" {
+  expect_refused("1 0 t frame | 3 0 t end 1", 2, :wrong_end)
+  expect_refused("1 0 t frame | 3 0 t end 2 | 4 0 t end 2", 3, :wrong_end)
+  expect_refused("1 0 t begin - a | 3 0 t end 1 | 5 0 t end 1", 3, :wrong_end)
+  expect_refused("2 0 t begin - a | 3 0 t begin 1 b", 2, :wrong_caller)
+  expect_refused("2 0 t begin - a | 3 0 t pause 1", 2, :not_running)
+  expect_refused("1 0 t begin - a | 2 0 t begin 1 b | 4 0 t resume 2", 3, :not_paused)
+}

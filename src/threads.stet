@@ -28,6 +28,16 @@ pub fn Thread.innermost_if(self, number: Number) -> read Section? {
   if innermost.number == number { innermost } else { none }
 }
 
+pub fn Thread.find(self, number: Number) -> Int? {
+  @open.find_last_where(section => section.number == number)
+}
+
+// A complete section has lost no lines, so there can't be an unseen one inside it.
+pub fn Thread.may_hide_sections(self) -> Bool { @open.last()?.is_complete != true }
+
+// Adds a job that turns out to have been running since before all that's open.
+pub fn Thread.put_beneath(edit self, take job: Section) { @open.insert(0, job) }
+
 pub fn Thread.begin(edit self, take section: Section) { @open.push(section) }
 
 pub fn Thread.end(edit self) -> Section {
@@ -36,8 +46,12 @@ pub fn Thread.end(edit self) -> Section {
 
 // Removes and returns the sections of the job that's running, or returns none if it's another job.
 pub fn Thread.pause(edit self, job: Number) -> List<Section>? {
-  if @open.last()?.job != job { return none }
-  @open.split_off(try @open.find_last_where(section => section.number == job))
+  start = try @find(job)
+
+  // A section whose path isn't known can only be this job's, or the job couldn't be pausing.
+  is_running = @open[start].job == job
+    and @open[start..].all(section => section.job == job or not section.has_known_path)
+  if is_running { @open.split_off(start) } else { none }
 }
 
 pub fn Thread.resume(edit self, take sections: List<Section>) { @open.append(sections) }

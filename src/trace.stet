@@ -33,7 +33,6 @@ pub fn Reader.add_line(edit self, line: [u8], on_section: fn(Section)) {
 
 // Passes on the sections that never ended.
 pub fn Reader.finish(take self, on_section: fn(Section)) -> Replay {
-  @replay.cut_open_sections(edit @closed)
-  for section in @closed { on_section(section) }
+  for section in @replay.cut_open_sections() { on_section(section) }
   @replay
 }

@@ -1,0 +1,37 @@
+// Remembers which lines were lost and which sections that cut, so that later lines can name them.
+import ./call_paths { CallPaths }
+import ./records { Number, unknown_name }
+import ./sections { Section }
+
+data Gap { first: Number, last: Number } where first <= last
+
+pub type Losses {
+  gaps: List<Gap> = [],               // in rising order
+  cut: Map<Number, Section> = Map(),  // may have ended in a gap, and haven't been named since
+  found_in_gaps: Set<Number> = Set(),
+}
+
+pub fn Losses.new() -> Losses { Losses {} }
+
+pub fn Losses.add_gap(edit self, first: Number, last: Number) { @gaps.push(Gap { first, last }) }
+
+pub fn Losses.line_count(self) -> Int { @gaps.sum(gap => gap.last - gap.first + 1) }
+
+pub fn Losses.add_cut(edit self, section: Section) {
+  @cut[section.number] = Section { ..section, own: [] }
+}
+
+// Reopens a section that a line names though it isn't open. Returns none if no loss explains that.
+pub fn Losses.recover(edit self, number: Number, edit paths: CallPaths) -> Section? {
+  if @cut.swap_remove(number) is some(section) { return section }
+  if not @is_in_gap(number) or @found_in_gaps.has(number) { return none }
+  @found_in_gaps.add(number)
+
+  // Its name and its caller were on the line that was lost.
+  path = paths.extend(none, unknown_name)
+  Section { number, job: number, path, is_complete: false, has_known_path: false }
+}
+
+fn Losses.is_in_gap(self, number: Number) -> Bool {
+  @gaps.get(@gaps.partition_point(gap => gap.last < number)) is some(gap) and gap.first <= number
+}
