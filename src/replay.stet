@@ -1,5 +1,6 @@
 // Rebuilds the nesting of sections from a trace's records.
 import ./call_paths { CallPaths }
+import ./frames { Frames }
 import ./losses { Losses }
 import ./records { Event, Number, Record, Tick }
 import ./sections { Section }
@@ -17,6 +18,7 @@ pub table Contradiction | message: Str {
 
 pub type Replay {
   pub readonly paths: CallPaths = CallPaths(),
+  pub readonly frames: Frames = Frames(),
   pub readonly losses: Losses = Losses(),
   threads: Map<Text, Thread> = Map(),
   paused: Map<Number, List<Section>> = Map(),  // each job's open sections, outermost first
@@ -65,7 +67,7 @@ pub fn Replay.apply(edit self, record: Record, edit closed: List<Section>) {
       if section.job != job { fail Contradiction.not_paused }
       thread.begin(section)
     }
-    :frame => {}
+    :frame => @frames.start(@now)
   }
 }
 
@@ -88,6 +90,7 @@ fn recover_named(event: Event, edit thread: Thread, edit losses: Losses, edit pa
 // so they cut every open section, and the ticks that they cover are charged to none.
 fn Replay.cross_gap(edit self, next: Record, edit closed: List<Section>) {
   @losses.add_gap(@last_number + 1, next.number - 1)
+  @frames.mark_loss()
   @unbroken_since = next.tick
   for section in take @cut_open_sections() {
     @losses.add_cut(section)
