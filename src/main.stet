@@ -3,6 +3,7 @@ import cli
 import io
 import system
 import ./folded { Folded }
+import ./frames { Frames }
 import ./replay { Replay }
 import ./sections { Section }
 import ./trace
@@ -18,7 +19,7 @@ data Fold { file: cli.FileOrDash? }
 Options is cli.Cli { command as "COMMAND" }
 Fold is cli.Cli { file as "FILE" }
 
-fn read_trace(file: cli.FileOrDash?, on_section: fn(Section)) -> Replay {
+fn read_trace(file: cli.FileOrDash?, on_section: fn(Section, Frames)) -> Replay {
   var reader = trace.Reader()
   io.reader_or_stdin(file?.path()).each_line(line => reader.add_line(line, on_section))
   replay = reader.finish(on_section)
@@ -32,7 +33,7 @@ fn read_trace(file: cli.FileOrDash?, on_section: fn(Section)) -> Replay {
 
 fn run_fold(options: Fold) -> Text {
   var folded = Folded()
-  replay = read_trace(options.file, section => folded.add(section))
+  replay = read_trace(options.file, (section, _) => folded.add(section))
   folded.text(replay.paths)
 }
 

@@ -39,7 +39,10 @@ pub fn Replay.apply(edit self, record: Record, edit closed: List<Section>) {
 
   edit thread = @threads.get_or_insert(record.thread, Thread(@unbroken_since))
   recover_named(record.event, edit thread, edit @losses, edit @paths)
-  thread.run_until(@now)
+
+  // A frame line doesn't show what its thread was running, which may be unknown after a gap.
+  if record.event is not :frame { thread.run_until(@now) }
+
   match record.event {
     :begin(none, name) => {
       path = @paths.extend(none, name)

@@ -5,10 +5,10 @@ import ./trace { Reader }
 fn fold(lines: Str) -> Text {
   var reader = Reader(), folded = Folded()
   for line in lines.replace("|", "\n").lines() {
-    reader.add_line(line, section => folded.add(section))
+    reader.add_line(line, (section, _) => folded.add(section))
   }
 
-  replay = reader.finish(section => folded.add(section))
+  replay = reader.finish((section, _) => folded.add(section))
   folded.text(replay.paths).lines().join(" | ")
 }
 
@@ -148,4 +148,8 @@ test "a loss excuses only what it could explain" {
   expect_refused("2 0 t begin - a | 3 0 t begin 1 b", 2, :wrong_caller)
   expect_refused("2 0 t begin - a | 3 0 t pause 1", 2, :not_running)
   expect_refused("1 0 t begin - a | 2 0 t begin 1 b | 4 0 t resume 2", 3, :not_paused)
+}
+
+test "a frame line doesn't hide the ticks of a section that's named later" {
+  expect fold("1 0 t begin - a | 3 10 t frame | 4 15 t frame | 5 17 t end 1") == "a;[incomplete] 7"
 }

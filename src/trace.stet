@@ -1,4 +1,5 @@
 // Reads a trace a line at a time, so that it never has to be held in memory.
+import ./frames { Frames }
 import ./records
 import ./replay { Replay }
 import ./sections { Section }
@@ -13,8 +14,8 @@ pub type Reader {
 
 pub fn Reader.new() -> Reader { Reader {} }
 
-// Passes each section that the line closes to `on_section`.
-pub fn Reader.add_line(edit self, line: [u8], on_section: fn(Section)) {
+// Passes each section that the line closes to `on_section`, with the frames so far.
+pub fn Reader.add_line(edit self, line: [u8], on_section: fn(Section, Frames)) {
   @line_number += 1
   {
     if records.parse(line) is some(record) { @replay.apply(record, edit @closed) }
@@ -27,12 +28,12 @@ pub fn Reader.add_line(edit self, line: [u8], on_section: fn(Section)) {
     fail BadLine { line_number: @line_number, problem }
   }
 
-  for section in @closed { on_section(section) }
+  for section in @closed { on_section(section, @replay.frames) }
   @closed.clear()
 }
 
 // Passes on the sections that never ended.
-pub fn Reader.finish(take self, on_section: fn(Section)) -> Replay {
-  for section in @replay.cut_open_sections() { on_section(section) }
+pub fn Reader.finish(take self, on_section: fn(Section, Frames)) -> Replay {
+  for section in @replay.cut_open_sections() { on_section(section, @replay.frames) }
   @replay
 }

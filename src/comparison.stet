@@ -1,0 +1,100 @@
+// Contrasts each path's own ticks in slow frames with its own ticks in ordinary ones.
+import ./call_paths { CallPaths, PathId }
+import ./frames { Frames }
+import ./sections { Section }
+
+pub data Rules {
+  deadline: Int,
+  keep_unknown: Bool = false,  // compare the frames in which a section with an unknown path ran
+}
+
+// The mean of a path's own ticks in each kind of frame, in tenths of a tick.
+pub data Row { path: Text, slow: i128, ordinary: i128 }
+
+pub fn Row.growth(self) -> i128 { @slow - @ordinary }
+
+pub type Verdict = slow | ordinary | has_loss | has_unknown | unfinished
+
+pub data Comparison { verdicts: List<Verdict>, ranking: List<Row> }
+
+data Cell { frame: Int, path: PathId }
+
+// Which frames count isn't known until the trace ends, so this keeps a total for each.
+pub type Samples {
+  complete: Map<Cell, i128> = Map(),
+  incomplete: Set<Cell> = Set(),
+  frames_with_unknown: Set<Int> = Set(),
+}
+
+pub fn Samples.new() -> Samples { Samples {} }
+
+pub fn Samples.add(edit self, section: Section, frames: Frames) {
+  for span in section.own {
+    for share in frames.split(span) {
+      cell = Cell { frame: share.frame, path: section.path }
+      if section.is_complete {
+        @complete.get_or_insert(cell, 0) += share.ticks
+      } else {
+        @incomplete.add(cell)
+      }
+
+      if not section.has_known_path { @frames_with_unknown.add(share.frame) }
+    }
+  }
+}
+
+pub fn Samples.compare(self, frames: Frames, paths: CallPaths, rules: Rules) -> Comparison {
+  verdicts = List.filled_by(frames.all.size, frame => @verdict(frames, frame, rules))
+  ordinary_means = @means(verdicts, :ordinary)
+  var rows = List<Row>()
+  for path, slow in @means(verdicts, :slow) {
+    ordinary = ordinary_means.get(path) else continue
+    rows.push(Row { path: paths.text(path), slow, ordinary })
+  }
+
+  Comparison { verdicts, ranking: rank(rows) }
+}
+
+// Ticks under an unknown path are missing from their true one, which would then seem to have
+// changed. So such a frame is left out, like one that lost lines.
+fn Samples.verdict(self, frames: Frames, frame: Int, rules: Rules) -> Verdict {
+  next = frames.all.get(frame + 1) else return :unfinished
+  if frames.all[frame].has_loss { return :has_loss }
+  if @frames_with_unknown.has(frame) and not rules.keep_unknown { return :has_unknown }
+  if next.start - frames.all[frame].start > rules.deadline { :slow } else { :ordinary }
+}
+
+data Total { ticks: i128 = 0, frames: Int }
+
+// A frame in which a path didn't run counts as 0. One in which it ran incomplete doesn't count,
+// and a path that has no frames left has no mean.
+fn Samples.means(self, verdicts: [Verdict], kind: Verdict) -> Map<PathId, i128> {
+  no_ticks = Total { frames: verdicts.count(verdict => verdict == kind) }
+  var totals = Map<PathId, Total>()
+  for cell, ticks in @complete {
+    edit total = totals.get_or_insert(cell.path, no_ticks)
+    if verdicts[cell.frame] == kind and not @incomplete.has(cell) { total.ticks += ticks }
+  }
+
+  for cell in @incomplete {
+    if verdicts[cell.frame] == kind and edit totals.get(cell.path) is some(total) {
+      total.frames -= 1
+    }
+  }
+
+  var means = Map<PathId, i128>()
+  for path, total in totals {
+    if total.frames > 0 { means[path] = mean_in_tenths(total.ticks, total.frames) }
+  }
+
+  means
+}
+
+// Rounds a half up.
+fn mean_in_tenths(ticks: i128, frames: Int) -> i128 { (ticks * 20 + frames) / (i128(frames) * 2) }
+
+fn rank(rows: [Row]) -> List<Row> {
+  var ranking = rows.filter(row => row.slow > row.ordinary)
+  ranking.sort_by(row => (-row.growth(), row.path[..]))
+  ranking
+}
