@@ -2,9 +2,11 @@
 import cli
 import io
 import system
+import ./comparison { Rules, Samples }
 import ./folded { Folded }
 import ./frames { Frames }
 import ./replay { Replay }
+import ./report
 import ./sections { Section }
 import ./trace
 
@@ -12,12 +14,23 @@ import ./trace
 data Options { command: Command }
 
 type Command =
-  | fold(Fold)  // write each call path with its own ticks
+  | fold(Fold)        // write each call path with its own ticks
+  | compare(Compare)  // rank the paths that grew most in slow frames
+
+type Positive = Int where it >= 1
 
 data Fold { file: cli.FileOrDash? }
 
+data Compare {
+  file: cli.FileOrDash?,
+  deadline: Positive,  // a frame that takes more ticks than this is slow
+  top: Positive = 20,  // show at most N paths
+  keep_unknown: Bool,  // also compare frames that ran a section whose begin line was lost
+}
+
 Options is cli.Cli { command as "COMMAND" }
 Fold is cli.Cli { file as "FILE" }
+Compare is cli.Cli { file as "FILE", deadline as "--deadline TICKS" }
 
 fn read_trace(file: cli.FileOrDash?, on_section: fn(Section, Frames)) -> Replay {
   var reader = trace.Reader()
@@ -37,9 +50,17 @@ fn run_fold(options: Fold) -> Text {
   folded.text(replay.paths)
 }
 
+fn run_compare(options: Compare) -> Text {
+  var samples = Samples()
+  replay = read_trace(options.file, (section, frames) => samples.add(section, frames))
+  rules = Rules { deadline: options.deadline, keep_unknown: options.keep_unknown }
+  report.text(samples.compare(replay.frames, replay.paths, rules), options.top)
+}
+
 fn run(command: Command) -> Text {
   match command {
     :fold(options) => run_fold(options)
+    :compare(options) => run_compare(options)
   }
 }
 

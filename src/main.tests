@@ -4,6 +4,8 @@ import server/scenarios { CommandResult, run_command, start_command }
 const nested =
   "1 0 main begin - update\n2 2 main begin 1 physics\n3 9 main end 2\n4 10 main end 1\n"
 
+const hitch: [u8] = embed "../examples/hitch.trace"
+
 fn with_tool(scene: fn()) {
   scenarios.run(main, autostart: false, files: [("nested", nested)], scene)
 }
@@ -25,6 +27,49 @@ test "lost lines are reported, and aren't an error" with scenarios {
         stdout: "update;[incomplete] 0\n",
         stderr: "framefold: the trace has lost 2 lines\n",
       }
+  })
+}
+
+test "the sample trace" with scenarios {
+  stderr = "framefold: the trace has lost 3 lines\n"
+  folded = """
+    stream level 15
+    stream level;decompress 100
+    update 160
+    update;[incomplete] 20
+    update;animate 30
+    update;physics 290
+    update;physics;[incomplete] 0
+
+    """
+  compared = """
+    Compared 1 slow frame with 2 ordinary frames.
+    Left out 1 frame with lost lines.
+
+    growth   slow  ordinary  path (mean own ticks per frame)
+    +215.0  240.0      25.0  update;physics
+     +70.0   80.0      10.0  stream level;decompress
+
+    """
+  with_tool(() => {
+    expect run_command("fold", input: hitch) == CommandResult { stdout: folded, stderr }
+    expect run_command("compare --deadline 160", input: hitch)
+      == CommandResult { stdout: compared, stderr }
+  })
+}
+
+test "compare takes its options" with scenarios {
+  lost_start = "2 0 t frame\n3 10 t frame\n4 30 t begin 1 draw\n5 35 t end 4\n6 40 t frame\n"
+  with_tool(() => {
+    expect run_command("compare --deadline 160 --top 1", input: hitch).stdout
+      .ends_with("physics\nand 1 more (see --top)\n")
+    expect run_command("compare --deadline 10", input: lost_start).stdout
+      .contains("no whole frames")
+    expect run_command("compare --deadline 10 --keep-unknown", input: lost_start).stdout
+      .ends_with("[unknown];draw\n")
+    for options in ["", "--deadline 0", "--deadline 1 --top 0"] {
+      expect run_command("compare nested {options}").exit_code == 2
+    }
   })
 }
 

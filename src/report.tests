@@ -1,0 +1,33 @@
+test "the table shows the top rows, and says what was left out" {
+  comparison = Comparison {
+    verdicts: [:slow, :ordinary, :has_loss, :ordinary, :has_unknown, :unfinished],
+    ranking: [
+      Row { path: "update;physics", slow: 123_456, ordinary: 5 },
+      Row { path: "draw", slow: 30, ordinary: 0 },
+      Row { path: "audio", slow: 2, ordinary: 1 },
+    ],
+  }
+
+  expect text(comparison, 2) == """
+    Compared 1 slow frame with 2 ordinary frames.
+    Left out 1 frame with lost lines.
+    Left out 1 frame with unknown callers (see --keep-unknown).
+
+      growth     slow  ordinary  path (mean own ticks per frame)
+    +12345.1  12345.6       0.5  update;physics
+        +3.0      3.0       0.0  draw
+    and 1 more (see --top)
+
+    """
+}
+
+fn conclusion(verdicts: [Verdict]) -> Text {
+  text(Comparison { verdicts, ranking: [] }, 1).lines().last() else panic("a report has lines")
+}
+
+test "a report with no rows says why" {
+  expect conclusion([:has_loss, :unfinished]) == "There are no whole frames to compare."
+  expect conclusion([:ordinary]) == "None of the compared frames missed the deadline."
+  expect conclusion([:slow]).starts_with("All of the compared frames missed the deadline")
+  expect conclusion([:slow, :ordinary]) == "No path grew in the slow frames."
+}
