@@ -1,0 +1,116 @@
+// A made-up game that writes a trace, and knows the truth about it. It works a tick at a time from
+// the spec's words, and uses none of the program's code.
+import random
+
+pub data TrueSection {
+  caller: Int?,
+  name: Text,
+  end_line: Int? = none,
+  running: List<Int> = [],  // each tick at which it was open in the job that a thread was running
+}
+
+pub data TrueLine { number: Int, tick: Int, text: Text, is_frame: Bool, is_lost: Bool }
+
+data Job { open: List<Int> }
+
+pub type Game {
+  pub readonly lines: List<TrueLine> = [],
+  pub readonly sections: Map<Int, TrueSection> = Map(),  // by the number of the begin line
+  threads: List<List<Job>> = [[], [], []],
+  paused: List<Job> = [],
+  now: Int = 0,
+}
+
+// Before each line, a run of lost lines starts with a chance of `loss_percent`.
+pub fn play(seed: Int, steps: Int, loss_percent: Int) -> Game {
+  var game = Game {}, rng = random.new(seed), lines_to_lose = 0
+  for _ in 0..steps {
+    for _ in 0..rng.below(3) { game.pass_tick() }
+    thread = rng.below(3)
+    event = game.act(thread, edit rng)
+    if rng.below(100) < loss_percent { lines_to_lose = 1 + rng.below(6) }
+    game.write(thread, event, lines_to_lose > 0)
+    if lines_to_lose > 0 { lines_to_lose -= 1 }
+  }
+
+  game.write(0, "frame", false)
+  game
+}
+
+fn Game.write(edit self, thread: Int, event: Str, is_lost: Bool) {
+  number = @lines.size + 1
+  text = "{number} {@now} thread-{thread} {event}"
+  @lines.push(TrueLine { number, tick: @now, text, is_frame: event == "frame", is_lost })
+}
+
+fn Game.pass_tick(edit self) {
+  for jobs in @threads {
+    job = jobs.last() else continue
+    for number in job.open { @sections[number].running.push(@now) }
+  }
+
+  @now += 1
+}
+
+// Does something that the thread could do, and returns the event for its line.
+fn Game.act(edit self, thread: Int, edit rng: random.Rng) -> Text {
+  number = @lines.size + 1
+  name = ["a", "b"][rng.below(2)]
+  choice = rng.below(12)
+  edit jobs = @threads[thread]
+  if choice == 0 { return "frame" }
+  if choice <= 2 and not @paused.is_empty() {
+    job = @paused.remove(rng.below(@paused.size))
+    jobs.push(job)
+    return "resume {job.open[0]}"
+  }
+
+  if choice == 3 or jobs.is_empty() {
+    jobs.push(Job { open: [number] })
+    @sections[number] = TrueSection { caller: none, name }
+    return "begin - {name}"
+  }
+
+  var job = jobs.remove(jobs.size - 1)
+  innermost = job.open[job.open.size - 1]
+  if choice == 4 {
+    @paused.push(job)
+    return "pause {job.open[0]}"
+  }
+
+  if choice <= 7 {
+    job.open.push(number)
+    jobs.push(job)
+    @sections[number] = TrueSection { caller: innermost, name }
+    return "begin {innermost} {name}"
+  }
+
+  job.open.truncate(job.open.size - 1)
+  if not job.open.is_empty() { jobs.push(job) }
+  @sections[innermost].end_line = number
+  "end {innermost}"
+}
+
+pub fn Game.trace(self) -> Text {
+  @lines.filter(line => not line.is_lost).map(line => line.text).join("\n")
+}
+
+pub fn Game.has_lost_any(self, first: Int, last: Int) -> Bool {
+  @lines[first - 1..last].any(line => line.is_lost)
+}
+
+pub fn Game.is_complete(self, number: Int) -> Bool {
+  @sections[number].end_line is some(end) and not @has_lost_any(number, end)
+}
+
+// The call path, as far as the lines that were kept can show it.
+pub fn Game.path(self, number: Int) -> Text {
+  if @has_lost_any(number, number) { return "[unknown]" }
+  section = @sections[number]
+  if section.caller is some(caller) { "{@path(caller)};{section.name}" } else { section.name }
+}
+
+// Each tick at which one of the section's children was running.
+pub fn Game.children_ticks(self, number: Int) -> List<Int> {
+  @sections.values().filter(child => child.caller == number).flat_map(child => child.running)
+}

@@ -1,0 +1,142 @@
+// Compares the program with the truth about generated games.
+import ./comparison { Row, Rules, Samples, Verdict }
+import ./folded { Folded }
+import ./game { Game }
+
+type Steps = Int where 0 <= it <= 150
+
+// A section as the program reported it, with its own ticks listed one by one.
+data Seen { number: Int, path: Text, is_complete: Bool, own: List<Int> }
+
+data Outcome { seen: List<Seen>, folded: Text, comparison: comparison.Comparison }
+
+fn read_game(played: Game, rules: Rules = Rules { deadline: 10 }) -> Outcome {
+  var reader = Reader(), closed = List<Section>(), folded = Folded(), samples = Samples()
+  for line in played.trace().lines() {
+    reader.add_line(line, (section, frames) => {
+      closed.push(section)
+      samples.add(section, frames)
+    })
+  }
+
+  replay = reader.finish((section, frames) => {
+    closed.push(section)
+    samples.add(section, frames)
+  })
+
+  for section in closed { folded.add(section) }
+  seen = closed.map(section => Seen {
+    number: section.number,
+    path: replay.paths.text(section.path),
+    is_complete: section.is_complete,
+    own: section.own.flat_map(span => List.filled_by(span.to - span.from, i => span.from + i)),
+  })
+
+  Outcome {
+    seen,
+    folded: folded.text(replay.paths),
+    comparison: samples.compare(replay.frames, replay.paths, rules),
+  }
+}
+
+test "with no loss, each folded line has its running time less its children's" (
+  seed: u32,
+  steps: Steps,
+) {
+  played = game.play(seed, steps, 0)
+  var totals = Map<Text, Int>()
+  for number, section in played.sections {
+    mark = if section.end_line is none { ";[incomplete]" } else { "" }
+    totals.get_or_insert(played.path(number) + mark, 0) += section.running.size
+      - played.children_ticks(number).size
+  }
+
+  expect read_game(played).folded
+    == totals.keys().sorted().map(path => "{path} {totals[path]}\n").join("")
+}
+
+test "whatever is lost, a section is either exact or marked" (seed: u32) {
+  played = game.play(seed, 150, each(1, 5, 20))
+  seen = read_game(played).seen
+  for section in seen {
+    running = played.sections[section.number].running
+    expect section.path == played.path(section.number)
+    expect section.is_complete == played.is_complete(section.number)
+    expect section.own.all(tick => running.has(tick))
+    if section.is_complete {
+      expect (section.own + played.children_ticks(section.number)).sorted() == running
+    }
+  }
+
+  for number, _ in played.sections {
+    parts = seen.filter(section => section.number == number)
+    ticks = parts.flat_map(part => part.own)
+    expect Set.of(ticks).size == ticks.size
+    if played.is_complete(number) { expect parts.size == 1 }
+    if not played.has_lost_any(number, number) { expect parts.size >= 1 }
+  }
+}
+
+data PlainFrame { from: Int, to: Int, verdict: Verdict }
+
+fn ticks_in(frame: PlainFrame, section: Seen) -> Int {
+  section.own.count(tick => frame.from <= tick < frame.to)
+}
+
+fn plain_frames(played: Game, seen: [Seen], rules: Rules) -> List<PlainFrame> {
+  starts = played.lines.filter(line => line.is_frame and not line.is_lost)
+  List.filled_by(starts.size - 1, i => {
+    var frame = PlainFrame { from: starts[i].tick, to: starts[i + 1].tick, verdict: :ordinary }
+    has_unknown =
+      seen.any(section => section.path.starts_with("[") and ticks_in(frame, section) > 0)
+    if frame.to - frame.from > rules.deadline { frame.verdict = :slow }
+    if has_unknown and not rules.keep_unknown { frame.verdict = :has_unknown }
+    if played.has_lost_any(starts[i].number, starts[i + 1].number) { frame.verdict = :has_loss }
+    frame
+  })
+}
+
+fn plain_mean(frames: [PlainFrame], kind: Verdict, sections: [Seen]) -> Int? {
+  counted = frames.filter(
+    frame => frame.verdict == kind
+      and sections.all(section => section.is_complete or ticks_in(frame, section) == 0)
+  )
+  ticks = counted.sum(frame => sections.sum(section => ticks_in(frame, section)))
+  (F64(ticks * 10) / F64(counted.size)).round().to_int()
+}
+
+test "the comparison matches a plain one" (seed: u32, keep_unknown: Bool) {
+  played = game.play(seed, 150, each(0, 2))
+  rules = Rules { deadline: 10, keep_unknown }
+  outcome = read_game(played, rules)
+  frames = plain_frames(played, outcome.seen, rules)
+  var rows = List<Row>()
+  for path in Set.of(outcome.seen.map(section => section.path)).keys().sorted() {
+    sections = outcome.seen.filter(section => section.path == path)
+    slow = plain_mean(frames, :slow, sections) else continue
+    ordinary = plain_mean(frames, :ordinary, sections) else continue
+    if slow > ordinary { rows.push(Row { path, slow, ordinary }) }
+  }
+
+  expect outcome.comparison.verdicts == frames.map(frame => frame.verdict) + [Verdict.unfinished]
+  expect outcome.comparison.ranking == rows.sorted_by(row => row.ordinary - row.slow)
+}
+
+test "a damaged trace is read or refused, without a panic" (seed: u32, changes: List<(u16, u8)>) {
+  var bytes = game.play(seed, 60, 10).trace().into_bytes()
+  for (position, digit) in changes {
+    // Changing a digit keeps a line well formed, so the damage reaches the replay.
+    at = Int(position) % bytes.size
+    bytes[at] = if bytes[at].is_digit() { '0' + digit % 10 } else { digit }
+  }
+
+  var reader = Reader(), samples = Samples()
+  for line in bytes.split('\n') {
+    reader.add_line(line, (section, frames) => samples.add(section, frames)) catch BadLine(_) {
+      return
+    }
+  }
+
+  replay = reader.finish((section, frames) => samples.add(section, frames))
+  _ = samples.compare(replay.frames, replay.paths, Rules { deadline: 10 })
+}
