@@ -29,6 +29,9 @@ pub type Samples {
 pub fn Samples.new() -> Samples { Samples {} }
 
 pub fn Samples.add(edit self, section: Section, frames: Frames) {
+  // An incomplete section adds to no total.
+  claim if not section.is_complete { identical(@complete, old @complete) }
+
   for span in section.own {
     for share in frames.split(span) {
       cell = Cell { frame: share.frame, path: section.path }
@@ -58,6 +61,9 @@ pub fn Samples.compare(self, frames: Frames, paths: CallPaths, rules: Rules) -> 
 // Ticks under an unknown path are missing from their true one, which would then seem to have
 // changed. So such a frame is left out, like one that lost lines.
 fn Samples.verdict(self, frames: Frames, frame: Int, rules: Rules) -> Verdict {
+  require 0 <= frame < frames.all.size
+  claim if frames.all[frame].has_loss { result is not (:slow | :ordinary) }
+
   next = frames.all.get(frame + 1) else return :unfinished
   if frames.all[frame].has_loss { return :has_loss }
   if @frames_with_unknown.has(frame) and not rules.keep_unknown { return :has_unknown }
@@ -91,9 +97,19 @@ fn Samples.means(self, verdicts: [Verdict], kind: Verdict) -> Map<PathId, i128> 
 }
 
 // Rounds a half up.
-fn mean_in_tenths(ticks: i128, frames: Int) -> i128 { (ticks * 20 + frames) / (i128(frames) * 2) }
+fn mean_in_tenths(ticks: i128, frames: Int) -> i128 {
+  require frames > 0
+
+  (ticks * 20 + frames) / (i128(frames) * 2)
+}
 
 fn rank(rows: [Row]) -> List<Row> {
+  claim is_permutation(result, rows.filter(row => row.slow > row.ordinary))
+  claim every row in result { row.slow > row.ordinary }
+  claim every i in 1..result.size {
+    result[i - 1].slow - result[i - 1].ordinary >= result[i].slow - result[i].ordinary
+  }
+
   var ranking = rows.filter(row => row.slow > row.ordinary)
   ranking.sort_by(row => (-row.growth(), row.path[..]))
   ranking

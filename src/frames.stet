@@ -8,11 +8,14 @@ pub data Frame { start: Tick, has_loss: Bool = false }
 pub data Share { frame: Int, ticks: Int }
 
 pub type Frames { pub readonly all: List<Frame> = [] }
+  claim every i in 0..@all.size {
+    every j in i..@all.size { @all[i].start <= @all[j].start }
+  }
 
 pub fn Frames.new() -> Frames { Frames {} }
 
 pub fn Frames.start(edit self, now: Tick) {
-  require every frame in @all.last_items(1) { frame.start <= now }
+  require if @all.last() is some(latest) { latest.start <= now }
 
   @all.push(Frame { start: now })
 }
@@ -23,6 +26,15 @@ pub fn Frames.mark_loss(edit self) {
 
 // Ticks before the first frame belong to none.
 pub fn Frames.split(self, span: Span) -> List<Share> {
+  // A frame gets just the ticks that fall in it, and no tick is dropped or counted twice.
+  claim every share in result {
+    0 <= share.frame < @all.size and share.ticks == @overlap(share.frame, span)
+  }
+
+  claim if @all.first() is some(first) {
+    result.sum(share => share.ticks) == max(span.to - max(span.from, first.start), 0)
+  }
+
   var shares = List<Share>(), end = span.to
   var frame = @all.partition_point(each => each.start < span.to)
   while frame > 0 and end > span.from {
@@ -33,4 +45,11 @@ pub fn Frames.split(self, span: Span) -> List<Share> {
   }
 
   shares
+}
+
+spec fn Frames.overlap(self, frame: Int, span: Span) -> Int {
+  require 0 <= frame < @all.size
+
+  end = if frame + 1 < @all.size { min(@all[frame + 1].start, span.to) } else { span.to }
+  end - max(@all[frame].start, span.from)
 }

@@ -10,6 +10,7 @@ pub type Losses {
   cut: Map<Number, Section> = Map(),  // may have ended in a gap, and haven't been named since
   found_in_gaps: Set<Number> = Set(),
 }
+  claim every _, section in @cut { not section.is_complete and section.own.is_empty() }
 
 pub fn Losses.new() -> Losses { Losses {} }
 
@@ -18,11 +19,14 @@ pub fn Losses.add_gap(edit self, first: Number, last: Number) { @gaps.push(Gap {
 pub fn Losses.line_count(self) -> Int { @gaps.sum(gap => gap.last - gap.first + 1) }
 
 pub fn Losses.add_cut(edit self, section: Section) {
-  @cut[section.number] = Section { ..section, own: [] }
+  @cut[section.number] = Section { ..section, own: [], is_complete: false }
 }
 
 // Reopens a section that a line names though it isn't open. Returns none if no loss explains that.
 pub fn Losses.recover(edit self, number: Number, edit paths: CallPaths) -> Section? {
+  // It stays marked, and the ticks from before the loss aren't counted again.
+  claim if result is some(section) { not section.is_complete and section.own.is_empty() }
+
   if @cut.swap_remove(number) is some(section) { return section }
   if not @is_in_gap(number) or @found_in_gaps.has(number) { return none }
   @found_in_gaps.add(number)

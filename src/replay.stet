@@ -31,6 +31,13 @@ pub fn Replay.new() -> Replay { Replay {} }
 
 // Takes the next record, and adds the sections that it closes to `closed`.
 pub fn Replay.apply(edit self, record: Record, edit closed: List<Section>) {
+  // Unless lines were lost, a paused job is untouched by every line that doesn't name it.
+  claim if record.number == old @last_number + 1 {
+    every job, sections in old @paused {
+      record.event == :resume(job) or record.event == :pause(job) or @paused.get(job) == sections
+    }
+  }
+
   if record.number <= @last_number { fail Contradiction.number_not_rising }
   if record.tick < @now { fail Contradiction.tick_went_back }
   if record.number - 1 > @last_number { @cross_gap(record, edit closed) }
@@ -103,6 +110,9 @@ fn Replay.cross_gap(edit self, next: Record, edit closed: List<Section>) {
 
 // Closes all that's open, as incomplete. Call it at the end of the trace too.
 pub fn Replay.cut_open_sections(edit self) -> List<Section> {
+  claim @threads.is_empty() and @paused.is_empty()
+  claim every section in result { not section.is_complete }
+
   var open = List<Section>()
   for _, edit thread in @threads {
     thread.run_until(@now)

@@ -14,6 +14,15 @@ pub fn Thread.new(now: Tick) -> Thread { Thread { charged_until: now } }
 // Charges the ticks since the last call to the innermost section, if there is one.
 pub fn Thread.run_until(edit self, now: Tick) {
   require now >= @charged_until
+  claim @charged_until == now and @open.size == old @open.size
+
+  // Every tick goes to the innermost section, once, and its callers get none.
+  claim if @open.last() is some(after) and (old @open).last() is some(before) {
+    after.own_ticks() == before.own_ticks() + (now - old @charged_until)
+      and after == Section { ..before, own: after.own }
+  }
+
+  claim every i in 0..@open.size - 1 { @open[i] == (old @open)[i] }
 
   if now > @charged_until and not @open.is_empty() {
     @open[@open.size - 1].own.push(Span { from: @charged_until, to: now })
@@ -26,10 +35,6 @@ pub fn Thread.run_until(edit self, now: Tick) {
 pub fn Thread.innermost_if(self, number: Number) -> read Section? {
   innermost = try @open.last()
   if innermost.number == number { innermost } else { none }
-}
-
-pub fn Thread.find(self, number: Number) -> Int? {
-  @open.find_last_where(section => section.number == number)
 }
 
 // A complete section has lost no lines, so there can't be an unseen one inside it.
@@ -46,7 +51,14 @@ pub fn Thread.end(edit self) -> Section {
 
 // Removes and returns the sections of the job that's running, or returns none if it's another job.
 pub fn Thread.pause(edit self, job: Number) -> List<Section>? {
-  start = try @find(job)
+  // The job leaves the thread whole, and unchanged.
+  claim if result is some(paused) {
+    @open + paused == old @open and paused.first()?.number == job
+  } else {
+    @open == old @open
+  }
+
+  start = try @open.find_last_where(section => section.number == job)
 
   // A section whose path isn't known can only be this job's, or the job couldn't be pausing.
   is_running = @open[start].job == job
