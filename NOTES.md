@@ -13,3 +13,16 @@
 4. Time is never put under a guessed caller.
 5. An incomplete section never counts in the comparison.
 6. A path is ranked only if it took longer in slow frames, and the one that grew most comes first.
+
+## Other rules
+- Paths leave out the thread, so a path's ticks are added up over all threads, and may exceed a frame's length.
+- Folded lines are sorted by path, and a section that took no ticks still has a line.
+- The ticks between the lines on either side of a loss are charged to nothing.
+- After a loss, a cut section is charged again only when a later line shows that it was running. If only its job's pause or resume shows, those ticks go to the job's `[incomplete]` line.
+- A section that's open when the trace ends runs until the last line's tick, unless its job is paused.
+- A section that spans frames counts in each for the ticks that fall there. Ticks before the first frame line and after the last are folded, but not compared.
+- In a mean, a frame where the path didn't run counts as 0. A frame where it was charged incomplete ticks doesn't count for that path.
+- Means are rounded to a tenth of a tick before they're compared. Equal growths are ordered by path.
+- With no slow frames or no ordinary ones, `compare` says so and exits with 0.
+- The first bad line stops the run with no output, even if it's a last line that was cut short. Its message gives its position in the file, and not its NUMBER.
+- A trace can't use the names `[incomplete]` and `[unknown]`.
