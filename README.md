@@ -61,7 +61,7 @@ Proved, each about one step:
 - Cutting the open sections leaves none open, and marks each that it returns as incomplete. One that's reopened is still marked, and starts with no ticks.
 - When a stretch of time is split among frames, a frame gets just the ticks that fall in it, and the parts add up to all of it from the first frame on.
 - An incomplete section adds nothing to the comparison's totals, and a frame that's marked as having lost lines is neither slow nor ordinary.
-- The ranking has exactly the paths whose rounded mean grew, with the largest growth first.
+- Given the paths' means, the ranking has exactly those that grew, with the largest growth first.
 
 How these steps fit together is only tested. Generated games with jobs and lost lines check that own ticks plus children's ticks equal running time, that exactly the cut sections are marked, that paths are true, and that the means match a plain calculation. Parsing and the output's layout are tested by example.
 
