@@ -74,7 +74,7 @@ pub fn Replay.apply(edit self, record: Record, edit closed: List<Section>) {
       thread.resume(sections)
     } else {
       section = @losses.recover(job, edit @paths) else fail Contradiction.not_paused
-      if section.job != job { fail Contradiction.not_paused }
+      if section.number != job { fail Contradiction.not_paused }
       thread.begin(section)
     }
     :frame => @frames.start(@now)
@@ -83,11 +83,14 @@ pub fn Replay.apply(edit self, record: Record, edit closed: List<Section>) {
 
 // After a gap, nothing is known to be open until a line names it. It has then been running since
 // the thread's last line or the gap, so it has to be put back before those ticks are charged.
+// If it can't be put back, the caller finds that the line doesn't fit the thread.
 fn recover_named(event: Event, edit thread: Thread, edit losses: Losses, edit paths: CallPaths) {
   match event {
-    :begin(some(number), _) | :end(number) => if thread.innermost_if(number) is none
-        and thread.may_hide_sections() {
-      if losses.recover(number, edit paths) is some(section) { thread.begin(section) }
+    :begin(some(number), _) | :end(number) => {
+      if not thread.may_hide_sections() or thread.uncover(number) { return }
+      job = losses.recover(number, edit paths) else return
+      thread.put_on_top(job)
+      _ = thread.uncover(number)
     }
     :pause(job) => if losses.recover(job, edit paths) is some(section) {
       thread.put_beneath(section)

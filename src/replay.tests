@@ -153,3 +153,41 @@ test "a loss excuses only what it could explain" {
 test "a frame line doesn't hide the ticks of a section that's named later" {
   expect fold("1 0 t begin - a | 3 10 t frame | 4 15 t frame | 5 17 t end 1") == "a;[incomplete] 7"
 }
+
+const job_with_read = "1 0 t begin - job | 2 1 t begin 1 read"
+
+test "a cut section can't run while its job is paused" {
+  expect_refused("{job_with_read} | 4 10 t pause 1 | 5 100 t end 2", 4, :wrong_end)
+  expect_refused("{job_with_read} | 4 10 t pause 1 | 5 100 u begin 2 a", 4, :wrong_caller)
+}
+
+test "a cut section has ended if a line shows that its caller is innermost" {
+  expect_refused("{job_with_read} | 4 10 t end 1 | {each(5, 6)} 100 t end 2", 4, :wrong_end)
+  expect_refused(
+    "{job_with_read} | 4 10 t begin 1 a | 5 10 t end 4 | {each(6, 7)} 100 t end 2",
+    5,
+    :wrong_end,
+  )
+}
+
+test "a cut job is on the thread that names a section in it, and nowhere else" {
+  lines = "{job_with_read} | 4 10 t frame | 5 100 t end 2"
+  expect_refused("{lines} | 6 100 u end 1", 5, :wrong_end)
+  expect_refused("{lines} | 6 100 u pause 1", 5, :not_running)
+  expect_refused("{lines} | 6 100 u resume 1", 5, :not_paused)
+  expect_refused("{job_with_read} | 4 10 t resume 1 | 5 100 u end 2", 4, :wrong_end)
+  expect fold("{lines} | 6 104 {each("t end 1", "u frame", "t pause 1")}")
+    == "job;[incomplete] 5 | job;read;[incomplete] 90"
+}
+
+test "a cut section can't turn up inside another job" {
+  expect_refused("{job_with_read} | 3 1 u begin - a | 5 9 u resume 3 | 6 9 u end 2", 5, :wrong_end)
+}
+
+test "an unknown section stays with the job that it was found in, through another loss" {
+  lines = "{job_with_read} | 4 10 t begin 3 a | 5 10 t pause 1"
+  expect_refused("{lines} | 7 20 t pause 1 | 8 30 t end 4", 6, :wrong_end)
+  expect fold("{lines} | 7 20 u end 4 | 8 22 u end 3 | 9 26 u end 2 | 10 34 u end 1")
+    == "[unknown];[incomplete] 2 | [unknown];a;[incomplete] 0"
+      + " | job;[incomplete] 9 | job;read;[incomplete] 4"
+}

@@ -4,15 +4,31 @@ import ./records { Number, Tick }
 // The ticks from `from` up to, but not including, `to`.
 pub data Span { from: Tick, to: Tick } where from < to
 
+// A section that a loss cut, and that may still be open.
+pub data Hidden {
+  number: Number,
+  path: PathId,
+  has_known_path: Bool,
+  has_known_caller: Bool,  // its caller is the section before it
+}
+
 // One run of a timed section.
 pub data Section {
   number: Number,
-  job: Number,  // the outermost known section on its call path, which may be itself
+  job: Number,  // the outermost section that it's known to be in, which may be itself
   path: PathId,
   own: List<Span> = [],  // when it was running and none of its children were
   is_complete: Bool = true,
   has_known_path: Bool = true,  // false if its begin line was lost, or a caller's was
+
+  // What may be open inside it after a loss, outermost first, besides sections whose begin lines
+  // were lost. It's none once a line has shown what's open inside it.
+  hidden: List<Hidden>? = none,
 }
 
 // Totals are i128s because those of several threads can add up to more than an Int holds.
 pub fn Section.own_ticks(self) -> i128 { @own.sum(span => i128(span.to - span.from)) }
+
+pub fn Hidden.reopened_in(self, job: Number) -> Section {
+  Section { number: @number, job, path: @path, is_complete: false, has_known_path: @has_known_path }
+}

@@ -37,11 +37,51 @@ pub fn Thread.innermost_if(self, number: Number) -> read Section? {
   if innermost.number == number { innermost } else { none }
 }
 
-// A complete section has lost no lines, so there can't be an unseen one inside it.
-pub fn Thread.may_hide_sections(self) -> Bool { @open.last()?.is_complete != true }
+// After a loss, a thread may be running what no line has shown yet.
+pub fn Thread.may_hide_sections(self) -> Bool {
+  innermost = @open.last() else return true
+  innermost.hidden is not none
+}
 
-// Adds a job that turns out to have been running since before all that's open.
-pub fn Thread.put_beneath(edit self, take job: Section) { @open.insert(0, job) }
+// Makes a section the innermost, if it's the running job or is hidden in it. Its callers are open
+// too, and the sections that were inside it have ended.
+pub fn Thread.uncover(edit self, number: Number) -> Bool {
+  if @open.is_empty() { return false }
+  edit job = @open[@open.size - 1]
+  hidden = job.hidden else return false
+  if job.number == number {
+    job.hidden = none
+    return true
+  }
+
+  last = hidden.find_where(section => section.number == number) else return false
+
+  // The callers of an unknown section could be any of those before it, so they stay hidden.
+  unknown = hidden[..last + 1].find_last_where(section => not section.has_known_caller)
+  first = unknown else 0
+  found = hidden[first..last + 1].map(section => section.reopened_in(job.job))
+  job.hidden = if unknown is none { none } else { copy hidden[..first] }
+  @open.append(found)
+  true
+}
+
+// Adds what turns out to have been running since the thread's last line. If a job was running,
+// that has to be a part of it whose caller was lost, and anything else is left off.
+pub fn Thread.put_on_top(edit self, take section: Section) {
+  if @open.last() is some(running) {
+    if section.has_known_path { return }
+    section.job = running.job
+  }
+
+  @open.push(section)
+}
+
+// Adds a job that turns out to hold all that's open, or leaves it off if another job is open.
+pub fn Thread.put_beneath(edit self, take job: Section) {
+  if @open.any(section => section.has_known_path) { return }
+  for edit section in @open { section.job = job.job }
+  @open.insert(0, job)
+}
 
 pub fn Thread.begin(edit self, take section: Section) { @open.push(section) }
 
@@ -59,10 +99,7 @@ pub fn Thread.pause(edit self, job: Number) -> List<Section>? {
   }
 
   start = try @open.find_last_where(section => section.number == job)
-
-  // A section whose path isn't known can only be this job's, or the job couldn't be pausing.
-  is_running = @open[start].job == job
-    and @open[start..].all(section => section.job == job or not section.has_known_path)
+  is_running = @open[start..].all(section => section.job == job)
   if is_running { @open.split_off(start) } else { none }
 }
 
