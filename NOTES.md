@@ -5,13 +5,14 @@
 - **Is there one buffer, or one for each thread?** One series of numbers covers all threads, so lost lines could have come from any of them. A loss therefore cuts every section that is open at the time, even in a paused job.
 - **Is a job a child of the section that it interrupts?** Here it isn't. A job has its own call path, which stays the same on every thread, and the interrupted section isn't running meanwhile.
 - **Should a frame with lost lines be compared at all?** SPEC.md keeps out only the cut sections. Here the whole frame is left out too, since the lost lines could hold whole sections, or the start of another frame.
+- **Did a cut section that never shows again end in the loss?** Here it's taken to have ended, so its path counts as 0 where no other run of it shows. It could have gone on running on a thread that wrote nothing more about its job. The trace can't tell these apart, and doubting it would let one lost end line remove a path from every later frame.
 
 ## Rules that must always hold
 1. A section's own ticks plus its children's ticks equal its running time exactly.
 2. A paused job is charged nothing until it resumes, and keeps its call path on any thread.
 3. A section that was cut by lost lines is marked incomplete. One that isn't marked has its true time.
 4. Time is never put under a guessed caller.
-5. An incomplete section never counts in the comparison.
+5. An incomplete section never counts in the comparison, even as 0 ticks in a frame where the trace shows that it may have run.
 6. A path is ranked only if it took longer in slow frames, and the one that grew most comes first.
 
 ## Other rules
@@ -22,7 +23,8 @@
 - A cut section is charged again only when a later line shows that it was running. If only its job's pause or resume shows, those ticks go to the job's `[incomplete]` line.
 - A section that's open when the trace ends runs until the last line's tick, unless its job is paused.
 - A section that spans frames counts in each for the ticks that fall there. Ticks before the first frame line and after the last are folded, but not compared.
-- In a mean, a frame where the path didn't run counts as 0. A frame where it was charged incomplete ticks doesn't count for that path.
+- In a mean, a frame where the path didn't run counts as 0. A frame where an incomplete section ran, or may have run, doesn't count for that section's path. If that path is unknown, the whole frame is left out.
+- A cut section may have run whenever its job did, until a line shows what's open in the job. A job may have run at any time from the loss until it shows again, except that one which shows by resuming has been paused since the latest loss.
 - Means are rounded to a tenth of a tick before they're compared. Equal growths are ordered by path.
 - With no slow frames or no ordinary ones, `compare` says so and exits with 0.
 - The first bad line stops the run with no output, even if it's a last line that was cut short. Its message gives its position in the file, and not its NUMBER.

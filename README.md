@@ -48,9 +48,9 @@ A name is the rest of the line. It may have spaces, but no semicolon or ASCII co
 
 A jump in the numbers means that lines were lost.
 
-- Every section that's open then is incomplete, and so is one that's open when the trace ends. The ticks seen in it are written under `;[incomplete]`, and the comparison ignores them.
+- Every section that's open then is incomplete, and so is one that's open when the trace ends. The ticks seen in it are written under `;[incomplete]`, and the comparison ignores them. A frame in which it may have run doesn't count toward its path's mean.
 - A section whose begin line was lost is called `[unknown]`, and the paths inside it start there.
-- `compare` leaves out the frames that lost lines, and those in which an `[unknown]` path ran. If that section is one that wraps the whole game, add `--keep-unknown` to compare the latter anyway.
+- `compare` leaves out the frames that lost lines, and those in which an `[unknown]` path may have run. If that section is one that wraps the whole game, add `--keep-unknown` to compare the latter anyway.
 
 ## What's proved and what's tested
 

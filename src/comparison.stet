@@ -1,7 +1,7 @@
 // Contrasts each path's own ticks in slow frames with its own ticks in ordinary ones.
 import ./call_paths { CallPaths, PathId }
 import ./frames { Frames }
-import ./sections { Section }
+import ./sections { Section, Span }
 
 pub data Rules {
   deadline: Int,
@@ -32,17 +32,31 @@ pub fn Samples.add(edit self, section: Section, frames: Frames) {
   // An incomplete section adds to no total.
   claim if not section.is_complete { identical(@complete, old @complete) }
 
-  for span in section.own {
-    for share in frames.split(span) {
-      cell = Cell { frame: share.frame, path: section.path }
-      if section.is_complete {
-        @complete.get_or_insert(cell, 0) += share.ticks
-      } else {
-        @incomplete.add(cell)
-      }
+  if section.is_complete {
+    for span in section.own { @count(section.path, section.has_known_path, span, frames) }
+    return
+  }
 
-      if not section.has_known_path { @frames_with_unknown.add(share.frame) }
+  // A job is charged the ticks of whatever is hidden in it, so those paths may have run too.
+  for span in section.possible_spans() {
+    @leave_out(section.path, section.has_known_path, span, frames)
+    for hidden in section.hidden else [] {
+      @leave_out(hidden.path, hidden.has_known_path, span, frames)
     }
+  }
+}
+
+fn Samples.count(edit self, path: PathId, is_known: Bool, span: Span, frames: Frames) {
+  for share in frames.split(span) {
+    @complete.get_or_insert(Cell { frame: share.frame, path }, 0) += share.ticks
+    if not is_known { @frames_with_unknown.add(share.frame) }
+  }
+}
+
+fn Samples.leave_out(edit self, path: PathId, is_known: Bool, span: Span, frames: Frames) {
+  for share in frames.split(span) {
+    @incomplete.add(Cell { frame: share.frame, path })
+    if not is_known { @frames_with_unknown.add(share.frame) }
   }
 }
 
@@ -72,8 +86,8 @@ fn Samples.verdict(self, frames: Frames, frame: Int, rules: Rules) -> Verdict {
 
 data Total { ticks: i128 = 0, frames: Int }
 
-// A frame in which a path didn't run counts as 0. One in which it ran incomplete doesn't count,
-// and a path that has no frames left has no mean.
+// A frame in which a path didn't run counts as 0. One in which it may have run incomplete doesn't
+// count, and a path that has no frames left has no mean.
 fn Samples.means(self, verdicts: [Verdict], kind: Verdict) -> Map<PathId, i128> {
   no_ticks = Total { frames: verdicts.count(verdict => verdict == kind) }
   var totals = Map<PathId, Total>()

@@ -1,12 +1,19 @@
+import ./game
+import ./replay { Replay }
 import ./trace { Reader }
 
-fn compare(lines: Str, rules: Rules = Rules { deadline: 10 }) -> Comparison {
+fn sample(lines: Str) -> (Samples, Replay) {
   var reader = Reader(), samples = Samples()
   for line in lines.lines() {
     reader.add_line(line, (section, frames) => samples.add(section, frames))
   }
 
   replay = reader.finish((section, frames) => samples.add(section, frames))
+  (samples, replay)
+}
+
+fn compare(lines: Str, rules: Rules = Rules { deadline: 10 }) -> Comparison {
+  (samples, replay) = sample(lines)
   samples.compare(replay.frames, replay.paths, rules)
 }
 
@@ -53,6 +60,116 @@ test "a frame in which a path ran incomplete doesn't count toward that path's me
   expect compare(lines) == Comparison {
     verdicts: [:ordinary, :slow, :slow, :has_loss, :unfinished],
     ranking: [Row { path: "load", slow: 60, ordinary: 20 }],
+  }
+}
+
+// `read` takes 8 ticks in a slow frame and in an ordinary one. Then a third run of it begins.
+const steady_read = """
+  1 0 t frame
+  2 0 t begin - job
+  3 0 t begin 2 read
+  4 8 t end 3
+  5 8 t end 2
+  6 20 t frame
+  7 20 t begin - job
+  8 20 t begin 7 read
+  9 28 t end 8
+  10 28 t end 7
+  11 30 t frame
+  12 30 t begin - job
+  13 30 t begin 12 read
+
+  """
+
+test "a cut section doesn't count as 0 where its job got its ticks" {
+  rest = """
+    14 31 t pause 12
+    16 40 t frame
+    17 40 t resume 12
+    18 48 t pause 12
+    19 50 t frame
+
+    """
+  ending = each("", "20 50 t resume 12\n21 51 t end 13\n22 51 t end 12", "23 51 t end 12")
+  expect compare(steady_read + rest + ending)
+    == Comparison { verdicts: [:slow, :ordinary, :has_loss, :ordinary, :unfinished], ranking: [] }
+}
+
+test "a cut section doesn't count as 0 where nothing got its ticks" {
+  rest = """
+    15 40 t frame
+    16 48 t begin - other
+    17 50 t end 16
+    18 50 t frame
+    19 50 t {each("end 13", "pause 12")}
+    """
+  expect compare(steady_read + rest)
+    == Comparison { verdicts: [:slow, :ordinary, :has_loss, :ordinary, :unfinished], ranking: [] }
+}
+
+test "a cut section leaves its path's mean alone while it's paused, or if it never shows again" {
+  rest = "15 40 t frame\n16 50 t frame\n" + each("", "17 50 t resume 12\n18 51 t end 13")
+  expect compare(steady_read + rest).ranking == [Row { path: "job;read", slow: 80, ordinary: 40 }]
+}
+
+test "a frame is left out if a job that ran in it turns out to hold an unknown section" {
+  rest = """
+    16 40 t frame
+    17 40 t resume 12
+    18 48 t pause 12
+    19 50 t frame
+    20 60 t frame
+    21 60 t resume 12
+    22 61 t end 14
+    """
+  expect compare(steady_read + rest).verdicts[3..] == [:has_unknown, :ordinary, :unfinished]
+}
+
+test "an unknown section can't have run before the loss that it began in" {
+  rest = "15 40 t frame\n16 50 t frame\n20 60 t frame\n21 60 t resume 12\n22 61 t end 18"
+  expect compare(steady_read + rest).verdicts[3..] == [:ordinary, :has_loss, :unfinished]
+}
+
+// A path's own ticks in a frame, as the game knows them.
+data TrueCell { complete: Int = 0, has_cut_ticks: Bool = false }
+
+test "a frame counts for a path only with the game's true ticks" (seed: u32) {
+  played = game.play(seed, 150, each(2, 6))
+  starts = played.lines.filter(line => line.is_frame and not line.is_lost)
+  var truth = Map<(Int, Text), TrueCell>()
+  for number, _ in played.sections {
+    for tick in played.own_ticks(number) {
+      frame = starts.find_last_where(start => start.tick <= tick) else continue
+      if played.has_lost_any(starts[frame].number, starts[frame + 1].number) { continue }
+      edit cell = truth.get_or_insert((frame, played.path(number)), TrueCell {})
+      if played.is_complete(number) {
+        cell.complete += 1
+      } else if played.has_sign_of(number, tick) {
+        cell.has_cut_ticks = true
+      }
+    }
+  }
+
+  (samples, replay) = sample(played.trace())
+  left_out = samples.incomplete.map(cell => (cell.frame, replay.paths.text(cell.path)))
+  counted = Map.of_pairs(
+    samples.complete.map((cell, ticks) => ((cell.frame, replay.paths.text(cell.path)), ticks))
+  )
+  for (frame, path), cell in truth {
+    expect (counted.get((frame, path)) else 0) == cell.complete
+    if cell.has_cut_ticks {
+      expect left_out.has((frame, path))
+      if path.starts_with("[unknown]") { expect samples.frames_with_unknown.has(frame) }
+    }
+  }
+
+  // A frame is left out only for the path of a cut section that had begun by its end.
+  for (frame, path) in left_out {
+    expect played.sections.any(
+      (number, _) => number < starts[frame + 1].number
+        and played.path(number) == path
+        and not played.is_complete(number)
+    )
   }
 }
 

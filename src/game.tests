@@ -9,7 +9,14 @@ pub data TrueSection {
   running: List<Int> = [],  // each tick at which it was open in the job that a thread was running
 }
 
-pub data TrueLine { number: Int, tick: Int, text: Text, is_frame: Bool, is_lost: Bool }
+pub data TrueLine {
+  number: Int,
+  tick: Int,
+  text: Text,
+  named: Int?,  // the caller, or the section that ends, pauses or resumes
+  is_frame: Bool,
+  is_lost: Bool,
+}
 
 data Job { open: List<Int> }
 
@@ -40,7 +47,8 @@ pub fn play(seed: Int, steps: Int, loss_percent: Int) -> Game {
 fn Game.write(edit self, thread: Int, event: Str, is_lost: Bool) {
   number = @lines.size + 1
   text = "{number} {@now} thread-{thread} {event}"
-  @lines.push(TrueLine { number, tick: @now, text, is_frame: event == "frame", is_lost })
+  named = event.words().get(1)?.to_int()
+  @lines.push(TrueLine { number, tick: @now, text, named, is_frame: event == "frame", is_lost })
 }
 
 fn Game.pass_tick(edit self) {
@@ -113,4 +121,29 @@ pub fn Game.path(self, number: Int) -> Text {
 // Each tick at which one of the section's children was running.
 pub fn Game.children_ticks(self, number: Int) -> List<Int> {
   @sections.values().filter(child => child.caller == number).flat_map(child => child.running)
+}
+
+pub fn Game.own_ticks(self, number: Int) -> List<Int> {
+  children = @children_ticks(number)
+  @sections[number].running.filter(tick => not children.has(tick))
+}
+
+// Whether the lines that were kept give a reason to think that the section was open at this tick:
+// a later one names it, or one shows its job with no loss in between. If not, the trace could just
+// as well have lost its end line.
+pub fn Game.has_sign_of(self, number: Int, tick: Int) -> Bool {
+  next = @lines.count(line => line.tick <= tick) + 1
+  job = @outermost_known(number)
+  @lines.any(
+    line => not line.is_lost
+      and ((line.number >= next and line.named == number)
+        or (not line.is_frame
+          and @outermost_known(line.named else line.number) == job
+          and not @has_lost_any(min(line.number, next), max(line.number, next))))
+  )
+}
+
+fn Game.outermost_known(self, number: Int) -> Int {
+  caller = @sections[number].caller else return number
+  if @has_lost_any(number, number) { number } else { @outermost_known(caller) }
 }

@@ -1,34 +1,39 @@
 // Remembers which lines were lost and which sections that cut, so that later lines can name them.
 import ./call_paths { CallPaths }
-import ./records { Number, unknown_name }
-import ./sections { Hidden, Section }
+import ./records { Number, Tick, unknown_name }
+import ./sections { Hidden, Section, spans_between }
 
-data Gap { first: Number, last: Number } where first <= last
+data Gap { first: Number, last: Number, end_tick: Tick } where first <= last
+
+data CutJob { job: Section, unseen_since: Tick }
 
 pub type Losses {
   gaps: List<Gap> = [],  // in rising order
   // jobs that no line has named since, hiding what they had open
-  cut: Map<Number, Section> = Map(),
+  cut: Map<Number, CutJob> = Map(),
   jobs: Map<Number, Number> = Map(),  // the job that each section was in when it was last cut
   found_in_gaps: Set<Number> = Set(),
 }
-  claim every _, section in @cut { not section.is_complete and section.own.is_empty() }
+  claim every _, cut in @cut { not cut.job.is_complete and cut.job.own.is_empty() }
 
 pub fn Losses.new() -> Losses { Losses {} }
 
-pub fn Losses.add_gap(edit self, first: Number, last: Number) { @gaps.push(Gap { first, last }) }
+pub fn Losses.add_gap(edit self, first: Number, last: Number, end_tick: Tick) {
+  @gaps.push(Gap { first, last, end_tick })
+}
 
 pub fn Losses.line_count(self) -> Int { @gaps.sum(gap => gap.last - gap.first + 1) }
 
 // A job is kept in one piece, so that its sections can't turn up in different places. Its
 // sections have to come outermost first.
-pub fn Losses.add_cut(edit self, section: Section) {
+pub fn Losses.add_cut(edit self, section: Section, unseen_since: Tick) {
   Section { number, job, path, has_known_path, .. } = section
   if number == job {
-    @cut[job] = Section { ..section, own: [], is_complete: false, hidden: [] }
+    emptied = Section { ..section, own: [], unseen: [], is_complete: false, hidden: [] }
+    @cut[job] = CutJob { job: emptied, unseen_since }
   }
 
-  edit inside = @cut[job].hidden else panic("a cut job hides what it had open")
+  edit inside = @cut[job].job.hidden else panic("a cut job hides what it had open")
   if number != job {
     has_known_caller = not @found_in_gaps.has(number)
     inside.push(Hidden { number, path, has_known_path, has_known_caller })
@@ -42,20 +47,33 @@ pub fn Losses.add_cut(edit self, section: Section) {
 }
 
 // Reopens the job of a section that a line names though it isn't open. Returns none if no loss
-// explains that.
-pub fn Losses.recover(edit self, number: Number, edit paths: CallPaths) -> Section? {
+// explains that. It may have run unseen at any time from its loss to `until`.
+pub fn Losses.recover(edit self, number: Number, until: Tick, edit paths: CallPaths) -> Section? {
   // It stays marked, and the ticks from before the loss aren't counted again.
   claim if result is some(section) { not section.is_complete and section.own.is_empty() }
 
-  if @jobs.get(number) is some(job) { return @cut.swap_remove(job) }
-  if not @is_in_gap(number) or @found_in_gaps.has(number) { return none }
+  if @jobs.get(number) is some(job) {
+    cut = try @cut.swap_remove(job)
+    return Section { ..cut.job, unseen: spans_between(cut.unseen_since, until) }
+  }
+
+  gap = try @gap_with(number)
+  if @found_in_gaps.has(number) { return none }
   @found_in_gaps.add(number)
 
   // Its name and its caller were on the line that was lost.
-  path = paths.extend(none, unknown_name)
-  Section { number, job: number, path, is_complete: false, has_known_path: false, hidden: [] }
+  Section {
+    number,
+    job: number,
+    path: paths.extend(none, unknown_name),
+    is_complete: false,
+    has_known_path: false,
+    hidden: [],
+    unseen: spans_between(gap.end_tick, until),
+  }
 }
 
-fn Losses.is_in_gap(self, number: Number) -> Bool {
-  @gaps.get(@gaps.partition_point(gap => gap.last < number)) is some(gap) and gap.first <= number
+fn Losses.gap_with(self, number: Number) -> Gap? {
+  gap = try @gaps.get(@gaps.partition_point(each => each.last < number))
+  if gap.first <= number { gap } else { none }
 }

@@ -45,7 +45,7 @@ pub fn Replay.apply(edit self, record: Record, edit closed: List<Section>) {
   @now = record.tick
 
   edit thread = @threads.get_or_insert(record.thread, Thread(@unbroken_since))
-  recover_named(record.event, edit thread, edit @losses, edit @paths)
+  recover_named(record.event, @unbroken_since, edit thread, edit @losses, edit @paths)
 
   // A frame line doesn't show what its thread was running, which may be unknown after a gap.
   if record.event is not :frame { thread.run_until(@now) }
@@ -73,7 +73,8 @@ pub fn Replay.apply(edit self, record: Record, edit closed: List<Section>) {
     :resume(job) => if @paused.swap_remove(job) is some(sections) {
       thread.resume(sections)
     } else {
-      section = @losses.recover(job, edit @paths) else fail Contradiction.not_paused
+      section =
+        @losses.recover(job, @unbroken_since, edit @paths) else fail Contradiction.not_paused
       if section.number != job { fail Contradiction.not_paused }
       thread.begin(section)
     }
@@ -84,15 +85,24 @@ pub fn Replay.apply(edit self, record: Record, edit closed: List<Section>) {
 // After a gap, nothing is known to be open until a line names it. It has then been running since
 // the thread's last line or the gap, so it has to be put back before those ticks are charged.
 // If it can't be put back, the caller finds that the line doesn't fit the thread.
-fn recover_named(event: Event, edit thread: Thread, edit losses: Losses, edit paths: CallPaths) {
+fn recover_named(
+  event: Event,
+  unbroken_since: Tick,
+  edit thread: Thread,
+  edit losses: Losses,
+  edit paths: CallPaths,
+) {
   match event {
     :begin(some(number), _) | :end(number) => {
       if not thread.may_hide_sections() or thread.uncover(number) { return }
-      job = losses.recover(number, edit paths) else return
-      thread.put_on_top(job)
+
+      // A job that's on the thread already knows when it has run since the last gap.
+      unseen_until = if thread.open.is_empty() { thread.charged_until } else { unbroken_since }
+      job = losses.recover(number, unseen_until, edit paths) else return
+      thread.put_on_top(job, unbroken_since)
       _ = thread.uncover(number)
     }
-    :pause(job) => if losses.recover(job, edit paths) is some(section) {
+    :pause(job) => if losses.recover(job, thread.charged_until, edit paths) is some(section) {
       thread.put_beneath(section)
     }
     :begin(none, _) | :resume(_) | :frame => {}
@@ -102,11 +112,11 @@ fn recover_named(event: Event, edit thread: Thread, edit losses: Losses, edit pa
 // The lines before `next` were lost. They could have come from any thread and run any paused job,
 // so they cut every open section, and the ticks that they cover are charged to none.
 fn Replay.cross_gap(edit self, next: Record, edit closed: List<Section>) {
-  @losses.add_gap(@last_number + 1, next.number - 1)
+  @losses.add_gap(@last_number + 1, next.number - 1, next.tick)
   @frames.mark_loss()
   @unbroken_since = next.tick
   for section in take @cut_open_sections() {
-    @losses.add_cut(section)
+    @losses.add_cut(section, next.tick)
     closed.push(section)
   }
 }

@@ -4,6 +4,10 @@ import ./records { Number, Tick }
 // The ticks from `from` up to, but not including, `to`.
 pub data Span { from: Tick, to: Tick } where from < to
 
+pub fn spans_between(from: Tick, to: Tick) -> List<Span> {
+  if from < to { [Span { from, to }] } else { [] }
+}
+
 // A section that a loss cut, and that may still be open.
 pub data Hidden {
   number: Number,
@@ -24,10 +28,16 @@ pub data Section {
   // What may be open inside it after a loss, outermost first, besides sections whose begin lines
   // were lost. It's none once a line has shown what's open inside it.
   hidden: List<Hidden>? = none,
+
+  // When it may have been running after a loss, though no line showed it. These aren't charged.
+  unseen: List<Span> = [],
 }
 
 // Totals are i128s because those of several threads can add up to more than an Int holds.
 pub fn Section.own_ticks(self) -> i128 { @own.sum(span => i128(span.to - span.from)) }
+
+// When it, or a section that's hidden in it, may have been the innermost.
+pub fn Section.possible_spans(self) -> List<Span> { @unseen + @own }
 
 pub fn Hidden.reopened_in(self, job: Number) -> Section {
   Section { number: @number, job, path: @path, is_complete: false, has_known_path: @has_known_path }

@@ -2,7 +2,7 @@
 // been taken off its thread can't be. A job that begins or resumes goes on top of what was open,
 // which then waits for it to pause or end.
 import ./records { Number, Tick }
-import ./sections { Section, Span }
+import ./sections { Section, Span, spans_between }
 
 pub type Thread {
   pub readonly open: List<Section> = [],  // outermost first
@@ -59,7 +59,8 @@ pub fn Thread.uncover(edit self, number: Number) -> Bool {
   // The callers of an unknown section could be any of those before it, so they stay hidden.
   unknown = hidden[..last + 1].find_last_where(section => not section.has_known_caller)
   first = unknown else 0
-  found = hidden[first..last + 1].map(section => section.reopened_in(job.job))
+  var found = hidden[first..last + 1].map(section => section.reopened_in(job.job))
+  found[last - first].unseen = job.possible_spans()
   job.hidden = if unknown is none { none } else { copy hidden[..first] }
   @open.append(found)
   true
@@ -67,10 +68,13 @@ pub fn Thread.uncover(edit self, number: Number) -> Bool {
 
 // Adds what turns out to have been running since the thread's last line. If a job was running,
 // that has to be a part of it whose caller was lost, and anything else is left off.
-pub fn Thread.put_on_top(edit self, take section: Section) {
+pub fn Thread.put_on_top(edit self, take section: Section, unbroken_since: Tick) {
   if @open.last() is some(running) {
     if section.has_known_path { return }
     section.job = running.job
+    for span in running.possible_spans() {
+      section.unseen.append(spans_between(max(span.from, unbroken_since), span.to))
+    }
   }
 
   @open.push(section)

@@ -4,11 +4,19 @@ import ./comparison { Row, Rules, Samples, Verdict }
 import ./folded { Folded }
 import ./game { Game }
 import ./harm
+import ./sections { Span }
 
 type Steps = Int where 0 <= it <= 150
 
 // A section as the program reported it, with its own ticks listed one by one.
-data Seen { number: Int, path: Text, is_complete: Bool, own: List<Int> }
+data Seen {
+  number: Int,
+  path: Text,
+  is_complete: Bool,
+  own: List<Int>,
+  possible_paths: List<Text>,  // its own, and those that are hidden in it
+  possible_spans: List<Span>,
+}
 
 data Outcome { seen: List<Seen>, folded: Text, comparison: comparison.Comparison }
 
@@ -32,6 +40,9 @@ fn read_game(played: Game, rules: Rules = Rules { deadline: 10 }) -> Outcome {
     path: replay.paths.text(section.path),
     is_complete: section.is_complete,
     own: section.own.flat_map(span => List.filled_by(span.to - span.from, i => span.from + i)),
+    possible_paths: [replay.paths.text(section.path)]
+      + (section.hidden else []).map(hidden => replay.paths.text(hidden.path)),
+    possible_spans: section.own + section.unseen,
   })
 
   Outcome {
@@ -81,16 +92,18 @@ test "whatever is lost, a section is either exact or marked" (seed: u32) {
 
 data PlainFrame { from: Int, to: Int, verdict: Verdict }
 
-fn ticks_in(frame: PlainFrame, section: Seen) -> Int {
-  section.own.count(tick => frame.from <= tick < frame.to)
+fn may_have_run(frame: PlainFrame, section: Seen) -> Bool {
+  section.possible_spans.any(span => max(span.from, frame.from) < min(span.to, frame.to))
 }
 
 fn plain_frames(played: Game, seen: [Seen], rules: Rules) -> List<PlainFrame> {
   starts = played.lines.filter(line => line.is_frame and not line.is_lost)
   List.filled_by(starts.size - 1, i => {
     var frame = PlainFrame { from: starts[i].tick, to: starts[i + 1].tick, verdict: :ordinary }
-    has_unknown =
-      seen.any(section => section.path.starts_with("[") and ticks_in(frame, section) > 0)
+    has_unknown = seen.any(
+      section => may_have_run(frame, section)
+        and section.possible_paths.any(path => path.starts_with("["))
+    )
     if frame.to - frame.from > rules.deadline { frame.verdict = :slow }
     if has_unknown and not rules.keep_unknown { frame.verdict = :has_unknown }
     if played.has_lost_any(starts[i].number, starts[i + 1].number) { frame.verdict = :has_loss }
@@ -98,12 +111,13 @@ fn plain_frames(played: Game, seen: [Seen], rules: Rules) -> List<PlainFrame> {
   })
 }
 
-fn plain_mean(frames: [PlainFrame], kind: Verdict, sections: [Seen]) -> Int? {
+// The ticks are the game's. Which cut sections may have run is the program's word, and
+// comparison.tests checks that against the game.
+fn plain_mean(frames: [PlainFrame], kind: Verdict, own_ticks: [Int], cut: [Seen]) -> Int? {
   counted = frames.filter(
-    frame => frame.verdict == kind
-      and sections.all(section => section.is_complete or ticks_in(frame, section) == 0)
+    frame => frame.verdict == kind and not cut.any(section => may_have_run(frame, section))
   )
-  ticks = counted.sum(frame => sections.sum(section => ticks_in(frame, section)))
+  ticks = counted.sum(frame => own_ticks.count(tick => frame.from <= tick < frame.to))
   (F64(ticks * 10) / F64(counted.size)).round().to_int()
 }
 
@@ -112,11 +126,17 @@ test "the comparison matches a plain one" (seed: u32, keep_unknown: Bool) {
   rules = Rules { deadline: 10, keep_unknown }
   outcome = read_game(played, rules)
   frames = plain_frames(played, outcome.seen, rules)
-  var rows = List<Row>()
-  for path in Set.of(outcome.seen.map(section => section.path)).keys().sorted() {
-    sections = outcome.seen.filter(section => section.path == path)
-    slow = plain_mean(frames, :slow, sections) else continue
-    ordinary = plain_mean(frames, :ordinary, sections) else continue
+  var by_path = Map<Text, List<Int>>(), rows = List<Row>()
+  for number in played.sections.keys().filter(number => played.is_complete(number)) {
+    by_path.get_or_insert(played.path(number), []).append(played.own_ticks(number))
+  }
+
+  for path in by_path.keys().sorted() {
+    cut = outcome.seen.filter(
+      section => not section.is_complete and section.possible_paths.has(path)
+    )
+    slow = plain_mean(frames, :slow, by_path[path], cut) else continue
+    ordinary = plain_mean(frames, :ordinary, by_path[path], cut) else continue
     if slow > ordinary { rows.push(Row { path, slow, ordinary }) }
   }
 
