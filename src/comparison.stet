@@ -32,32 +32,99 @@ pub fn Samples.add(edit self, section: Section, frames: Frames) {
   // An incomplete section adds to no total.
   claim if not section.is_complete { identical(@complete, old @complete) }
 
-  if section.is_complete {
-    for span in section.own { @count(section.path, section.has_known_path, span, frames) }
-    return
+  // A complete one adds its own ticks to its path, each in its frame, and changes no other total.
+  claim every cell: Cell {
+    @ticks(cell) - (old self).ticks(cell)
+      == if section.is_complete and cell.path == section.path {
+        section.own.sum(span => frames.ticks_in(cell.frame, span))
+      } else {
+        0
+      }
   }
 
-  // A job is charged the ticks of whatever is hidden in it, so those paths may have run too.
-  for span in section.possible_spans() {
-    @leave_out(section.path, section.has_known_path, span, frames)
-    for hidden in section.hidden else [] {
-      @leave_out(hidden.path, hidden.has_known_path, span, frames)
+  // A frame stops counting for a path just if an incomplete section with it may have run there.
+  claim every cell: Cell {
+    @incomplete.has(cell)
+      == ((old @incomplete).has(cell)
+        or (not section.is_complete
+          and stands_for(section, cell.path)
+          and may_have_run(section, cell.frame, frames)))
+  }
+
+  claim every frame: Int {
+    @frames_with_unknown.has(frame)
+      == ((old @frames_with_unknown).has(frame)
+        or (stands_for_unknown(section) and may_have_run(section, frame, frames)))
+  }
+
+  if section.is_complete {
+    for span in section.own { @count(section.path, span, frames) }
+  }
+
+  is_known =
+    section.has_known_path and (section.hidden else []).all(hidden => hidden.has_known_path)
+  if section.is_complete and is_known { return }
+  touched = frames.touched_by(section.possible_spans())
+  if not is_known { @frames_with_unknown.add_all(touched) }
+  if not section.is_complete {
+    for frame in touched {
+      invariant every cell: Cell {
+        @incomplete.has(cell)
+          == ((old @incomplete).has(cell)
+            or (stands_for(section, cell.path)
+              and touched.has(cell.frame)
+              and not _rest.has(cell.frame)))
+      }
+
+      @leave_out(section, frame)
     }
   }
 }
 
-fn Samples.count(edit self, path: PathId, is_known: Bool, span: Span, frames: Frames) {
-  for share in frames.split(span) {
+spec fn Samples.ticks(self, cell: Cell) -> Int { @complete.get(cell) else 0 }
+
+spec fn may_have_run(section: Section, frame: Int, frames: Frames) -> Bool {
+  (section.unseen + section.own).any(span => frames.ticks_in(frame, span) > 0)
+}
+
+// A job is charged the ticks of whatever is hidden in it.
+spec fn stands_for(section: Section, path: PathId) -> Bool {
+  section.path == path or (section.hidden else []).any(hidden => hidden.path == path)
+}
+
+spec fn stands_for_unknown(section: Section) -> Bool {
+  not section.has_known_path or (section.hidden else []).any(hidden => not hidden.has_known_path)
+}
+
+fn Samples.count(edit self, path: PathId, span: Span, frames: Frames) {
+  claim every cell: Cell {
+    @ticks(cell) - (old self).ticks(cell)
+      == if cell.path == path { frames.ticks_in(cell.frame, span) } else { 0 }
+  }
+
+  shares = frames.split(span)
+  for at, share in shares {
+    invariant every cell: Cell {
+      @ticks(cell) - (old self).ticks(cell)
+        == if cell.path == path {
+          shares[..at].count(done => done.frame == cell.frame) * frames.ticks_in(cell.frame, span)
+        } else {
+          0
+        }
+    }
+
     @complete.get_or_insert(Cell { frame: share.frame, path }, 0) += share.ticks
-    if not is_known { @frames_with_unknown.add(share.frame) }
   }
 }
 
-fn Samples.leave_out(edit self, path: PathId, is_known: Bool, span: Span, frames: Frames) {
-  for share in frames.split(span) {
-    @incomplete.add(Cell { frame: share.frame, path })
-    if not is_known { @frames_with_unknown.add(share.frame) }
+fn Samples.leave_out(edit self, section: Section, frame: Int) {
+  claim every cell: Cell {
+    @incomplete.has(cell)
+      == ((old @incomplete).has(cell) or (cell.frame == frame and stands_for(section, cell.path)))
   }
+
+  @incomplete.add(Cell { frame, path: section.path })
+  for hidden in section.hidden else [] { @incomplete.add(Cell { frame, path: hidden.path }) }
 }
 
 pub fn Samples.compare(self, frames: Frames, paths: CallPaths, rules: Rules) -> Comparison {

@@ -16,19 +16,40 @@ pub fn Frames.new() -> Frames { Frames {} }
 
 pub fn Frames.start(edit self, now: Tick) {
   require if @all.last() is some(latest) { latest.start <= now }
+  claim @all == old @all + [Frame { start: now, has_loss: false }]
+
+  // So a section can be split as soon as it closes, without waiting for the later frames.
+  claim every span: Span {
+    every frame: Int {
+      span.to > now or @ticks_in(frame, span) == (old self).ticks_in(frame, span)
+    }
+  }
 
   @all.push(Frame { start: now })
 }
 
 pub fn Frames.mark_loss(edit self) {
+  claim @is_after_loss(old self)
+
   if not @all.is_empty() { @all[@all.size - 1].has_loss = true }
+}
+
+// The latest frame is marked, and nothing else has changed.
+pub spec fn Frames.is_after_loss(self, earlier: Frames) -> Bool {
+  @all.size == earlier.all.size and every i, frame in earlier.all {
+    @all[i].start == frame.start and @all[i].has_loss == (frame.has_loss or i == @all.size - 1)
+  }
 }
 
 // Ticks before the first frame belong to none.
 pub fn Frames.split(self, span: Span) -> List<Share> {
   // A frame gets just the ticks that fall in it, and no tick is dropped or counted twice.
   claim every share in result {
-    0 <= share.frame < @all.size and share.ticks == @overlap(share.frame, span)
+    0 <= share.frame < @all.size and share.ticks > 0 and share.ticks == @ticks_in(share.frame, span)
+  }
+
+  claim every frame: Int {
+    result.count(share => share.frame == frame) == Int(@ticks_in(frame, span) > 0)
   }
 
   claim if @all.first() is some(first) {
@@ -38,6 +59,11 @@ pub fn Frames.split(self, span: Span) -> List<Share> {
   var shares = List<Share>(), end = span.to
   var frame = @all.partition_point(each => each.start < span.to)
   while frame > 0 and end > span.from {
+    invariant every other: Int {
+      shares.count(share => share.frame == other)
+        == Int(other >= frame and @ticks_in(other, span) > 0)
+    }
+
     frame -= 1
     start = max(@all[frame].start, span.from)
     if start < end { shares.push(Share { frame, ticks: end - start }) }
@@ -47,9 +73,36 @@ pub fn Frames.split(self, span: Span) -> List<Share> {
   shares
 }
 
-spec fn Frames.overlap(self, frame: Int, span: Span) -> Int {
-  require 0 <= frame < @all.size
+// The frames in which any of these ticks fall.
+pub fn Frames.touched_by(self, spans: [Span]) -> Set<Int> {
+  claim every frame: Int {
+    result.has(frame) == spans.any(span => @ticks_in(frame, span) > 0)
+  }
 
+  var touched = Set<Int>()
+  for at, span in spans {
+    invariant every frame: Int {
+      touched.has(frame) == spans[..at].any(done => @ticks_in(frame, done) > 0)
+    }
+
+    shares = @split(span)
+    spec earlier = touched
+    for i, share in shares {
+      invariant every frame: Int {
+        touched.has(frame)
+          == (earlier.has(frame) or shares[..i].count(done => done.frame == frame) > 0)
+      }
+
+      touched.add(share.frame)
+    }
+  }
+
+  touched
+}
+
+// How many of the span's ticks fall in the frame.
+pub spec fn Frames.ticks_in(self, frame: Int, span: Span) -> Int {
+  if not 0 <= frame < @all.size { return 0 }
   end = if frame + 1 < @all.size { min(@all[frame + 1].start, span.to) } else { span.to }
-  end - max(@all[frame].start, span.from)
+  max(end - max(@all[frame].start, span.from), 0)
 }
