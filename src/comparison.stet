@@ -1,4 +1,6 @@
 // Contrasts each path's own ticks in slow frames with its own ticks in ordinary ones.
+part proofs/comparison
+
 import ./call_paths { CallPaths, PathId }
 import ./frames { Frames }
 import ./sections { Section, Span }
@@ -128,15 +130,96 @@ fn Samples.leave_out(edit self, section: Section, frame: Int) {
 }
 
 pub fn Samples.compare(self, frames: Frames, paths: CallPaths, rules: Rules) -> Comparison {
+  claim result.verdicts.size == frames.all.size
+  claim every frame, verdict in result.verdicts { @is_verdict(verdict, frames, frame, rules) }
+
+  // The ranking has just the paths whose mean grew, with the largest growth first.
+  claim every row in result.ranking {
+    row.slow > row.ordinary and any path: PathId {
+      @is_row(row, path, result.verdicts) and row.path == paths.text(path)
+    }
+  }
+
+  claim every path: PathId {
+    if @has_grown(path, result.verdicts) {
+      any row in result.ranking {
+        @is_row(row, path, result.verdicts) and row.path == paths.text(path)
+      }
+    }
+  }
+
+  claim is_ranked(result.ranking)
+
   verdicts = List.filled_by(frames.all.size, frame => @verdict(frames, frame, rules))
   ordinary_means = @means(verdicts, :ordinary)
+  slow_means = @means(verdicts, :slow)
   var rows = List<Row>()
-  for path, slow in @means(verdicts, :slow) {
+  for path, slow in slow_means {
+    invariant every done, mean in slow_means {
+      if not _rest.has(done) and ordinary_means.get(done) is some(ordinary) {
+        any row in rows {
+          row.slow == mean and row.ordinary == ordinary and row.path == paths.text(done)
+        }
+      }
+    }
+
+    invariant every row in rows {
+      any done: PathId {
+        @is_row(row, done, verdicts) and row.path == paths.text(done)
+      }
+    }
+
     ordinary = ordinary_means.get(path) else continue
     rows.push(Row { path: paths.text(path), slow, ordinary })
   }
 
+  prove every path: PathId {
+    if @has_grown(path, verdicts) { slow_means.has(path) and ordinary_means.has(path) }
+  } by {
+    no_ticks_without_a_run(self, path, verdicts, :slow)
+    no_ticks_without_a_run(self, path, verdicts, :ordinary)
+  }
+
   Comparison { verdicts, ranking: rank(rows) }
+}
+
+spec fn Samples.is_verdict(
+  self,
+  verdict: Verdict,
+  frames: Frames,
+  frame: Int,
+  rules: Rules,
+) -> Bool {
+  if not 0 <= frame < frames.all.size - 1 { return verdict == :unfinished }
+  has_loss = frames.all[frame].has_loss
+  is_compared = not has_loss and (rules.keep_unknown or not @frames_with_unknown.has(frame))
+  length = frames.all[frame + 1].start - frames.all[frame].start
+  match verdict {
+    :slow => is_compared and length > rules.deadline
+    :ordinary => is_compared and length <= rules.deadline
+    :has_loss => has_loss
+    :has_unknown => not has_loss and not is_compared
+    :unfinished => false
+  }
+}
+
+spec fn Samples.is_row(self, row: Row, path: PathId, verdicts: [Verdict]) -> Bool {
+  @frame_count(path, verdicts, :slow) > 0
+    and @frame_count(path, verdicts, :ordinary) > 0
+    and row.slow == @mean(path, verdicts, :slow)
+    and row.ordinary == @mean(path, verdicts, :ordinary)
+}
+
+spec fn Samples.has_grown(self, path: PathId, verdicts: [Verdict]) -> Bool {
+  @frame_count(path, verdicts, :slow) > 0
+    and @frame_count(path, verdicts, :ordinary) > 0
+    and @mean(path, verdicts, :slow) > @mean(path, verdicts, :ordinary)
+}
+
+spec fn is_ranked(rows: [Row]) -> Bool {
+  every i in 1..rows.size {
+    rows[i - 1].slow - rows[i - 1].ordinary >= rows[i].slow - rows[i].ordinary
+  }
 }
 
 // Ticks under an unknown path are missing from their true one, which would then seem to have
@@ -144,6 +227,7 @@ pub fn Samples.compare(self, frames: Frames, paths: CallPaths, rules: Rules) -> 
 fn Samples.verdict(self, frames: Frames, frame: Int, rules: Rules) -> Verdict {
   require 0 <= frame < frames.all.size
   claim if frames.all[frame].has_loss { result is not (:slow | :ordinary) }
+  claim @is_verdict(result, frames, frame, rules)
 
   next = frames.all.get(frame + 1) else return :unfinished
   if frames.all[frame].has_loss { return :has_loss }
@@ -154,32 +238,116 @@ fn Samples.verdict(self, frames: Frames, frame: Int, rules: Rules) -> Verdict {
 data Total { ticks: i128 = 0, frames: Int }
 
 // A frame in which a path didn't run counts as 0. One in which it may have run incomplete doesn't
-// count, and a path that has no frames left has no mean.
-fn Samples.means(self, verdicts: [Verdict], kind: Verdict) -> Map<PathId, i128> {
-  no_ticks = Total { frames: verdicts.count(verdict => verdict == kind) }
-  var totals = Map<PathId, Total>()
-  for cell, ticks in @complete {
-    edit total = totals.get_or_insert(cell.path, no_ticks)
-    if verdicts[cell.frame] == kind and not @incomplete.has(cell) { total.ticks += ticks }
+// count.
+spec fn Samples.counts(self, cell: Cell, verdicts: [Verdict], kind: Verdict) -> Bool {
+  verdicts.get(cell.frame) == kind and not @incomplete.has(cell)
+}
+
+spec fn cells_of(path: PathId, frames: Int) -> [Cell] {
+  claim every cell in result { cell.path == path }
+  claim every cell: Cell {
+    result.count(each => each == cell) == Int(cell.path == path and 0 <= cell.frame < frames)
   }
 
-  for cell in @incomplete {
-    if verdicts[cell.frame] == kind and edit totals.get(cell.path) is some(total) {
-      total.frames -= 1
-    }
+  if frames <= 0 { return [] }
+  cells_of(path, frames - 1)
+    + if frames - 1 <= Int.max_value() { [Cell { frame: frames - 1, path }] } else { [] }
+}
+
+spec fn Samples.frame_count(self, path: PathId, verdicts: [Verdict], kind: Verdict) -> Int {
+  cells_of(path, verdicts.size).count(cell => @counts(cell, verdicts, kind))
+}
+
+spec fn Samples.tick_count(self, path: PathId, verdicts: [Verdict], kind: Verdict) -> Int {
+  cells_of(path, verdicts.size)
+    .sum(cell => if @counts(cell, verdicts, kind) { @ticks(cell) } else { 0 })
+}
+
+spec fn Samples.mean(self, path: PathId, verdicts: [Verdict], kind: Verdict) -> Int {
+  nearest_tenth(@tick_count(path, verdicts, kind), @frame_count(path, verdicts, kind))
+}
+
+spec fn nearest_tenth(ticks: Int, frames: Int) -> Int {
+  claim if frames > 0 and ticks >= 0 { -frames < 2 * (result * frames - ticks * 10) <= frames }
+  claim if ticks == 0 { result == 0 }
+
+  if frames > 0 { (ticks * 20 + frames) / (frames * 2) } else { 0 }
+}
+
+// A path that has no frames left has no mean.
+fn Samples.means(self, verdicts: [Verdict], kind: Verdict) -> Map<PathId, i128> {
+  claim every path: PathId {
+    result.has(path) == (@has_run(path) and @frame_count(path, verdicts, kind) > 0)
   }
+
+  claim every path, mean in result { mean == @mean(path, verdicts, kind) }
 
   var means = Map<PathId, i128>()
-  for path, total in totals {
+  for path, total in @totals(verdicts, kind) {
     if total.frames > 0 { means[path] = mean_in_tenths(total.ticks, total.frames) }
   }
 
   means
 }
 
+spec fn Samples.has_run(self, path: PathId) -> Bool {
+  any cell, _ in @complete { cell.path == path }
+}
+
+fn Samples.totals(self, verdicts: [Verdict], kind: Verdict) -> Map<PathId, Total> {
+  claim every path: PathId { result.has(path) == @has_run(path) }
+  claim every path, total in result { total.ticks == @tick_count(path, verdicts, kind) }
+  claim every path, total in result { total.frames == @frame_count(path, verdicts, kind) }
+
+  no_ticks = Total { frames: verdicts.count(verdict => verdict == kind) }
+  var totals = Map<PathId, Total>()
+  spec var added: [Cell] = []
+  for cell, ticks in @complete {
+    invariant every each: Cell {
+      added.has(each) == (@complete.has(each) and not _rest.has(each))
+    }
+
+    invariant every path: PathId { totals.has(path) == added.any(each => each.path == path) }
+    invariant every _, total in totals { total.frames == no_ticks.frames }
+    invariant every path: PathId {
+      (totals.get(path)?.ticks else 0) == @ticks_among(added, path, verdicts, kind)
+    }
+
+    edit total = totals.get_or_insert(cell.path, no_ticks)
+    if verdicts[cell.frame] == kind and not @incomplete.has(cell) { total.ticks += ticks }
+    proof adds_ticks(self, added, cell, verdicts, kind)
+    spec added += [cell]
+  }
+
+  proof has_all_ticks(self, added, verdicts, kind)
+  proof starts_with_all_frames(verdicts, kind)
+  spec var dropped: [Cell] = []
+  for cell in @incomplete {
+    invariant every each: Cell {
+      dropped.has(each) == (@incomplete.has(each) and not _rest.has(each))
+    }
+
+    invariant every path, total in totals { total.ticks == @tick_count(path, verdicts, kind) }
+    invariant every path, total in totals {
+      total.frames == frames_besides(dropped, path, verdicts, kind)
+    }
+
+    if verdicts[cell.frame] == kind and edit totals.get(cell.path) is some(total) {
+      total.frames -= 1
+    }
+
+    proof drops_a_frame(dropped, cell, verdicts, kind)
+    spec dropped += [cell]
+  }
+
+  proof has_dropped_all(self, dropped, verdicts, kind)
+  totals
+}
+
 // Rounds a half up.
 fn mean_in_tenths(ticks: i128, frames: Int) -> i128 {
   require frames > 0
+  claim result == nearest_tenth(ticks, frames)
 
   (ticks * 20 + frames) / (i128(frames) * 2)
 }
@@ -187,9 +355,8 @@ fn mean_in_tenths(ticks: i128, frames: Int) -> i128 {
 fn rank(rows: [Row]) -> List<Row> {
   claim is_permutation(result, rows.filter(row => row.slow > row.ordinary))
   claim every row in result { row.slow > row.ordinary }
-  claim every i in 1..result.size {
-    result[i - 1].slow - result[i - 1].ordinary >= result[i].slow - result[i].ordinary
-  }
+  claim every row in rows { row.slow <= row.ordinary or result.has(row) }
+  claim is_ranked(result)
 
   var ranking = rows.filter(row => row.slow > row.ordinary)
   ranking.sort_by(row => (-row.growth(), row.path[..]))
