@@ -1,29 +1,61 @@
 // Adds up sections by call path, in the format that flame graph tools read.
 import ./call_paths { CallPaths, PathId }
 import ./records { incomplete_mark }
-import ./sections { Section }
+import ./sections { Section, length }
 
 data Line { path: PathId, is_complete: Bool }
 
-pub type Folded { ticks: Map<Line, i128> = Map() }
+pub type Folded { ticks: Map<Line, i128> = Map(), added: ProofOnly<List<Section>> = proof_only([]) }
+  // Every section has a line, and its own ticks are counted there once, and nowhere else.
+  claim every line: Line {
+    @ticks.has(line) == @added.any(section => line.holds(section))
+  }
+  claim every line: Line {
+    (@ticks.get(line) else 0)
+      == @added.sum(section => if line.holds(section) { length(section.own) } else { 0 })
+  }
 
-pub fn Folded.new() -> Folded { Folded {} }
+spec fn Line.holds(self, section: Section) -> Bool {
+  section.path == @path and section.is_complete == @is_complete
+}
+
+pub fn Folded.new() -> Folded {
+  claim result.added.is_empty()
+
+  Folded {}
+}
 
 pub fn Folded.add(edit self, section: Section) {
+  claim @added == old @added + [section]
+
   line = Line { path: section.path, is_complete: section.is_complete }
   @ticks.get_or_insert(line, 0) += section.own_ticks()
+  @added = proof_only(@added + [section])
+}
+
+pub fn Folded.text(self, paths: CallPaths) -> Text {
+  var text = ""
+  for (label, ticks) in @labeled(paths) { text.add("{label} {ticks}\n") }
+  text
+}
+
+fn Folded.labeled(self, paths: CallPaths) -> List<(Text, i128)> {
+  // Each total is listed once.
+  claim is_permutation(
+    result,
+    @ticks.entry_list().map(entry => (entry.key.label(paths), entry.value)),
+  )
+
+  var lines = @ticks.map((line, ticks) => (line.label(paths), ticks))
+  lines.sort()
+  lines
 }
 
 // The mark is written as a child of its section, so that the lines under a path still add up to
 // all the time that was seen in it.
-pub fn Folded.text(self, paths: CallPaths) -> Text {
-  var lines = @ticks.map((line, ticks) => {
-    path = paths.text(line.path)
-    (if line.is_complete { path } else { "{path};{incomplete_mark}" }, ticks)
-  })
+fn Line.label(self, paths: CallPaths) -> Text {
+  claim result == paths.text(@path) + if @is_complete { "" } else { ";[incomplete]" }
 
-  lines.sort()
-  var text = ""
-  for (path, ticks) in lines { text.add("{path} {ticks}\n") }
-  text
+  path = paths.text(@path)
+  if @is_complete { path } else { "{path};{incomplete_mark}" }
 }

@@ -4,6 +4,8 @@ import ./records { Number, Tick }
 // The ticks from `from` up to, but not including, `to`.
 pub data Span { from: Tick, to: Tick } where from < to
 
+pub spec fn length(spans: [Span]) -> Int { spans.sum(span => span.to - span.from) }
+
 pub fn spans_between(from: Tick, to: Tick) -> List<Span> {
   if from < to { [Span { from, to }] } else { [] }
 }
@@ -34,7 +36,11 @@ pub data Section {
 }
 
 // Totals are i128s because those of several threads can add up to more than an Int holds.
-pub fn Section.own_ticks(self) -> i128 { @own.sum(span => i128(span.to - span.from)) }
+pub fn Section.own_ticks(self) -> i128 {
+  claim result == length(@own)
+
+  @own.sum(span => i128(span.to - span.from))
+}
 
 // When it, or a section that's hidden in it, may have been the innermost.
 pub fn Section.possible_spans(self) -> List<Span> { @unseen + @own }
