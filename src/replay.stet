@@ -38,6 +38,34 @@ pub fn Replay.apply(edit self, record: Record, edit closed: List<Section>) {
     }
   }
 
+  // A line that fits what's open is accepted. It charges its thread, and only then changes it.
+  claim if (old self).fits(record) {
+    succeeds
+      and (old closed).is_prefix_of(closed)
+      and @is_after(record, old self, closed[old closed.size..])
+  }
+
+  // The thread's next charge starts from this line, and other threads are left alone.
+  claim if succeeds and record.event is not :frame {
+    @thread(record.thread).charged_until == record.tick
+  }
+
+  claim if record.number == old @last_number + 1 {
+    every name: Text {
+      name == record.thread or @thread(name) == (old self).thread(name)
+    }
+  }
+
+  claim if succeeds { @last_number == record.number and @now == record.tick }
+
+  // Even after a loss, a job that resumes gets none of the ticks before its resume.
+  claim if succeeds and record.event is :resume(job) {
+    (record.number == old @last_number + 1 and (old @paused).has(job))
+      or (@thread(record.thread).open.last() is some(found)
+        and found.number == job
+        and found.own.is_empty())
+  }
+
   if record.number <= @last_number { fail Contradiction.number_not_rising }
   if record.tick < @now { fail Contradiction.tick_went_back }
   if record.number - 1 > @last_number { @cross_gap(record, edit closed) }
@@ -82,6 +110,47 @@ pub fn Replay.apply(edit self, record: Record, edit closed: List<Section>) {
   }
 }
 
+spec fn Replay.thread(self, name: Str) -> Thread { @threads.get(name) else Thread(@unbroken_since) }
+
+// Whether the record comes next, and names nothing that has to be recovered from a loss.
+spec fn Replay.fits(self, record: Record) -> Bool {
+  thread = @thread(record.thread)
+  record.number == @last_number + 1 and record.tick >= @now and match record.event {
+    :begin(some(number), _) | :end(number) => thread.open.last() is some(innermost)
+      and innermost.number == number
+      and innermost.hidden is none
+    :pause(job) => thread.is_running(job)
+    :resume(job) => @paused.has(job)
+    :begin(none, _) | :frame => true
+  }
+}
+
+// What such a record does to its thread. Whatever was open there has been charged up to the
+// record's tick, and what the record puts there has not.
+spec fn Replay.is_after(self, record: Record, earlier: Replay, closed: [Section]) -> Bool {
+  was = earlier.thread(record.thread)
+  open = @thread(record.thread).open
+  depth = was.open.size
+  closed.size == Int(record.event is :end(_)) and match record.event {
+    :begin(caller, _) => open.size == depth + 1
+      and was.is_charged_as(open[..depth], record.tick)
+      and open[depth].number == record.number
+      and open[depth].own.is_empty()
+      and open[depth].is_complete
+      and open[depth].hidden is none
+      and open[depth].job == if caller is none { record.number } else { was.open.last()?.job }
+    :end(_) => was.is_charged_as(open + closed, record.tick)
+    :pause(job) =>
+      @paused.get(job) is some(sections) and was.is_charged_as(open + sections, record.tick)
+    :resume(job) => open.size >= depth
+      and was.is_charged_as(open[..depth], record.tick)
+      and earlier.paused.get(job) is some(sections)
+      and open[depth..] == sections
+      and not @paused.has(job)
+    :frame => @thread(record.thread) == was
+  }
+}
+
 // After a gap, nothing is known to be open until a line names it. It has then been running since
 // the thread's last line or the gap, so it has to be put back before those ticks are charged.
 // If it can't be put back, the caller finds that the line doesn't fit the thread.
@@ -102,7 +171,8 @@ fn recover_named(
       thread.put_on_top(job, unbroken_since)
       _ = thread.uncover(number)
     }
-    :pause(job) => if losses.recover(job, thread.charged_until, edit paths) is some(section) {
+    :pause(job) => if not thread.is_running(job) {
+      section = losses.recover(job, thread.charged_until, edit paths) else return
       thread.put_beneath(section)
     }
     :begin(none, _) | :resume(_) | :frame => {}

@@ -23,12 +23,30 @@ pub fn Thread.run_until(edit self, now: Tick) {
   }
 
   claim every i in 0..@open.size - 1 { @open[i] == (old @open)[i] }
+  claim (old self).is_charged_as(@open, now)
 
   if now > @charged_until and not @open.is_empty() {
     @open[@open.size - 1].own.push(Span { from: @charged_until, to: now })
   }
 
   @charged_until = now
+}
+
+// Whether `sections` are the open ones, once the innermost has got the ticks up to `now`.
+pub spec fn Thread.is_charged_as(self, sections: [Section], now: Tick) -> Bool {
+  sections.size == @open.size and every i, section in sections {
+    section == Section { ..@open[i], own: section.own } and section.own == @own_at(i, now)
+  }
+}
+
+// The own ticks of the section at this depth, with those that it hasn't been charged yet.
+pub spec fn Thread.own_at(self, depth: Int, now: Tick) -> [Span] {
+  section = @open.get(depth) else return []
+  if depth == @open.size - 1 and @charged_until < now {
+    section.own + [Span { from: @charged_until, to: now }]
+  } else {
+    section.own
+  }
 }
 
 // Returns the innermost section if it has this number.
@@ -102,9 +120,17 @@ pub fn Thread.pause(edit self, job: Number) -> List<Section>? {
     @open == old @open
   }
 
-  start = try @open.find_last_where(section => section.number == job)
-  is_running = @open[start..].all(section => section.job == job)
-  if is_running { @open.split_off(start) } else { none }
+  claim (result is not none) == (old self).is_running(job)
+
+  if not @is_running(job) { return none }
+  @open.split_off(@start_of(job))
+}
+
+pub fn Thread.is_running(self, job: Number) -> Bool { @open.get(@start_of(job))?.number == job }
+
+// Where the job's sections start, if they're the innermost ones.
+fn Thread.start_of(self, job: Number) -> Int {
+  (@open.find_last_where(section => section.job != job) else -1) + 1
 }
 
 pub fn Thread.resume(edit self, take sections: List<Section>) { @open.append(sections) }
