@@ -3,7 +3,7 @@ import ./call_paths { CallPaths }
 import ./frames { Frames }
 import ./losses { Losses }
 import ./records { Event, Number, Record, Tick }
-import ./sections { Section }
+import ./sections { Contents, Section, contents_of }
 import ./threads { Thread }
 
 // The ways in which a record can contradict the ones before it.
@@ -64,6 +64,30 @@ pub fn Replay.apply(edit self, record: Record, edit closed: List<Section>) {
       or (@thread(record.thread).open.last() is some(found)
         and found.number == job
         and found.own.is_empty())
+  }
+
+  // A jump in the numbers cuts all that was open, and charges it only up to the line before.
+  claim if succeeds and record.number > old @last_number + 1 {
+    (old closed).is_prefix_of(closed)
+      and old closed.size + Int(record.event is :end(_)) <= closed.size
+      and contents_of(closed[old closed.size..closed.size - Int(record.event is :end(_))])
+        == (old self).open_contents()
+      and every section in closed[old closed.size..] { not section.is_complete }
+  }
+
+  // Just a frame line starts a frame, and just a jump marks one: the frame that it falls in.
+  claim if succeeds {
+    @frames.all.size == old @frames.all.size + Int(record.event is :frame)
+      and every i, frame in @frames.all {
+        if (old @frames).all.get(i) is some(was) {
+          frame.start == was.start
+            and frame.has_loss
+              == (was.has_loss
+                or (i == old @frames.all.size - 1 and record.number > old @last_number + 1))
+        } else {
+          frame.start == record.tick and not frame.has_loss
+        }
+      }
   }
 
   if record.number <= @last_number { fail Contradiction.number_not_rising }
@@ -182,13 +206,18 @@ fn recover_named(
 // The lines before `next` were lost. They could have come from any thread and run any paused job,
 // so they cut every open section, and the ticks that they cover are charged to none.
 fn Replay.cross_gap(edit self, next: Record, edit closed: List<Section>) {
+  claim @threads.is_empty() and @paused.is_empty() and @unbroken_since == next.tick
+  claim @frames.is_after_loss(old @frames)
+  claim (old closed).is_prefix_of(closed)
+    and contents_of(closed[old closed.size..]) == (old self).open_contents()
+  claim every i in old closed.size..closed.size { not closed[i].is_complete }
+
   @losses.add_gap(@last_number + 1, next.number - 1, next.tick)
   @frames.mark_loss()
   @unbroken_since = next.tick
-  for section in take @cut_open_sections() {
-    @losses.add_cut(section, next.tick)
-    closed.push(section)
-  }
+  cut = @cut_open_sections()
+  for section in cut { @losses.add_cut(section, next.tick) }
+  closed.append(cut)
 }
 
 // Closes all that's open, as incomplete. Call it at the end of the trace too.
@@ -196,15 +225,22 @@ pub fn Replay.cut_open_sections(edit self) -> List<Section> {
   claim @threads.is_empty() and @paused.is_empty()
   claim every section in result { not section.is_complete }
 
-  var open = List<Section>()
-  for _, edit thread in @threads {
-    thread.run_until(@now)
-    open.append(thread.end_all())
-  }
+  // Each open section is returned once, with its ticks up to the latest line.
+  claim contents_of(result) == (old self).open_contents()
 
+  var open = List<Section>()
+  for _, edit thread in @threads { open.append(thread.end_all(@now)) }
   for _, sections in @paused { open.extend(sections) }
   @threads = Map()
   @paused = Map()
+  prove contents_of(open) == (old self).open_contents()
+  spec unmarked = open
   for edit section in open { section.is_complete = false }
+  prove contents_of(open) == contents_of(unmarked)
   open
+}
+
+spec fn Replay.open_contents(self) -> [Contents] {
+  @threads.entry_list().flat_map(entry => entry.value.contents_at(@now))
+    + @paused.entry_list().flat_map(entry => contents_of(entry.value))
 }

@@ -48,3 +48,14 @@ pub fn Section.possible_spans(self) -> List<Span> { @unseen + @own }
 pub fn Hidden.reopened_in(self, job: Number) -> Section {
   Section { number: @number, job, path: @path, is_complete: false, has_known_path: @has_known_path }
 }
+
+// All that a cut leaves unchanged in a section. `rest` is without its ticks and its mark.
+pub spec data Contents { own: [Span], rest: Section }
+
+pub spec fn Section.contents(self) -> Contents {
+  Contents { own: @own, rest: Section { ..self, own: [], is_complete: false } }
+}
+
+pub spec fn contents_of(sections: [Section]) -> [Contents] {
+  sections.map(section => section.contents())
+}

@@ -2,7 +2,7 @@
 // been taken off its thread can't be. A job that begins or resumes goes on top of what was open,
 // which then waits for it to pause or end.
 import ./records { Number, Tick }
-import ./sections { Section, Span, spans_between }
+import ./sections { Contents, Section, Span, contents_of, spans_between }
 
 pub type Thread {
   pub readonly open: List<Section> = [],  // outermost first
@@ -37,6 +37,12 @@ pub spec fn Thread.is_charged_as(self, sections: [Section], now: Tick) -> Bool {
   sections.size == @open.size and every i, section in sections {
     section == Section { ..@open[i], own: section.own } and section.own == @own_at(i, now)
   }
+}
+
+pub spec fn Thread.contents_at(self, now: Tick) -> [Contents] {
+  innermost = @open.last() else return []
+  contents_of(@open[..@open.size - 1])
+    + [Contents { ..innermost.contents(), own: @own_at(@open.size - 1, now) }]
 }
 
 // The own ticks of the section at this depth, with those that it hasn't been charged yet.
@@ -135,4 +141,9 @@ fn Thread.start_of(self, job: Number) -> Int {
 
 pub fn Thread.resume(edit self, take sections: List<Section>) { @open.append(sections) }
 
-pub fn Thread.end_all(edit self) -> List<Section> { @open.split_off(0) }
+pub fn Thread.end_all(edit self, now: Tick) -> List<Section> {
+  claim contents_of(result) == (old self).contents_at(now)
+
+  @run_until(now)
+  @open.split_off(0)
+}
