@@ -15,10 +15,30 @@ pub type Losses {
   found_in_gaps: Set<Number> = Set(),
 }
   claim every _, cut in @cut { not cut.job.is_complete and cut.job.own.is_empty() }
+  claim every job, cut in @cut {
+    cut.job.number == job and cut.job.job == job and not @is_unclaimed(job)
+  }
+
+// Whether the line was lost, and no later one has named it as a begin line.
+pub spec fn Losses.is_unclaimed(self, number: Number) -> Bool {
+  not @found_in_gaps.has(number) and any gap in @gaps { gap.first <= number <= gap.last }
+}
+
+// Whether a later line could bring this job back.
+pub spec fn Losses.holds(self, job: Number) -> Bool { @cut.has(job) or @is_unclaimed(job) }
+
+pub spec fn Losses.last_lost(self) -> Int { @gaps.last()?.last else 0 }
 
 pub fn Losses.new() -> Losses { Losses {} }
 
 pub fn Losses.add_gap(edit self, first: Number, last: Number, end_tick: Tick) {
+  proved require every job: Number { job < first or not @holds(job) }
+  claim every job: Number {
+    not @holds(job) or (old self).holds(job) or first <= job <= last
+  }
+
+  claim @last_lost() == last
+
   @gaps.push(Gap { first, last, end_tick })
 }
 
@@ -27,6 +47,9 @@ pub fn Losses.line_count(self) -> Int { @gaps.sum(gap => gap.last - gap.first + 
 // A job is kept in one piece, so that its sections can't turn up in different places. Its
 // sections have to come outermost first.
 pub fn Losses.add_cut(edit self, section: Section, unseen_since: Tick) {
+  proved require not @is_unclaimed(section.job)
+  claim every job: Number { @holds(job) == ((old self).holds(job) or job == section.job) }
+
   Section { number, job, path, has_known_path, .. } = section
   if number == job {
     emptied = Section { ..section, own: [], unseen: [], is_complete: false, hidden: [] }
@@ -51,6 +74,15 @@ pub fn Losses.add_cut(edit self, section: Section, unseen_since: Tick) {
 pub fn Losses.recover(edit self, number: Number, until: Tick, edit paths: CallPaths) -> Section? {
   // It stays marked, and the ticks from before the loss aren't counted again.
   claim if result is some(section) { not section.is_complete and section.own.is_empty() }
+
+  // No job comes back twice.
+  claim if result is some(section) {
+    section.job == section.number and (old self).holds(section.job)
+  }
+
+  claim every job: Number {
+    @holds(job) == ((old self).holds(job) and result?.job != job)
+  }
 
   if @jobs.get(number) is some(job) {
     cut = try @cut.swap_remove(job)

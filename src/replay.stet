@@ -4,7 +4,7 @@ import ./frames { Frames }
 import ./losses { Losses }
 import ./records { Event, Number, Record, Tick }
 import ./sections { Contents, Section, contents_of }
-import ./threads { Thread }
+import ./threads { Thread, is_whole_job }
 
 // The ways in which a record can contradict the ones before it.
 pub table Contradiction | message: Str {
@@ -25,6 +25,33 @@ pub type Replay {
   last_number: Int = 0,
   now: Tick = 0,
   unbroken_since: Tick = 0,  // no line has been lost since this tick
+}
+  // Only a thread charges a section, and no section of a paused job is on a thread.
+  claim every _, thread in @threads {
+    every section in thread.open { not @paused.has(section.job) }
+  }
+  claim every job, sections in @paused { is_whole_job(sections, job) }
+  // No job is on two threads.
+  claim every name, thread in @threads {
+    every other_name, other in @threads {
+      name == other_name or every section in thread.open { not other.holds(section.job) }
+    }
+  }
+  claim every _, thread in @threads {
+    every section in thread.open { may_be_open(section, @losses, @last_number) }
+  }
+  claim every _, sections in @paused {
+    every section in sections { may_be_open(section, @losses, @last_number) }
+  }
+  claim every job: Number { job <= @last_number or not @losses.holds(job) }
+  claim @losses.last_lost() <= @last_number
+
+// An open section is marked if a line has been lost since it began, and its job can't be recovered
+// a second time.
+spec fn may_be_open(section: Section, losses: Losses, last_number: Int) -> Bool {
+  (not section.is_complete or section.number > losses.last_lost())
+    and section.job <= last_number
+    and not losses.holds(section.job)
 }
 
 pub fn Replay.new() -> Replay { Replay {} }
@@ -75,6 +102,20 @@ pub fn Replay.apply(edit self, record: Record, edit closed: List<Section>) {
       and every section in closed[old closed.size..] { not section.is_complete }
   }
 
+  // No line was lost between the begin and the end of a section that isn't marked.
+  claim if succeeds {
+    @losses.last_lost()
+      == if record.number > old @last_number + 1 {
+        record.number - 1
+      } else {
+        (old @losses).last_lost()
+      }
+  }
+
+  claim every i in old closed.size..closed.size {
+    not closed[i].is_complete or closed[i].number > @losses.last_lost()
+  }
+
   // Just a frame line starts a frame, and just a jump marks one: the frame that it falls in.
   claim if succeeds {
     @frames.all.size == old @frames.all.size + Int(record.event is :frame)
@@ -93,6 +134,17 @@ pub fn Replay.apply(edit self, record: Record, edit closed: List<Section>) {
   if record.number <= @last_number { fail Contradiction.number_not_rising }
   if record.tick < @now { fail Contradiction.tick_went_back }
   if record.number - 1 > @last_number { @cross_gap(record, edit closed) }
+  @follow(record, edit closed)
+}
+
+fn Replay.follow(edit self, record: Record, edit closed: List<Section>) {
+  require record.number - 1 == @last_number
+  claim if (old self).fits(record) {
+    succeeds
+      and (old closed).is_prefix_of(closed)
+      and @is_after(record, old self, closed[old closed.size..])
+  }
+
   @last_number = record.number
   @now = record.tick
 
@@ -101,6 +153,8 @@ pub fn Replay.apply(edit self, record: Record, edit closed: List<Section>) {
 
   // A frame line doesn't show what its thread was running, which may be unknown after a gap.
   if record.event is not :frame { thread.run_until(@now) }
+  prove every section in thread.open { may_be_open(section, @losses, record.number - 1) }
+  prove every section in thread.open { not @paused.has(section.job) }
 
   match record.event {
     :begin(none, name) => {
@@ -138,14 +192,19 @@ spec fn Replay.thread(self, name: Str) -> Thread { @threads.get(name) else Threa
 
 // Whether the record comes next, and names nothing that has to be recovered from a loss.
 spec fn Replay.fits(self, record: Record) -> Bool {
-  thread = @thread(record.thread)
-  record.number == @last_number + 1 and record.tick >= @now and match record.event {
+  record.number == @last_number + 1
+    and record.tick >= @now
+    and is_on(record.event, @thread(record.thread))
+    and if record.event is :resume(job) { @paused.has(job) } else { true }
+}
+
+spec fn is_on(event: Event, thread: Thread) -> Bool {
+  match event {
     :begin(some(number), _) | :end(number) => thread.open.last() is some(innermost)
       and innermost.number == number
       and innermost.hidden is none
     :pause(job) => thread.is_running(job)
-    :resume(job) => @paused.has(job)
-    :begin(none, _) | :frame => true
+    :begin(none, _) | :resume(_) | :frame => true
   }
 }
 
@@ -185,6 +244,19 @@ fn recover_named(
   edit losses: Losses,
   edit paths: CallPaths,
 ) {
+  proved require every section in thread.open { not losses.holds(section.job) }
+
+  // A job that goes onto the thread leaves the losses, and what's put back is marked.
+  claim every job: Number { not losses.holds(job) or (old losses).holds(job) }
+  claim every section in thread.open {
+    ((old thread).holds(section.job) or (old losses).holds(section.job))
+      and not losses.holds(section.job)
+  }
+
+  claim thread.has_only_added_marked(old thread)
+  claim losses.last_lost() == (old losses).last_lost()
+  claim if is_on(event, old thread) { thread == old thread }
+
   match event {
     :begin(some(number), _) | :end(number) => {
       if not thread.may_hide_sections() or thread.uncover(number) { return }
@@ -206,16 +278,19 @@ fn recover_named(
 // The lines before `next` were lost. They could have come from any thread and run any paused job,
 // so they cut every open section, and the ticks that they cover are charged to none.
 fn Replay.cross_gap(edit self, next: Record, edit closed: List<Section>) {
+  require next.number - 1 > @last_number
   claim @threads.is_empty() and @paused.is_empty() and @unbroken_since == next.tick
   claim @frames.is_after_loss(old @frames)
+  claim @last_number == next.number - 1 and @losses.last_lost() == @last_number
   claim (old closed).is_prefix_of(closed)
     and contents_of(closed[old closed.size..]) == (old self).open_contents()
   claim every i in old closed.size..closed.size { not closed[i].is_complete }
 
+  cut = @cut_open_sections()
   @losses.add_gap(@last_number + 1, next.number - 1, next.tick)
   @frames.mark_loss()
   @unbroken_since = next.tick
-  cut = @cut_open_sections()
+  @last_number = next.number - 1
   for section in cut { @losses.add_cut(section, next.tick) }
   closed.append(cut)
 }
@@ -224,6 +299,7 @@ fn Replay.cross_gap(edit self, next: Record, edit closed: List<Section>) {
 pub fn Replay.cut_open_sections(edit self) -> List<Section> {
   claim @threads.is_empty() and @paused.is_empty()
   claim every section in result { not section.is_complete }
+  claim every section in result { may_be_open(section, @losses, @last_number) }
 
   // Each open section is returned once, with its ticks up to the latest line.
   claim contents_of(result) == (old self).open_contents()

@@ -8,8 +8,30 @@ pub type Thread {
   pub readonly open: List<Section> = [],  // outermost first
   pub readonly charged_until: Tick,
 }
+  // A job's sections are together, and start with the job itself.
+  claim every i, section in @open {
+    (i > 0 and section.job == @open[i - 1].job)
+      or (section.job == section.number and every k in 0..i { @open[k].job != section.job })
+  }
 
 pub fn Thread.new(now: Tick) -> Thread { Thread { charged_until: now } }
+
+pub spec fn Thread.holds(self, job: Int) -> Bool {
+  any section in @open { section.job == job }
+}
+
+pub spec fn Thread.has_only_added_marked(self, earlier: Thread) -> Bool {
+  every section in @open {
+    not section.is_complete
+      or any was in earlier.open { was.is_complete and was.number == section.number }
+  }
+}
+
+pub spec fn is_whole_job(sections: [Section], job: Int) -> Bool {
+  sections.size > 0
+    and sections[0].number == job
+    and every section in sections { section.job == job }
+}
 
 // Charges the ticks since the last call to the innermost section, if there is one.
 pub fn Thread.run_until(edit self, now: Tick) {
@@ -70,6 +92,9 @@ pub fn Thread.may_hide_sections(self) -> Bool {
 // Makes a section the innermost, if it's the running job or is hidden in it. Its callers are open
 // too, and the sections that were inside it have ended.
 pub fn Thread.uncover(edit self, number: Number) -> Bool {
+  claim every section in @open { (old self).holds(section.job) }
+  claim @has_only_added_marked(old self)
+
   if @open.is_empty() { return false }
   edit job = @open[@open.size - 1]
   hidden = job.hidden else return false
@@ -93,6 +118,8 @@ pub fn Thread.uncover(edit self, number: Number) -> Bool {
 // Adds what turns out to have been running since the thread's last line. If a job was running,
 // that has to be a part of it whose caller was lost, and anything else is left off.
 pub fn Thread.put_on_top(edit self, take section: Section, unbroken_since: Tick) {
+  proved require section.job == section.number and not @holds(section.job)
+
   if @open.last() is some(running) {
     if section.has_known_path { return }
     section.job = running.job
@@ -106,12 +133,19 @@ pub fn Thread.put_on_top(edit self, take section: Section, unbroken_since: Tick)
 
 // Adds a job that turns out to hold all that's open, or leaves it off if another job is open.
 pub fn Thread.put_beneath(edit self, take job: Section) {
+  proved require job.job == job.number
+
   if @open.any(section => section.has_known_path) { return }
   for edit section in @open { section.job = job.job }
   @open.insert(0, job)
 }
 
-pub fn Thread.begin(edit self, take section: Section) { @open.push(section) }
+pub fn Thread.begin(edit self, take section: Section) {
+  proved require @open.last()?.job == section.job
+    or (section.job == section.number and not @holds(section.job))
+
+  @open.push(section)
+}
 
 pub fn Thread.end(edit self) -> Section {
   @open.pop() else panic("the caller has checked which section is innermost")
@@ -127,6 +161,7 @@ pub fn Thread.pause(edit self, job: Number) -> List<Section>? {
   }
 
   claim (result is not none) == (old self).is_running(job)
+  claim if result is some(paused) { is_whole_job(paused, job) and not @holds(job) }
 
   if not @is_running(job) { return none }
   @open.split_off(@start_of(job))
@@ -139,7 +174,13 @@ fn Thread.start_of(self, job: Number) -> Int {
   (@open.find_last_where(section => section.job != job) else -1) + 1
 }
 
-pub fn Thread.resume(edit self, take sections: List<Section>) { @open.append(sections) }
+pub fn Thread.resume(edit self, take sections: List<Section>) {
+  proved require sections.first() is some(job)
+    and is_whole_job(sections, job.number)
+    and not @holds(job.number)
+
+  @open.append(sections)
+}
 
 pub fn Thread.end_all(edit self, now: Tick) -> List<Section> {
   claim contents_of(result) == (old self).contents_at(now)
