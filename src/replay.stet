@@ -215,12 +215,17 @@ spec fn Replay.is_after(self, record: Record, earlier: Replay, closed: [Section]
   open = @thread(record.thread).open
   depth = was.open.size
   closed.size == Int(record.event is :end(_)) and match record.event {
-    :begin(caller, _) => open.size == depth + 1
+    :begin(caller, name) => open.size == depth + 1
       and was.is_charged_as(open[..depth], record.tick)
       and open[depth].number == record.number
       and open[depth].own.is_empty()
       and open[depth].is_complete
       and open[depth].hidden is none
+      and @paths.is_step(
+        open[depth].path,
+        if caller is none { none } else { was.open.last()?.path },
+        name,
+      )
       and open[depth].job == if caller is none { record.number } else { was.open.last()?.job }
     :end(_) => was.is_charged_as(open + closed, record.tick)
     :pause(job) =>
