@@ -8,9 +8,8 @@ data Gap { first: Number, last: Number, end_tick: Tick } where first <= last
 data CutJob { job: Section, unseen_since: Tick }
 
 pub type Losses {
-  gaps: List<Gap> = [],  // in rising order
-  // jobs that no line has named since, hiding what they had open
-  cut: Map<Number, CutJob> = Map(),
+  gaps: List<Gap> = [],               // in rising order
+  cut: Map<Number, CutJob> = Map(),   // may have ended in a gap, and haven't been named since
   jobs: Map<Number, Number> = Map(),  // the job that each section was in when it was last cut
   found_in_gaps: Set<Number> = Set(),
 }

@@ -58,10 +58,10 @@ pub fn Replay.new() -> Replay { Replay {} }
 
 // Takes the next record, and adds the sections that it closes to `closed`.
 pub fn Replay.apply(edit self, record: Record, edit closed: List<Section>) {
-  // Unless lines were lost, a paused job is untouched by every line that doesn't name it.
+  // Unless lines were lost, a paused job is untouched until it resumes.
   claim if record.number == old @last_number + 1 {
     every job, sections in old @paused {
-      record.event == :resume(job) or record.event == :pause(job) or @paused.get(job) == sections
+      record.event == :resume(job) or @paused.get(job) == sections
     }
   }
 
@@ -102,6 +102,14 @@ pub fn Replay.apply(edit self, record: Record, edit closed: List<Section>) {
       and every section in closed[old closed.size..] { not section.is_complete }
   }
 
+  // Every thread then starts afresh, without the ticks that were jumped over.
+  claim if succeeds and record.number > old @last_number + 1 {
+    every name: Text {
+      @thread(name).charged_until == record.tick
+        and every section in @thread(name).open { section.own.is_empty() }
+    }
+  }
+
   // No line was lost between the begin and the end of a section that isn't marked.
   claim if succeeds {
     @losses.last_lost()
@@ -137,6 +145,7 @@ pub fn Replay.apply(edit self, record: Record, edit closed: List<Section>) {
   @follow(record, edit closed)
 }
 
+// Takes a record that comes straight after the last one, or after a gap that has been crossed.
 fn Replay.follow(edit self, record: Record, edit closed: List<Section>) {
   require record.number - 1 == @last_number
   claim if (old self).fits(record) {
@@ -194,11 +203,11 @@ spec fn Replay.thread(self, name: Str) -> Thread { @threads.get(name) else Threa
 spec fn Replay.fits(self, record: Record) -> Bool {
   record.number == @last_number + 1
     and record.tick >= @now
-    and is_on(record.event, @thread(record.thread))
+    and fits_thread(record.event, @thread(record.thread))
     and if record.event is :resume(job) { @paused.has(job) } else { true }
 }
 
-spec fn is_on(event: Event, thread: Thread) -> Bool {
+spec fn fits_thread(event: Event, thread: Thread) -> Bool {
   match event {
     :begin(some(number), _) | :end(number) => thread.open.last() is some(innermost)
       and innermost.number == number
@@ -251,7 +260,7 @@ fn recover_named(
 ) {
   proved require every section in thread.open { not losses.holds(section.job) }
 
-  // A job that goes onto the thread leaves the losses, and what's put back is marked.
+  // A job that goes onto the thread leaves the losses.
   claim every job: Number { not losses.holds(job) or (old losses).holds(job) }
   claim every section in thread.open {
     ((old thread).holds(section.job) or (old losses).holds(section.job))
@@ -260,7 +269,7 @@ fn recover_named(
 
   claim thread.has_only_added_marked(old thread)
   claim losses.last_lost() == (old losses).last_lost()
-  claim if is_on(event, old thread) { thread == old thread }
+  claim if fits_thread(event, old thread) { thread == old thread }
 
   match event {
     :begin(some(number), _) | :end(number) => {

@@ -20,10 +20,20 @@ pub spec fn Thread.holds(self, job: Int) -> Bool {
   any section in @open { section.job == job }
 }
 
+// What was open keeps its ticks and its mark, and what's new is marked and has no ticks yet.
 pub spec fn Thread.has_only_added_marked(self, earlier: Thread) -> Bool {
-  every section in @open {
-    not section.is_complete
-      or any was in earlier.open { was.is_complete and was.number == section.number }
+  @charged_until == earlier.charged_until
+    and earlier.open.all(section => @has_same(section))
+    and @open.all(
+      section => earlier.has_same(section) or (not section.is_complete and section.own.is_empty())
+    )
+}
+
+spec fn Thread.has_same(self, other: Section) -> Bool {
+  any section in @open {
+    section.number == other.number
+      and section.own == other.own
+      and section.is_complete == other.is_complete
   }
 }
 
