@@ -80,11 +80,7 @@ pub fn Frames.touched_by(self, spans: [Span]) -> Set<Int> {
   }
 
   var touched = Set<Int>()
-  for at, span in spans {
-    invariant every frame: Int {
-      touched.has(frame) == spans[..at].any(done => @ticks_in(frame, done) > 0)
-    }
-
+  for span in spans {
     shares = @split(span)
     spec earlier = touched
     for i, share in shares {

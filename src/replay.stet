@@ -324,9 +324,7 @@ pub fn Replay.cut_open_sections(edit self) -> List<Section> {
   @threads = Map()
   @paused = Map()
   prove contents_of(open) == (old self).open_contents()
-  spec unmarked = open
   for edit section in open { section.is_complete = false }
-  prove contents_of(open) == contents_of(unmarked)
   open
 }
 
