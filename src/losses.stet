@@ -61,11 +61,8 @@ pub fn Losses.add_cut(edit self, section: Section, unseen_since: Tick) {
     inside.push(Hidden { number, path, has_known_path, has_known_caller })
   }
 
+  inside.extend(section.hidden else [])
   @jobs[number] = job
-  for hidden in section.hidden else [] {
-    inside.push(hidden)
-    @jobs[hidden.number] = job
-  }
 }
 
 // Reopens the job of a section that a line names though it isn't open. Returns none if no loss

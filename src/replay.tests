@@ -191,3 +191,12 @@ test "an unknown section stays with the job that it was found in, through anothe
     == "[unknown];[incomplete] 2 | [unknown];a;[incomplete] 0"
       + " | job;[incomplete] 9 | job;read;[incomplete] 4"
 }
+
+test "a job hides nothing more once a line has named a section that it called" {
+  expect_refused("{job_with_read} | 4 10 t end 2 | 5 20 t end 3", 4, :wrong_end)
+}
+
+test "a section may stay hidden through several losses" {
+  expect fold("{job_with_read} | 4 10 t pause 1 | 6 20 u resume 1 | 7 24 u end 2 | 8 26 u end 1")
+    == "job;[incomplete] 3 | job;read;[incomplete] 4"
+}
