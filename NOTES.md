@@ -9,7 +9,7 @@
 
 ## Rules that must always hold
 1. A section's own ticks plus its children's ticks equal its running time exactly.
-2. A paused job is charged nothing until it resumes, and keeps its call path on any thread.
+2. A paused job is charged nothing until it resumes, and keeps its call path on any thread. No job is charged twice for one tick, even after a loss.
 3. A section that was cut by lost lines is marked incomplete. One that isn't marked has its true time.
 4. Time is never put under a guessed caller.
 5. An incomplete section never counts in the comparison, even as 0 ticks in a frame where the trace shows that it may have run.

@@ -54,15 +54,35 @@ A jump in the numbers means that lines were lost.
 
 ## What's proved and what's tested
 
-Proved, each about one step:
+The proofs start from parsed lines. They cover calls that return, so they don't rule out a panic.
 
-- When a thread's ticks are charged, its innermost section gets exactly those ticks, and its callers get none.
-- A job that pauses leaves its thread whole and unchanged. While no lines are lost, no line that doesn't name it changes it.
-- Cutting the open sections leaves none open, and marks each that it returns as incomplete. One that's reopened is still marked, and starts with no ticks.
-- When a stretch of time is split among frames, a frame gets just the ticks that fall in it, and the parts add up to all of it from the first frame on.
-- An incomplete section adds nothing to the comparison's totals, and a frame that's marked as having lost lines is neither slow nor ordinary.
-- Given the paths' means, the ranking has exactly those that grew, with the largest growth first.
+Proved to hold after every line of any trace, even one that contradicts itself:
 
-How these steps fit together is only tested. Generated games with jobs and lost lines check that own ticks plus children's ticks equal running time, that exactly the cut sections are marked, that paths are true, and that the means match a plain calculation. Parsing and the output's layout are tested by example.
+- No section of a paused job is on a thread, and no job is on two threads. Which job a section is put in after a loss is only tested.
+- A section that ends unmarked has had no line lost since it began.
 
-On one machine, a trace of 30 million lines (1.2 GB) took 2 s and 13 MB to fold, and 5 s and 700 MB to compare. `compare` keeps a total for each path in each frame.
+Proved of each line:
+
+- A line is accepted if it has the next number, doesn't go back in time, and fits what's known to be open. Unless it starts a frame, it first gives its thread's innermost section exactly the ticks since that thread was last charged, and its callers none. Only then does it begin, end, pause or resume anything. Other threads are left alone.
+- On such a line, a section that begins has no ticks, and its path is its caller's with its name added. A job that pauses or resumes moves whole, and gets none of the ticks before its resume.
+- While no lines are lost, a paused job doesn't change until it resumes.
+- A jump in the numbers marks the frame that it falls in, and no other. It closes each open section once, as incomplete, with its ticks up to the line before the jump.
+- A section that's reopened after a loss is still marked, and starts with no ticks.
+
+Proved of the results, given the closed sections and the frames:
+
+- The folded totals hold every section's own ticks once. Each total is listed once, with `[incomplete]` added to just those of incomplete sections.
+- A complete section adds to its path just the own ticks that fall in each frame, and the parts add up to all of them from the first frame on. An incomplete one adds none. The frames in which it was found that it may have run stop counting for its path, and for those that may be open inside it. Finding when it may have run is only tested.
+- A frame is compared just if it has ended, lost no lines and, without `--keep-unknown`, wasn't found to have an unknown path. It's then slow just if it's longer than the deadline.
+- A path's mean is its ticks in the frames that count, divided by their number, to the nearest tenth. The ranking has just the paths whose mean grew, with the largest growth first.
+
+Only tested:
+
+- That the charges add up over a whole trace, so that own ticks plus children's ticks equal running time. Generated games, whose true times are known, check this.
+- Which sections come back after a loss, under which callers, and when they may have run. The same games lose lines, and check the paths, the marks and each frame's totals. A cut section that never shows again is taken to have ended in the loss (see NOTES.md).
+- Which contradictions are refused, by example. Damaged traces, and random lines that the program accepts, check that no job is charged twice for a tick, while it's paused or after its end.
+- Parsing, the options, passing each closed section to the totals, giving a path just one id and joining its names, the order of ties, and the output's layout.
+
+Checked at run time, with a panic if a bug breaks them: a thread's clock and the frames' starts never go back, and no total overflows.
+
+On one machine, a trace of 30 million lines (1.2 GB) took 2 s and 13 MB to fold, and 5 s and 700 MB to compare. `compare` keeps a total for each path in each frame. Each loss takes time in proportion to the sections that are open.
