@@ -270,6 +270,9 @@ fn recover_named(
   claim thread.has_only_added_marked(old thread)
   claim losses.last_lost() == (old losses).last_lost()
   claim if fits_thread(event, old thread) { thread == old thread }
+  claim if event is :begin(some(number), _) | :end(number) {
+    not (old thread).hides(number) or thread.open.last()?.number == number
+  }
 
   match event {
     :begin(some(number), _) | :end(number) => {

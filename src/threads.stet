@@ -14,7 +14,11 @@ pub type Thread {
       or (section.job == section.number and every k in 0..i { @open[k].job != section.job })
   }
 
-pub fn Thread.new(now: Tick) -> Thread { Thread { charged_until: now } }
+pub fn Thread.new(now: Tick) -> Thread {
+  claim result.open.is_empty() and result.charged_until == now
+
+  Thread { charged_until: now }
+}
 
 pub spec fn Thread.holds(self, job: Int) -> Bool {
   any section in @open { section.job == job }
@@ -99,9 +103,17 @@ pub fn Thread.may_hide_sections(self) -> Bool {
   innermost.hidden is not none
 }
 
+pub spec fn Thread.hides(self, number: Number) -> Bool {
+  @open.last() is some(job)
+    and job.hidden is some(hidden)
+    and (job.number == number or hidden.any(section => section.number == number))
+}
+
 // Makes a section the innermost, if it's the running job or is hidden in it. Its callers are open
 // too, and the sections that were inside it have ended.
 pub fn Thread.uncover(edit self, number: Number) -> Bool {
+  claim result == (old self).hides(number)
+  claim if result { @open.last()?.number == number }
   claim every section in @open { (old self).holds(section.job) }
   claim @has_only_added_marked(old self)
 
@@ -177,7 +189,11 @@ pub fn Thread.pause(edit self, job: Number) -> List<Section>? {
   @open.split_off(@start_of(job))
 }
 
-pub fn Thread.is_running(self, job: Number) -> Bool { @open.get(@start_of(job))?.number == job }
+pub fn Thread.is_running(self, job: Number) -> Bool {
+  claim result == (@open.last()?.job == job)
+
+  @open.get(@start_of(job))?.number == job
+}
 
 // Where the job's sections start, if they're the innermost ones.
 fn Thread.start_of(self, job: Number) -> Int {
