@@ -112,6 +112,17 @@ test "a cut section leaves its path's mean alone while it's paused, or if it nev
   expect compare(steady_read + rest).ranking == [Row { path: "job;read", slow: 80, ordinary: 40 }]
 }
 
+test "a cut section doesn't count as 0 between two losses that it could have ended in" {
+  rest = "15 40 t frame\n16 50 t frame\n" + each(
+    "18 55 t end 12",
+    "18 55 t begin 12 write",
+    "18 55 t resume 12\n19 56 t end 12",
+    "18 55 t pause 12\n19 56 t resume 12\n20 57 t end 12",
+  )
+  expect compare(steady_read + rest)
+    == Comparison { verdicts: [:slow, :ordinary, :has_loss, :ordinary, :unfinished], ranking: [] }
+}
+
 test "a frame is left out if a job that ran in it turns out to hold an unknown section" {
   rest = """
     16 40 t frame
