@@ -128,18 +128,17 @@ pub fn Game.own_ticks(self, number: Int) -> List<Int> {
   @sections[number].running.filter(tick => not children.has(tick))
 }
 
-// Whether the lines that were kept give a reason to think that the section was open at this tick:
-// a later one names it, or one shows its job with no loss in between. If not, the trace could just
-// as well have lost its end line.
+// Whether the lines that were kept show that the section's job was open at this tick: a later one
+// shows the job, or an earlier one does with no loss in between. If not, the trace could just as
+// well have lost the job's end line.
 pub fn Game.has_sign_of(self, number: Int, tick: Int) -> Bool {
   next = @lines.count(line => line.tick <= tick) + 1
   job = @outermost_known(number)
   @lines.any(
     line => not line.is_lost
-      and ((line.number >= next and line.named == number)
-        or (not line.is_frame
-          and @outermost_known(line.named else line.number) == job
-          and not @has_lost_any(min(line.number, next), max(line.number, next))))
+      and not line.is_frame
+      and @outermost_known(line.named else line.number) == job
+      and (line.number >= next or not @has_lost_any(line.number, next))
   )
 }
 
