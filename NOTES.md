@@ -5,7 +5,7 @@
 - **Is there one buffer, or one for each thread?** One series of numbers covers all threads, so lost lines could have come from any of them. A loss therefore cuts every section that is open at the time, even in a paused job.
 - **Is a job a child of the section that it interrupts?** Here it isn't. A job has its own call path, which stays the same on every thread, and the interrupted section isn't running meanwhile.
 - **Should a frame with lost lines be compared at all?** SPEC.md keeps out only the cut sections. Here the whole frame is left out too, since the lost lines could hold whole sections, or the start of another frame.
-- **Did a cut section that never shows again end in the loss?** Here it's taken to have ended, so its path counts as 0 where no other run of it shows. It could have gone on running on a thread that wrote nothing more about its job. The trace can't tell these apart, and doubting it would let one lost end line remove a path from every later frame.
+- **Did a cut job that never shows again end in the loss?** Here it's taken to have ended, so its paths count as 0 where no other run of them shows. It could have gone on running on a thread that wrote nothing more about it, and a steady path can then be ranked as having grown. The trace can't tell these apart, and doubting it would let one lost end line remove a path from every later frame.
 
 ## Rules that must always hold
 1. A section's own ticks plus its children's ticks equal its running time exactly.

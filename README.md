@@ -79,7 +79,7 @@ Proved of the results, given the closed sections and the frames:
 Only tested:
 
 - That the charges add up over a whole trace, so that own ticks plus children's ticks equal running time. Generated games, whose true times are known, check this.
-- Which sections come back after a loss, under which callers, and when they may have run. The same games lose lines, and check the paths, the marks and each frame's totals. A cut section that never shows again is taken to have ended in the loss (see NOTES.md).
+- Which sections come back after a loss, under which callers, and when they may have run. The same games lose lines, and check the paths, the marks and each frame's totals. A cut job that never shows again is taken to have ended in the loss (see NOTES.md).
 - Which contradictions are refused, by example. Damaged traces, and random lines that the program accepts, check that no job is charged twice for a tick, while it's paused or after its end.
 - Parsing, the options, passing each closed section to the totals, giving a path just one id and joining its names, the order of ties, and the output's layout.
 

@@ -1,7 +1,7 @@
 // Remembers which lines were lost and which sections that cut, so that later lines can name them.
 import ./call_paths { CallPaths }
 import ./records { Number, Tick, unknown_name }
-import ./sections { Hidden, Section, spans_between }
+import ./sections { Hidden, Section, has_only_added_unseen, spans_between }
 
 data Gap { first: Number, last: Number, end_tick: Tick } where first <= last
 
@@ -66,10 +66,17 @@ pub fn Losses.add_cut(edit self, section: Section, unseen_since: Tick) {
 }
 
 // Reopens the job of a section that a line names though it isn't open. Returns none if no loss
-// explains that. It may have run unseen at any time from its loss to `until`.
-pub fn Losses.recover(edit self, number: Number, until: Tick, edit paths: CallPaths) -> Section? {
+// explains that. It may have run unseen at any time from the latest loss to `until`.
+pub fn Losses.recover(
+  edit self,
+  number: Number,
+  until: Tick,
+  edit paths: CallPaths,
+  edit closed: List<Section>,
+) -> Section? {
   // It stays marked, and the ticks from before the loss aren't counted again.
   claim if result is some(section) { not section.is_complete and section.own.is_empty() }
+  claim has_only_added_unseen(closed, old closed)
 
   // No job comes back twice.
   claim if result is some(section) {
@@ -80,25 +87,34 @@ pub fn Losses.recover(edit self, number: Number, until: Tick, edit paths: CallPa
     @holds(job) == ((old self).holds(job) and result?.job != job)
   }
 
-  if @jobs.get(number) is some(job) {
-    cut = try @cut.swap_remove(job)
-    return Section { ..cut.job, unseen: spans_between(cut.unseen_since, until) }
-  }
+  cut = try @take_job_of(number, edit paths)
+  latest = @gaps.last() else panic("only a loss cuts a job")
+
+  // If it was open before the latest loss, that cut it again. This part is closed with all that it
+  // hides, since what a later line shows to have ended could have run until then.
+  unseen = spans_between(cut.unseen_since, latest.end_tick)
+  if not unseen.is_empty() { closed.push(Section { ..cut.job, unseen }) }
+  Section { ..cut.job, unseen: spans_between(latest.end_tick, until) }
+}
+
+fn Losses.take_job_of(edit self, number: Number, edit paths: CallPaths) -> CutJob? {
+  if @jobs.get(number) is some(job) { return @cut.swap_remove(job) }
 
   gap = try @gap_with(number)
   if @found_in_gaps.has(number) { return none }
   @found_in_gaps.add(number)
 
   // Its name and its caller were on the line that was lost.
-  Section {
+  job = Section {
     number,
     job: number,
     path: paths.extend(none, unknown_name),
     is_complete: false,
     has_known_path: false,
     hidden: [],
-    unseen: spans_between(gap.end_tick, until),
   }
+
+  CutJob { job, unseen_since: gap.end_tick }
 }
 
 fn Losses.gap_with(self, number: Number) -> Gap? {

@@ -3,7 +3,7 @@ import ./call_paths { CallPaths }
 import ./frames { Frames }
 import ./losses { Losses }
 import ./records { Event, Number, Record, Tick }
-import ./sections { Contents, Section, contents_of }
+import ./sections { Contents, Section, contents_of, has_only_added_unseen }
 import ./threads { Thread, is_whole_job }
 
 // The ways in which a record can contradict the ones before it.
@@ -94,12 +94,15 @@ pub fn Replay.apply(edit self, record: Record, edit closed: List<Section>) {
   }
 
   // A jump in the numbers cuts all that was open, and charges it only up to the line before.
+  // Anything else that the line closes has no ticks.
   claim if succeeds and record.number > old @last_number + 1 {
+    cut_end = old closed.size + (old self).open_contents().size
     (old closed).is_prefix_of(closed)
-      and old closed.size + Int(record.event is :end(_)) <= closed.size
-      and contents_of(closed[old closed.size..closed.size - Int(record.event is :end(_))])
-        == (old self).open_contents()
-      and every section in closed[old closed.size..] { not section.is_complete }
+      and 0 <= closed.size - cut_end - Int(record.event is :end(_)) <= 1
+      and contents_of(closed[old closed.size..cut_end]) == (old self).open_contents()
+      and every i in old closed.size..closed.size {
+        not closed[i].is_complete and (i < cut_end or closed[i].own.is_empty())
+      }
   }
 
   // Every thread then starts afresh, without the ticks that were jumped over.
@@ -158,7 +161,7 @@ fn Replay.follow(edit self, record: Record, edit closed: List<Section>) {
   @now = record.tick
 
   edit thread = @threads.get_or_insert(record.thread, Thread(@unbroken_since))
-  recover_named(record.event, @unbroken_since, edit thread, edit @losses, edit @paths)
+  recover_named(record.event, edit thread, edit @losses, edit @paths, edit closed)
 
   // A frame line doesn't show what its thread was running, which may be unknown after a gap.
   if record.event is not :frame { thread.run_until(@now) }
@@ -188,8 +191,8 @@ fn Replay.follow(edit self, record: Record, edit closed: List<Section>) {
     :resume(job) => if @paused.swap_remove(job) is some(sections) {
       thread.resume(sections)
     } else {
-      section =
-        @losses.recover(job, @unbroken_since, edit @paths) else fail Contradiction.not_paused
+      section = @losses.recover(job, @unbroken_since, edit @paths, edit closed)
+        else fail Contradiction.not_paused
       if section.number != job { fail Contradiction.not_paused }
       thread.begin(section)
     }
@@ -253,10 +256,10 @@ spec fn Replay.is_after(self, record: Record, earlier: Replay, closed: [Section]
 // If it can't be put back, the caller finds that the line doesn't fit the thread.
 fn recover_named(
   event: Event,
-  unbroken_since: Tick,
   edit thread: Thread,
   edit losses: Losses,
   edit paths: CallPaths,
+  edit closed: List<Section>,
 ) {
   proved require every section in thread.open { not losses.holds(section.job) }
 
@@ -269,7 +272,8 @@ fn recover_named(
 
   claim thread.has_only_added_marked(old thread)
   claim losses.last_lost() == (old losses).last_lost()
-  claim if fits_thread(event, old thread) { thread == old thread }
+  claim has_only_added_unseen(closed, old closed)
+  claim if fits_thread(event, old thread) { thread == old thread and closed == old closed }
   claim if event is :begin(some(number), _) | :end(number) {
     not (old thread).hides(number) or thread.open.last()?.number == number
   }
@@ -277,15 +281,12 @@ fn recover_named(
   match event {
     :begin(some(number), _) | :end(number) => {
       if not thread.may_hide_sections() or thread.uncover(number) { return }
-
-      // A job that's on the thread already knows when it has run since the last gap.
-      unseen_until = if thread.open.is_empty() { thread.charged_until } else { unbroken_since }
-      job = losses.recover(number, unseen_until, edit paths) else return
-      thread.put_on_top(job, unbroken_since)
+      job = losses.recover(number, thread.charged_until, edit paths, edit closed) else return
+      thread.put_on_top(job)
       _ = thread.uncover(number)
     }
     :pause(job) => if not thread.is_running(job) {
-      section = losses.recover(job, thread.charged_until, edit paths) else return
+      section = losses.recover(job, thread.charged_until, edit paths, edit closed) else return
       thread.put_beneath(section)
     }
     :begin(none, _) | :resume(_) | :frame => {}

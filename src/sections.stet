@@ -49,6 +49,17 @@ pub fn Hidden.reopened_in(self, job: Number) -> Section {
   Section { number: @number, job, path: @path, is_complete: false, has_known_path: @has_known_path }
 }
 
+// At most one section was added, and it only says when a cut job may have run.
+pub spec fn has_only_added_unseen(closed: [Section], earlier: [Section]) -> Bool {
+  earlier.is_prefix_of(closed)
+    and closed.size <= earlier.size + 1
+    and every i in earlier.size..closed.size { closed[i].is_only_unseen() }
+}
+
+pub spec fn Section.is_only_unseen(self) -> Bool {
+  not @is_complete and @own.is_empty() and not @unseen.is_empty()
+}
+
 // All that a cut leaves unchanged in a section. `rest` is without its ticks and its mark.
 pub spec data Contents { own: [Span], rest: Section }
 

@@ -139,15 +139,13 @@ pub fn Thread.uncover(edit self, number: Number) -> Bool {
 
 // Adds what turns out to have been running since the thread's last line. If a job was running,
 // that has to be a part of it whose caller was lost, and anything else is left off.
-pub fn Thread.put_on_top(edit self, take section: Section, unbroken_since: Tick) {
+pub fn Thread.put_on_top(edit self, take section: Section) {
   proved require section.job == section.number and not @holds(section.job)
 
   if @open.last() is some(running) {
     if section.has_known_path { return }
     section.job = running.job
-    for span in running.possible_spans() {
-      section.unseen.append(spans_between(max(span.from, unbroken_since), span.to))
-    }
+    section.unseen = running.possible_spans()
   }
 
   @open.push(section)
