@@ -200,3 +200,20 @@ test "a section may stay hidden through several losses" {
   expect fold("{job_with_read} | 4 10 t pause 1 | 6 20 u resume 1 | 7 24 u end 2 | 8 26 u end 1")
     == "job;[incomplete] 3 | job;read;[incomplete] 4"
 }
+
+test "an unknown section that has paused or resumed is a job, and so isn't inside another" {
+  expect_refused("1 0 t begin - job | 5 1 t resume 2 | 6 5 t pause 1", 3, :not_running)
+  expect_refused("1 0 t begin - job | 5 1 t pause 2 | 7 5 u resume 1 | 8 9 u end 2", 4, :wrong_end)
+}
+
+test "an unknown section isn't inside a job that began after it" {
+  expect_refused("2 0 t begin - job | 5 1 t resume 2 | 6 5 t end 1", 3, :wrong_end)
+  expect_refused("2 0 t begin - job | 5 1 t begin 1 a | 6 5 t pause 2", 3, :not_running)
+  expect_refused("5 1 t resume 2 | 6 5 t end 1", 2, :wrong_end)
+}
+
+test "an unknown section isn't inside a job that has been seen without it" {
+  lines = "1 0 t begin - job | 3 1 t begin 1 a | 4 2 t end 3 | 7 3 t resume 1"
+  expect_refused("{lines} | 8 9 t end 2", 5, :wrong_end)
+  expect fold("{lines} | 8 9 t end 5") == "[unknown];[incomplete] 6 | job;[incomplete] 0 | job;a 1"
+}
