@@ -17,6 +17,10 @@ pub fn expect_no_harm(lines: [Record], closed: [Section]) {
     expect not is_charged(charges[..at], charge.stack[0], charge.span.from, charge.span.to)
   }
 
+  for section in closed {
+    if section.job != section.number { expect_may_be_inside(section.number, section.job, lines) }
+  }
+
   for at, line in lines {
     match line.event {
       :begin(_, _) => {
@@ -29,6 +33,28 @@ pub fn expect_no_harm(lines: [Record], closed: [Section]) {
       :end(number) => expect not is_charged(charges, number, line.tick, Int.max_value())
       :pause(job) => expect not is_charged(charges, job, line.tick, end_of_pause(job, at, lines))
       :resume(_) | :frame => {}
+    }
+  }
+}
+
+// A section that was put inside a job began after it, and isn't a job itself. While it's open, no
+// line shows the job's whole stack without it.
+fn expect_may_be_inside(number: Int, job: Int, lines: [Record]) {
+  expect job < number
+  var was_missing = false
+  for line in lines {
+    match line.event {
+      :pause(named) | :resume(named) => expect named != number
+      :begin(some(innermost), _) | :end(innermost) => if line.number > number {
+        stack = stack_of(innermost, lines)
+        if stack.has(number) {
+          expect not was_missing
+        } else if stack[0] == job {
+          was_missing = true
+        }
+      }
+      :begin(none, _) => expect line.number != number
+      :frame => {}
     }
   }
 }
