@@ -20,6 +20,7 @@
 - Folded lines are sorted by path, and a section that took no ticks still has a line.
 - The ticks between the lines on either side of a loss are charged to nothing.
 - After a loss, a line that names a cut section shows that its callers are open on that thread too, and that the sections inside it have ended. A later line that says otherwise is refused, and so is one that runs a section of a paused job.
+- An unknown section is refused inside a job if it has paused or resumed itself, began before the job, or began before a line that showed all that's open in the job without it.
 - A cut section is charged again only when a later line shows that it was running. If only its job's pause or resume shows, those ticks go to the job's `[incomplete]` line.
 - A section that's open when the trace ends runs until the last line's tick, unless its job is paused.
 - A section that spans frames counts in each for the ticks that fall there. Ticks before the first frame line and after the last are folded, but not compared.

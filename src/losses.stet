@@ -12,6 +12,10 @@ pub type Losses {
   cut: Map<Number, CutJob> = Map(),   // may have ended in a gap, and haven't been named since
   jobs: Map<Number, Number> = Map(),  // the job that each section was in when it was last cut
   found_in_gaps: Set<Number> = Set(),
+  unknown_jobs: Set<Number> = Set(),  // those of them that have paused or resumed
+
+  // For each cut job, the first line that has been lost since all that's open in it was known.
+  hides_from: Map<Number, Number> = Map(),
 }
   claim every _, cut in @cut { not cut.job.is_complete and cut.job.own.is_empty() }
   claim every job, cut in @cut {
@@ -45,7 +49,7 @@ pub fn Losses.line_count(self) -> Int { @gaps.sum(gap => gap.last - gap.first + 
 
 // A job is kept in one piece, so that its sections can't turn up in different places. Its
 // sections have to come outermost first.
-pub fn Losses.add_cut(edit self, section: Section, unseen_since: Tick) {
+pub fn Losses.add_cut(edit self, section: Section, first_lost: Number, unseen_since: Tick) {
   proved require not @is_unclaimed(section.job)
   claim every job: Number { @holds(job) == ((old self).holds(job) or job == section.job) }
 
@@ -53,6 +57,7 @@ pub fn Losses.add_cut(edit self, section: Section, unseen_since: Tick) {
   if number == job {
     emptied = Section { ..section, own: [], unseen: [], is_complete: false, hidden: [] }
     @cut[job] = CutJob { job: emptied, unseen_since }
+    if section.hidden is none { @hides_from[job] = first_lost }
   }
 
   edit inside = @cut[job].job.hidden else panic("a cut job hides what it had open")
@@ -115,6 +120,18 @@ fn Losses.take_job_of(edit self, number: Number, edit paths: CallPaths) -> CutJo
   }
 
   CutJob { job, unseen_since: gap.end_tick }
+}
+
+// Only a job can pause or resume, so such a line settles what a lost begin line left open.
+pub fn Losses.note_job(edit self, job: Number) {
+  if @gap_with(job) is not none { @unknown_jobs.add(job) }
+}
+
+// Whether a section that came back with no caller could really be a part of this job.
+pub fn Losses.may_be_inside(self, number: Number, job: Number) -> Bool {
+  @found_in_gaps.has(number)
+    and not @unknown_jobs.has(number)
+    and number >= (@hides_from.get(job) else job)
 }
 
 fn Losses.gap_with(self, number: Number) -> Gap? {

@@ -278,16 +278,23 @@ fn recover_named(
     not (old thread).hides(number) or thread.open.last()?.number == number
   }
 
+  if event is :pause(job) | :resume(job) { losses.note_job(job) }
   match event {
     :begin(some(number), _) | :end(number) => {
       if not thread.may_hide_sections() or thread.uncover(number) { return }
       job = losses.recover(number, thread.charged_until, edit paths, edit closed) else return
+      if thread.open.last() is some(running) and not losses.may_be_inside(job.number, running.job) {
+        return
+      }
+
       thread.put_on_top(job)
       _ = thread.uncover(number)
     }
     :pause(job) => if not thread.is_running(job) {
       section = losses.recover(job, thread.charged_until, edit paths, edit closed) else return
-      thread.put_beneath(section)
+      if thread.open.all(open => losses.may_be_inside(open.job, job)) {
+        thread.put_beneath(section)
+      }
     }
     :begin(none, _) | :resume(_) | :frame => {}
   }
@@ -305,11 +312,12 @@ fn Replay.cross_gap(edit self, next: Record, edit closed: List<Section>) {
   claim every i in old closed.size..closed.size { not closed[i].is_complete }
 
   cut = @cut_open_sections()
-  @losses.add_gap(@last_number + 1, next.number - 1, next.tick)
+  first_lost = @last_number + 1
+  @losses.add_gap(first_lost, next.number - 1, next.tick)
   @frames.mark_loss()
   @unbroken_since = next.tick
   @last_number = next.number - 1
-  for section in cut { @losses.add_cut(section, next.tick) }
+  for section in cut { @losses.add_cut(section, first_lost, next.tick) }
   closed.append(cut)
 }
 

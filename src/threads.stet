@@ -138,12 +138,11 @@ pub fn Thread.uncover(edit self, number: Number) -> Bool {
 }
 
 // Adds what turns out to have been running since the thread's last line. If a job was running,
-// that has to be a part of it whose caller was lost, and anything else is left off.
+// it's a part of that job whose caller was lost.
 pub fn Thread.put_on_top(edit self, take section: Section) {
   proved require section.job == section.number and not @holds(section.job)
 
   if @open.last() is some(running) {
-    if section.has_known_path { return }
     section.job = running.job
     section.unseen = running.possible_spans()
   }
@@ -151,11 +150,10 @@ pub fn Thread.put_on_top(edit self, take section: Section) {
   @open.push(section)
 }
 
-// Adds a job that turns out to hold all that's open, or leaves it off if another job is open.
+// Adds a job that turns out to hold all that's open.
 pub fn Thread.put_beneath(edit self, take job: Section) {
   proved require job.job == job.number
 
-  if @open.any(section => section.has_known_path) { return }
   for edit section in @open { section.job = job.job }
   @open.insert(0, job)
 }
