@@ -1,21 +1,34 @@
 #!/bin/sh
 # Many cut jobs wait through many frames. The built program, $PROGRAM, compares them in under a
-# second, but would need minutes if it did any work for each job in each frame.
+# second, but would need minutes if it did any work for each job, or each path, in each frame.
 set -eu
 size=${SIZE:-100000}
 
-awk -v size="$size" '
-  function put(event) { printf "%d %d main %s\n", ++n, t, event; return n }
-  BEGIN {
-    for (j = 0; j < size; j++) { job[j] = put("begin - script"); put("pause " job[j]) }
-    n++
-    for (f = 0; f < size; f++) {
-      put("frame")
-      update = put("begin - update"); t += f % 10 ? 5 : 20; put("end " update)
-    }
-    put("frame")
-    n++
-    for (j = 0; j < size; j++) { put("resume " job[j]); put("end " job[j]) }
-  }' > trace
-timeout 30 "$PROGRAM" compare --deadline 10 trace > out || { echo "exit code $?"; exit 1; }
-[ "$(tail -n +4 out)" = " +15.0  20.0       5.0  update" ]
+# $1 is the kind of job, and $2 is the event by which it shows again.
+write_trace() {
+  awk -v size="$size" -v kind="$1" -v showing="$2" '
+    function put(thread, event) { printf "%d %d %s %s\n", ++n, t, thread, event; return n }
+    BEGIN {
+      for (j = 0; j < size; j++) {
+        job[j] = kind == "unknown" ? ++n : put("main", "begin - script" (kind == "named" ? j : ""))
+        if (kind == "nested") put("main", "begin " job[j] " wait")
+        put("main", "pause " job[j])
+      }
+      n++
+      for (f = 0; f < size; f++) {
+        put("main", "frame")
+        update = put("main", "begin - update"); t += f % 10 ? 5 : 20; put("main", "end " update)
+        if (f % 10) { script = put("main", "begin - script" f); t++; put("main", "end " script) }
+      }
+      put("main", "frame")
+      n += 2 * size
+      for (j = 0; j < size; j++) put("worker", showing " " job[j])
+    }' > trace
+}
+
+for jobs in "alike resume" "unknown resume" "nested end" "named pause"; do
+  write_trace $jobs
+  timeout 30 "$PROGRAM" compare --deadline 10 --keep-unknown trace > out \
+    || { echo "$jobs: exit code $?"; exit 1; }
+  [ "$(tail -n +4 out)" = " +15.0  20.0       5.0  update" ]
+done
