@@ -1,0 +1,147 @@
+// Sets of frames. They're kept as ranges, so that a long wait costs no more than a short one.
+
+// The frames from `first` up to, but not including, `end`.
+pub data Range { first: Int, end: Int } where 0 <= first <= end
+
+pub spec fn Range.holds(self, frame: Int) -> Bool { @first <= frame < @end }
+
+spec fn any_holds(ranges: [Range], frame: Int) -> Bool { ranges.any(range => range.holds(frame)) }
+
+// Ranges as they were found, which may overlap and be in any order.
+pub type Ranges { all: List<Range> = [] }
+
+pub spec fn Ranges.holds(self, frame: Int) -> Bool { any_holds(@all, frame) }
+
+pub fn Ranges.new() -> Ranges { Ranges {} }
+
+pub fn Ranges.add(edit self, range: Range) {
+  claim every frame: Int {
+    @holds(frame) == ((old self).holds(frame) or range.holds(frame))
+  }
+
+  // Many spans in a row fall in the same frame.
+  if @all.last() != range { @all.push(range) }
+}
+
+pub fn Ranges.add_all(edit self, other: Ranges) {
+  claim every frame: Int {
+    @holds(frame) == ((old self).holds(frame) or other.holds(frame))
+  }
+
+  for at, range in other.all {
+    invariant every frame: Int {
+      @holds(frame) == ((old self).holds(frame) or any_holds(other.all[..at], frame))
+    }
+
+    @add(range)
+  }
+}
+
+pub type FrameSet { ranges: List<Range> }
+  claim are_apart(@ranges)
+
+spec fn are_apart(ranges: [Range]) -> Bool {
+  every j in 0..ranges.size {
+    every i in 0..j { ranges[i].end <= ranges[j].first }
+  }
+}
+
+pub spec fn FrameSet.holds(self, frame: Int) -> Bool { any_holds(@ranges, frame) }
+
+pub fn FrameSet.of(found: Ranges) -> FrameSet {
+  claim every frame: Int { result.holds(frame) == found.holds(frame) }
+
+  sorted = found.all.sorted_by(range => range.first)
+  var ranges = List<Range>(), end = 0
+  for at, range in sorted {
+    invariant end >= 0 and are_apart(ranges) and every kept in ranges { kept.end <= end }
+    invariant end == 0 or any done in sorted[..at] { done.end == end }
+    invariant every frame: Int { any_holds(ranges, frame) == any_holds(sorted[..at], frame) }
+
+    if range.end > end {
+      ranges.push(Range { first: max(range.first, end), end: range.end })
+      end = range.end
+    }
+  }
+
+  FrameSet { ranges }
+}
+
+pub fn FrameSet.has(self, frame: Int) -> Bool {
+  claim result == @holds(frame)
+
+  range = @ranges.get(@ranges.partition_point(each => each.end <= frame)) else return false
+  range.first <= frame
+}
+
+// A choice of frames, with how many were chosen before each.
+pub type Chosen { pub readonly flags: List<Bool>, before: List<Int> }
+  claim @before.size == @flags.size + 1
+  claim every frame in 0..@flags.size { @before[frame + 1] == @before[frame] + Int(@flags[frame]) }
+
+pub fn Chosen.new(take flags: List<Bool>) -> Chosen {
+  claim result.flags == old flags
+
+  var before: List<Int> = [0]
+  for frame, is_chosen in flags {
+    invariant before.size == frame + 1
+    invariant every done in 0..frame { before[done + 1] == before[done] + Int(flags[done]) }
+
+    before.push(before[frame] + Int(is_chosen))
+  }
+
+  Chosen { flags, before }
+}
+
+// How many of the flagged frames before `end` are in the set.
+pub spec fn FrameSet.count_before(self, flags: [Bool], end: Int) -> Int {
+  if end <= 0 { return 0 }
+  @count_before(flags, end - 1) + Int(flags.get(end - 1) == true and @holds(end - 1))
+}
+
+pub fn FrameSet.count(self, chosen: Chosen) -> Int {
+  claim result == @count_before(chosen.flags, chosen.flags.size)
+
+  var count = 0
+  spec var end = 0
+  for at, range in @ranges {
+    invariant end == if at == 0 { 0 } else { @ranges[at - 1].end }
+    invariant 0 <= end <= chosen.flags.size and count == @count_before(chosen.flags, end)
+
+    count += chosen.before[range.end] - chosen.before[range.first]
+    proof counts_none(self, chosen, end, range.first)
+    proof counts_all(self, chosen, range.first, range.end)
+    spec end = range.end
+  }
+
+  proof counts_none(self, chosen, end, chosen.flags.size)
+  count
+}
+
+proof fn counts_none(set: FrameSet, chosen: Chosen, first: Int, end: Int) {
+  require 0 <= first <= end
+  require every frame in first..end { not set.holds(frame) }
+  claim set.count_before(chosen.flags, end) == set.count_before(chosen.flags, first)
+
+  if first < end { counts_none(set, chosen, first, end - 1) }
+}
+
+proof fn counts_all(set: FrameSet, chosen: Chosen, first: Int, end: Int) {
+  require 0 <= first <= end <= chosen.flags.size
+  require every frame in first..end { set.holds(frame) }
+  claim set.count_before(chosen.flags, end) - set.count_before(chosen.flags, first)
+    == chosen.before[end] - chosen.before[first]
+
+  if first < end { counts_all(set, chosen, first, end - 1) }
+}
+
+test "ranges may overlap, nest, be empty and come in any order" {
+  var found = Ranges()
+  for (first, end) in [(7, 9), (1, 4), (2, 3), (6, 6), (3, 5), (3, 5)] {
+    found.add(Range { first, end })
+  }
+
+  set = FrameSet.of(found)
+  expect List.filled_by(10, i => i).filter(frame => set.has(frame)) == [1, 2, 3, 4, 7, 8]
+  expect set.count(Chosen(List.filled_by(9, frame => frame % 2 == 0))) == 3
+}
