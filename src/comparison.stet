@@ -2,6 +2,7 @@
 part proofs/comparison
 
 import ./call_paths { CallPaths, PathId }
+import ./frame_sets { Chosen, FrameSet, Ranges }
 import ./frames { Frames }
 import ./sections { Section, Span }
 
@@ -24,8 +25,8 @@ data Cell { frame: Int, path: PathId }
 // Which frames count isn't known until the trace ends, so this keeps a total for each.
 pub type Samples {
   complete: Map<Cell, i128> = Map(),
-  incomplete: Set<Cell> = Set(),
-  frames_with_unknown: Set<Int> = Set(),
+  incomplete: Map<PathId, Ranges> = Map(),
+  frames_with_unknown: Ranges = Ranges(),
 }
 
 pub fn Samples.new() -> Samples { Samples {} }
@@ -46,16 +47,16 @@ pub fn Samples.add(edit self, section: Section, frames: Frames) {
 
   // A frame stops counting for a path just if an incomplete section with it may have run there.
   claim every cell: Cell {
-    @incomplete.has(cell)
-      == ((old @incomplete).has(cell)
+    @is_left_out(cell, frames)
+      == ((old self).is_left_out(cell, frames)
         or (not section.is_complete
           and stands_for(section, cell.path)
           and may_have_run(section, cell.frame, frames)))
   }
 
   claim every frame: Int {
-    @frames_with_unknown.has(frame)
-      == ((old @frames_with_unknown).has(frame)
+    @has_unknown(frame, frames)
+      == ((old self).has_unknown(frame, frames)
         or (stands_for_unknown(section) and may_have_run(section, frame, frames)))
   }
 
@@ -68,22 +69,23 @@ pub fn Samples.add(edit self, section: Section, frames: Frames) {
   if section.is_complete and is_known { return }
   touched = frames.touched_by(section.possible_spans())
   if not is_known { @frames_with_unknown.add_all(touched) }
-  if not section.is_complete {
-    for frame in touched {
-      invariant every cell: Cell {
-        @incomplete.has(cell)
-          == ((old @incomplete).has(cell)
-            or (stands_for(section, cell.path)
-              and touched.has(cell.frame)
-              and not _rest.has(cell.frame)))
-      }
-
-      @leave_out(section, frame)
-    }
-  }
+  if not section.is_complete { @leave_out(section, touched) }
 }
 
 spec fn Samples.ticks(self, cell: Cell) -> Int { @complete.get(cell) else 0 }
+
+spec fn Samples.is_in_range(self, cell: Cell) -> Bool {
+  @incomplete.get(cell.path) is some(ranges) and ranges.holds(cell.frame)
+}
+
+// Nothing runs in an empty frame, though a range may pass over it.
+spec fn Samples.is_left_out(self, cell: Cell, frames: Frames) -> Bool {
+  @is_in_range(cell) and not frames.is_empty(cell.frame)
+}
+
+spec fn Samples.has_unknown(self, frame: Int, frames: Frames) -> Bool {
+  @frames_with_unknown.holds(frame) and not frames.is_empty(frame)
+}
 
 spec fn may_have_run(section: Section, frame: Int, frames: Frames) -> Bool {
   (section.unseen + section.own).any(span => frames.ticks_in(frame, span) > 0)
@@ -119,14 +121,23 @@ fn Samples.count(edit self, path: PathId, span: Span, frames: Frames) {
   }
 }
 
-fn Samples.leave_out(edit self, section: Section, frame: Int) {
+fn Samples.leave_out(edit self, section: Section, touched: Ranges) {
   claim every cell: Cell {
-    @incomplete.has(cell)
-      == ((old @incomplete).has(cell) or (cell.frame == frame and stands_for(section, cell.path)))
+    @is_in_range(cell)
+      == ((old self).is_in_range(cell)
+        or (touched.holds(cell.frame) and stands_for(section, cell.path)))
   }
 
-  @incomplete.add(Cell { frame, path: section.path })
-  for hidden in section.hidden else [] { @incomplete.add(Cell { frame, path: hidden.path }) }
+  paths = [section.path] + (section.hidden else []).map(hidden => hidden.path)
+  for at, path in paths {
+    invariant every cell: Cell {
+      @is_in_range(cell)
+        == ((old self).is_in_range(cell)
+          or (touched.holds(cell.frame) and paths[..at].has(cell.path)))
+    }
+
+    @incomplete.get_or_insert(path, Ranges()).add_all(touched)
+  }
 }
 
 pub fn Samples.compare(self, frames: Frames, paths: CallPaths, rules: Rules) -> Comparison {
@@ -136,23 +147,24 @@ pub fn Samples.compare(self, frames: Frames, paths: CallPaths, rules: Rules) -> 
   // The ranking has just the paths whose mean grew, with the largest growth first.
   claim every row in result.ranking {
     row.slow > row.ordinary and any path: PathId {
-      @is_row(row, path, result.verdicts) and row.path == paths.text(path)
+      @is_row(row, path, frames, result.verdicts) and row.path == paths.text(path)
     }
   }
 
   claim every path: PathId {
-    if @has_grown(path, result.verdicts) {
+    if @has_grown(path, frames, result.verdicts) {
       any row in result.ranking {
-        @is_row(row, path, result.verdicts) and row.path == paths.text(path)
+        @is_row(row, path, frames, result.verdicts) and row.path == paths.text(path)
       }
     }
   }
 
   claim is_ranked(result.ranking)
 
-  verdicts = List.filled_by(frames.all.size, frame => @verdict(frames, frame, rules))
-  ordinary_means = @means(verdicts, :ordinary)
-  slow_means = @means(verdicts, :slow)
+  unknown = FrameSet.of(@frames_with_unknown)
+  verdicts = List.filled_by(frames.all.size, frame => @verdict(frames, frame, unknown, rules))
+  ordinary_means = @means(frames, verdicts, :ordinary)
+  slow_means = @means(frames, verdicts, :slow)
   var rows = List<Row>()
   for path, slow in slow_means {
     invariant every done, mean in slow_means {
@@ -165,7 +177,7 @@ pub fn Samples.compare(self, frames: Frames, paths: CallPaths, rules: Rules) -> 
 
     invariant every row in rows {
       any done: PathId {
-        @is_row(row, done, verdicts) and row.path == paths.text(done)
+        @is_row(row, done, frames, verdicts) and row.path == paths.text(done)
       }
     }
 
@@ -174,10 +186,10 @@ pub fn Samples.compare(self, frames: Frames, paths: CallPaths, rules: Rules) -> 
   }
 
   prove every path: PathId {
-    if @has_grown(path, verdicts) { slow_means.has(path) and ordinary_means.has(path) }
+    if @has_grown(path, frames, verdicts) { slow_means.has(path) and ordinary_means.has(path) }
   } by {
-    no_ticks_without_a_run(self, path, verdicts, :slow)
-    no_ticks_without_a_run(self, path, verdicts, :ordinary)
+    no_ticks_without_a_run(self, path, frames, verdicts, :slow)
+    no_ticks_without_a_run(self, path, frames, verdicts, :ordinary)
   }
 
   Comparison { verdicts, ranking: rank(rows) }
@@ -192,7 +204,7 @@ spec fn Samples.is_verdict(
 ) -> Bool {
   if not 0 <= frame < frames.all.size - 1 { return verdict == :unfinished }
   has_loss = frames.all[frame].has_loss
-  is_compared = not has_loss and (rules.keep_unknown or not @frames_with_unknown.has(frame))
+  is_compared = not has_loss and (rules.keep_unknown or not @has_unknown(frame, frames))
   length = frames.all[frame + 1].start - frames.all[frame].start
   match verdict {
     :slow => is_compared and length > rules.deadline
@@ -203,17 +215,17 @@ spec fn Samples.is_verdict(
   }
 }
 
-spec fn Samples.is_row(self, row: Row, path: PathId, verdicts: [Verdict]) -> Bool {
-  @frame_count(path, verdicts, :slow) > 0
-    and @frame_count(path, verdicts, :ordinary) > 0
-    and row.slow == @mean(path, verdicts, :slow)
-    and row.ordinary == @mean(path, verdicts, :ordinary)
+spec fn Samples.is_row(self, row: Row, path: PathId, frames: Frames, verdicts: [Verdict]) -> Bool {
+  @frame_count(path, frames, verdicts, :slow) > 0
+    and @frame_count(path, frames, verdicts, :ordinary) > 0
+    and row.slow == @mean(path, frames, verdicts, :slow)
+    and row.ordinary == @mean(path, frames, verdicts, :ordinary)
 }
 
-spec fn Samples.has_grown(self, path: PathId, verdicts: [Verdict]) -> Bool {
-  @frame_count(path, verdicts, :slow) > 0
-    and @frame_count(path, verdicts, :ordinary) > 0
-    and @mean(path, verdicts, :slow) > @mean(path, verdicts, :ordinary)
+spec fn Samples.has_grown(self, path: PathId, frames: Frames, verdicts: [Verdict]) -> Bool {
+  @frame_count(path, frames, verdicts, :slow) > 0
+    and @frame_count(path, frames, verdicts, :ordinary) > 0
+    and @mean(path, frames, verdicts, :slow) > @mean(path, frames, verdicts, :ordinary)
 }
 
 spec fn is_ranked(rows: [Row]) -> Bool {
@@ -224,23 +236,31 @@ spec fn is_ranked(rows: [Row]) -> Bool {
 
 // Ticks under an unknown path are missing from their true one, which would then seem to have
 // changed. So such a frame is left out, like one that lost lines.
-fn Samples.verdict(self, frames: Frames, frame: Int, rules: Rules) -> Verdict {
+fn Samples.verdict(self, frames: Frames, frame: Int, unknown: FrameSet, rules: Rules) -> Verdict {
   require 0 <= frame < frames.all.size
+  proved require unknown.holds(frame) == @frames_with_unknown.holds(frame)
   claim if frames.all[frame].has_loss { result is not (:slow | :ordinary) }
   claim @is_verdict(result, frames, frame, rules)
 
   next = frames.all.get(frame + 1) else return :unfinished
   if frames.all[frame].has_loss { return :has_loss }
-  if @frames_with_unknown.has(frame) and not rules.keep_unknown { return :has_unknown }
+  has_unknown = unknown.has(frame) and not frames.is_empty(frame)
+  if has_unknown and not rules.keep_unknown { return :has_unknown }
   if next.start - frames.all[frame].start > rules.deadline { :slow } else { :ordinary }
 }
 
-data Total { ticks: i128 = 0, frames: Int }
+data Total { ticks: i128 = 0, frames: Int, left_out: FrameSet }
 
 // A frame in which a path didn't run counts as 0. One in which it may have run incomplete doesn't
 // count.
-spec fn Samples.counts(self, cell: Cell, verdicts: [Verdict], kind: Verdict) -> Bool {
-  verdicts.get(cell.frame) == kind and not @incomplete.has(cell)
+spec fn Samples.counts(
+  self,
+  cell: Cell,
+  frames: Frames,
+  verdicts: [Verdict],
+  kind: Verdict,
+) -> Bool {
+  verdicts.get(cell.frame) == kind and not @is_left_out(cell, frames)
 }
 
 spec fn cells_of(path: PathId, frames: Int) -> [Cell] {
@@ -254,17 +274,38 @@ spec fn cells_of(path: PathId, frames: Int) -> [Cell] {
     + if frames - 1 <= Int.max_value() { [Cell { frame: frames - 1, path }] } else { [] }
 }
 
-spec fn Samples.frame_count(self, path: PathId, verdicts: [Verdict], kind: Verdict) -> Int {
-  cells_of(path, verdicts.size).count(cell => @counts(cell, verdicts, kind))
+spec fn Samples.frame_count(
+  self,
+  path: PathId,
+  frames: Frames,
+  verdicts: [Verdict],
+  kind: Verdict,
+) -> Int {
+  cells_of(path, verdicts.size).count(cell => @counts(cell, frames, verdicts, kind))
 }
 
-spec fn Samples.tick_count(self, path: PathId, verdicts: [Verdict], kind: Verdict) -> Int {
+spec fn Samples.tick_count(
+  self,
+  path: PathId,
+  frames: Frames,
+  verdicts: [Verdict],
+  kind: Verdict,
+) -> Int {
   cells_of(path, verdicts.size)
-    .sum(cell => if @counts(cell, verdicts, kind) { @ticks(cell) } else { 0 })
+    .sum(cell => if @counts(cell, frames, verdicts, kind) { @ticks(cell) } else { 0 })
 }
 
-spec fn Samples.mean(self, path: PathId, verdicts: [Verdict], kind: Verdict) -> Int {
-  nearest_tenth(@tick_count(path, verdicts, kind), @frame_count(path, verdicts, kind))
+spec fn Samples.mean(
+  self,
+  path: PathId,
+  frames: Frames,
+  verdicts: [Verdict],
+  kind: Verdict,
+) -> Int {
+  nearest_tenth(
+    @tick_count(path, frames, verdicts, kind),
+    @frame_count(path, frames, verdicts, kind),
+  )
 }
 
 spec fn nearest_tenth(ticks: Int, frames: Int) -> Int {
@@ -275,15 +316,15 @@ spec fn nearest_tenth(ticks: Int, frames: Int) -> Int {
 }
 
 // A path that has no frames left has no mean.
-fn Samples.means(self, verdicts: [Verdict], kind: Verdict) -> Map<PathId, i128> {
+fn Samples.means(self, frames: Frames, verdicts: [Verdict], kind: Verdict) -> Map<PathId, i128> {
   claim every path: PathId {
-    result.has(path) == (@has_run(path) and @frame_count(path, verdicts, kind) > 0)
+    result.has(path) == (@has_run(path) and @frame_count(path, frames, verdicts, kind) > 0)
   }
 
-  claim every path, mean in result { mean == @mean(path, verdicts, kind) }
+  claim every path, mean in result { mean == @mean(path, frames, verdicts, kind) }
 
   var means = Map<PathId, i128>()
-  for path, total in @totals(verdicts, kind) {
+  for path, total in @totals(frames, verdicts, kind) {
     if total.frames > 0 { means[path] = mean_in_tenths(total.ticks, total.frames) }
   }
 
@@ -294,12 +335,15 @@ spec fn Samples.has_run(self, path: PathId) -> Bool {
   any cell, _ in @complete { cell.path == path }
 }
 
-fn Samples.totals(self, verdicts: [Verdict], kind: Verdict) -> Map<PathId, Total> {
+fn Samples.totals(self, frames: Frames, verdicts: [Verdict], kind: Verdict) -> Map<PathId, Total> {
   claim every path: PathId { result.has(path) == @has_run(path) }
-  claim every path, total in result { total.ticks == @tick_count(path, verdicts, kind) }
-  claim every path, total in result { total.frames == @frame_count(path, verdicts, kind) }
+  claim every path, total in result { total.ticks == @tick_count(path, frames, verdicts, kind) }
+  claim every path, total in result { total.frames == @frame_count(path, frames, verdicts, kind) }
 
-  no_ticks = Total { frames: verdicts.count(verdict => verdict == kind) }
+  all_frames = verdicts.count(verdict => verdict == kind)
+  with_ticks = Chosen(
+    List.filled_by(verdicts.size, frame => verdicts[frame] == kind and not frames.is_empty(frame))
+  )
   var totals = Map<PathId, Total>()
   spec var added: [Cell] = []
   for cell, ticks in @complete {
@@ -308,39 +352,35 @@ fn Samples.totals(self, verdicts: [Verdict], kind: Verdict) -> Map<PathId, Total
     }
 
     invariant every path: PathId { totals.has(path) == added.any(each => each.path == path) }
-    invariant every _, total in totals { total.frames == no_ticks.frames }
-    invariant every path: PathId {
-      (totals.get(path)?.ticks else 0) == @ticks_among(added, path, verdicts, kind)
+    invariant every path, total in totals {
+      total.frames == @frame_count(path, frames, verdicts, kind)
     }
 
-    edit total = totals.get_or_insert(cell.path, no_ticks)
-    if verdicts[cell.frame] == kind and not @incomplete.has(cell) { total.ticks += ticks }
-    proof adds_ticks(self, added, cell, verdicts, kind)
+    invariant every path, total in totals {
+      every frame: Int {
+        total.left_out.holds(frame) == @is_in_range(Cell { frame, path })
+      }
+    }
+
+    invariant every path: PathId {
+      (totals.get(path)?.ticks else 0) == @ticks_among(added, path, frames, verdicts, kind)
+    }
+
+    edit total = totals.get_or_insert_by(cell.path, () => {
+      left_out = FrameSet.of(@incomplete.get(cell.path) else Ranges())
+      proof leaves_out_ranges(
+        self, cell.path, left_out, with_ticks.flags, verdicts.size, frames, verdicts, kind,
+      )
+      Total { frames: all_frames - left_out.count(with_ticks), left_out }
+    })
+
+    is_left_out = total.left_out.has(cell.frame) and not frames.is_empty(cell.frame)
+    if verdicts[cell.frame] == kind and not is_left_out { total.ticks += ticks }
+    proof adds_ticks(self, added, cell, frames, verdicts, kind)
     spec added += [cell]
   }
 
-  proof has_all_ticks(self, added, verdicts, kind)
-  proof starts_with_all_frames(verdicts, kind)
-  spec var dropped: [Cell] = []
-  for cell in @incomplete {
-    invariant every each: Cell {
-      dropped.has(each) == (@incomplete.has(each) and not _rest.has(each))
-    }
-
-    invariant every path, total in totals { total.ticks == @tick_count(path, verdicts, kind) }
-    invariant every path, total in totals {
-      total.frames == frames_besides(dropped, path, verdicts, kind)
-    }
-
-    if verdicts[cell.frame] == kind and edit totals.get(cell.path) is some(total) {
-      total.frames -= 1
-    }
-
-    proof drops_a_frame(dropped, cell, verdicts, kind)
-    spec dropped += [cell]
-  }
-
-  proof has_dropped_all(self, dropped, verdicts, kind)
+  proof has_all_ticks(self, added, frames, verdicts, kind)
   totals
 }
 

@@ -141,6 +141,13 @@ test "an unknown section can't have run before the loss that it began in" {
   expect compare(steady_read + rest).verdicts[3..] == [:ordinary, :has_loss, :unfinished]
 }
 
+fn frames_in(ranges: Ranges, frames: Frames) -> List<Int> {
+  set = FrameSet.of(ranges)
+  List
+    .filled_by(frames.all.size, frame => frame)
+    .filter(frame => set.has(frame) and not frames.is_empty(frame))
+}
+
 // A path's own ticks in a frame, as the game knows them.
 data TrueCell { complete: Int = 0, has_cut_ticks: Bool = false }
 
@@ -162,7 +169,11 @@ test "a frame counts for a path only with the game's true ticks" (seed: u32) {
   }
 
   (samples, replay) = sample(played.trace())
-  left_out = samples.incomplete.map(cell => (cell.frame, replay.paths.text(cell.path)))
+  left_out = samples.incomplete.entry_list().flat_map(
+    entry => frames_in(entry.value, replay.frames)
+      .map(frame => (frame, replay.paths.text(entry.key)))
+  )
+  with_unknown = frames_in(samples.frames_with_unknown, replay.frames)
   counted = Map.of_pairs(
     samples.complete.map((cell, ticks) => ((cell.frame, replay.paths.text(cell.path)), ticks))
   )
@@ -170,7 +181,7 @@ test "a frame counts for a path only with the game's true ticks" (seed: u32) {
     expect (counted.get((frame, path)) else 0) == cell.complete
     if cell.has_cut_ticks {
       expect left_out.has((frame, path))
-      if path.starts_with("[unknown]") { expect samples.frames_with_unknown.has(frame) }
+      if path.starts_with("[unknown]") { expect with_unknown.has(frame) }
     }
   }
 

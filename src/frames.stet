@@ -1,4 +1,5 @@
 // Where each frame starts. A frame lasts until the next one starts, so the last has no length.
+import ./frame_sets { Range, Ranges }
 import ./records { Tick }
 import ./sections { Span }
 
@@ -73,27 +74,41 @@ pub fn Frames.split(self, span: Span) -> List<Share> {
   shares
 }
 
-// The frames in which any of these ticks fall.
-pub fn Frames.touched_by(self, spans: [Span]) -> Set<Int> {
+// The frames in which any of these ticks fall, along with any empty frames in between.
+pub fn Frames.touched_by(self, spans: [Span]) -> Ranges {
   claim every frame: Int {
-    result.has(frame) == spans.any(span => @ticks_in(frame, span) > 0)
+    (result.holds(frame) and not @is_empty(frame)) == spans.any(span => @ticks_in(frame, span) > 0)
   }
 
-  var touched = Set<Int>()
-  for span in spans {
-    shares = @split(span)
-    spec earlier = touched
-    for i, share in shares {
-      invariant every frame: Int {
-        touched.has(frame)
-          == (earlier.has(frame) or shares[..i].count(done => done.frame == frame) > 0)
-      }
-
-      touched.add(share.frame)
+  var touched = Ranges()
+  for at, span in spans {
+    invariant every frame: Int {
+      (touched.holds(frame) and not @is_empty(frame))
+        == spans[..at].any(done => @ticks_in(frame, done) > 0)
     }
+
+    touched.add(@range_of(span))
   }
 
   touched
+}
+
+fn Frames.range_of(self, span: Span) -> Range {
+  claim every frame: Int {
+    (result.holds(frame) and not @is_empty(frame)) == (@ticks_in(frame, span) > 0)
+  }
+
+  Range {
+    first: max(@all.partition_point(frame => frame.start <= span.from) - 1, 0),
+    end: @all.partition_point(frame => frame.start < span.to),
+  }
+}
+
+// A frame is empty if the next one starts at the same tick.
+pub fn Frames.is_empty(self, frame: Int) -> Bool {
+  claim every span: Span { not result or @ticks_in(frame, span) == 0 }
+
+  0 <= frame < @all.size - 1 and @all[frame].start == @all[frame + 1].start
 }
 
 // How many of the span's ticks fall in the frame.

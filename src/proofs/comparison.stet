@@ -14,27 +14,33 @@ spec fn Samples.ticks_among(
   self,
   done: [Cell],
   path: PathId,
+  frames: Frames,
   verdicts: [Verdict],
   kind: Verdict,
 ) -> Int {
   opaque
 
   cells_of(path, verdicts.size)
-    .sum(cell => if done.has(cell) and @counts(cell, verdicts, kind) { @ticks(cell) } else { 0 })
+    .sum(cell => if done.has(cell) and @counts(cell, frames, verdicts, kind) {
+      @ticks(cell)
+    } else {
+      0
+    })
 }
 
 proof fn adds_ticks(
   samples: Samples,
   done: [Cell],
   next: Cell,
+  frames: Frames,
   verdicts: [Verdict],
   kind: Verdict,
 ) {
   require not done.has(next)
   claim every path: PathId {
-    samples.ticks_among(done + [next], path, verdicts, kind)
-      == samples.ticks_among(done, path, verdicts, kind)
-        + if path == next.path and samples.counts(next, verdicts, kind) {
+    samples.ticks_among(done + [next], path, frames, verdicts, kind)
+      == samples.ticks_among(done, path, frames, verdicts, kind)
+        + if path == next.path and samples.counts(next, frames, verdicts, kind) {
           samples.ticks(next)
         } else {
           0
@@ -43,12 +49,12 @@ proof fn adds_ticks(
     sum_differs_on(
       cells_of(path, verdicts.size),
       next,
-      cell => if (done + [next]).has(cell) and samples.counts(cell, verdicts, kind) {
+      cell => if (done + [next]).has(cell) and samples.counts(cell, frames, verdicts, kind) {
         samples.ticks(cell)
       } else {
         0
       },
-      cell => if done.has(cell) and samples.counts(cell, verdicts, kind) {
+      cell => if done.has(cell) and samples.counts(cell, frames, verdicts, kind) {
         samples.ticks(cell)
       } else {
         0
@@ -57,65 +63,51 @@ proof fn adds_ticks(
   }
 }
 
-proof fn has_all_ticks(samples: Samples, done: [Cell], verdicts: [Verdict], kind: Verdict) {
+proof fn has_all_ticks(
+  samples: Samples,
+  done: [Cell],
+  frames: Frames,
+  verdicts: [Verdict],
+  kind: Verdict,
+) {
   require every cell: Cell { done.has(cell) == samples.complete.has(cell) }
   claim every path: PathId {
-    samples.ticks_among(done, path, verdicts, kind) == samples.tick_count(path, verdicts, kind)
+    samples.ticks_among(done, path, frames, verdicts, kind)
+      == samples.tick_count(path, frames, verdicts, kind)
   }
 }
 
-spec fn frames_besides(done: [Cell], path: PathId, verdicts: [Verdict], kind: Verdict) -> Int {
-  opaque
-
-  cells_of(path, verdicts.size)
-    .sum(cell => Int(verdicts.get(cell.frame) == kind and not done.has(cell)))
-}
-
-proof fn starts_with_all_frames(verdicts: [Verdict], kind: Verdict) {
-  require verdicts.size <= Int.max_value()
-  claim every path: PathId {
-    frames_besides([], path, verdicts, kind) == verdicts.count(verdict => verdict == kind)
-  } by {
-    has_a_cell_for_each_frame(path, verdicts.size, verdicts, kind)
+// Counting a path's frames one by one is the same as taking its ranges from all of them.
+proof fn leaves_out_ranges(
+  samples: Samples,
+  path: PathId,
+  left_out: FrameSet,
+  with_ticks: [Bool],
+  end: Int,
+  frames: Frames,
+  verdicts: [Verdict],
+  kind: Verdict,
+) {
+  require 0 <= end <= verdicts.size <= Int.max_value() and with_ticks.size == verdicts.size
+  require every frame in 0..end {
+    left_out.holds(frame) == samples.is_in_range(Cell { frame, path })
+      and with_ticks[frame] == (verdicts[frame] == kind and not frames.is_empty(frame))
   }
-}
 
-proof fn has_a_cell_for_each_frame(path: PathId, frames: Int, verdicts: [Verdict], kind: Verdict) {
-  require 0 <= frames <= verdicts.size <= Int.max_value()
-  claim cells_of(path, frames).sum(cell => Int(verdicts.get(cell.frame) == kind))
-    == verdicts[..frames].count(verdict => verdict == kind)
+  claim cells_of(path, end).count(cell => samples.counts(cell, frames, verdicts, kind))
+    == verdicts[..end].count(verdict => verdict == kind) - left_out.count_before(with_ticks, end)
 
-  if frames > 0 { has_a_cell_for_each_frame(path, frames - 1, verdicts, kind) }
-}
-
-proof fn drops_a_frame(done: [Cell], next: Cell, verdicts: [Verdict], kind: Verdict) {
-  require not done.has(next)
-  claim every path: PathId {
-    frames_besides(done + [next], path, verdicts, kind)
-      == frames_besides(done, path, verdicts, kind)
-        - Int(path == next.path and verdicts.get(next.frame) == kind)
-  } by {
-    sum_differs_on(
-      cells_of(path, verdicts.size),
-      next,
-      cell => Int(verdicts.get(cell.frame) == kind and not (done + [next]).has(cell)),
-      cell => Int(verdicts.get(cell.frame) == kind and not done.has(cell)),
-    )
-  }
-}
-
-proof fn has_dropped_all(samples: Samples, done: [Cell], verdicts: [Verdict], kind: Verdict) {
-  require every cell: Cell { done.has(cell) == samples.incomplete.has(cell) }
-  claim every path: PathId {
-    frames_besides(done, path, verdicts, kind) == samples.frame_count(path, verdicts, kind)
+  if end > 0 {
+    leaves_out_ranges(samples, path, left_out, with_ticks, end - 1, frames, verdicts, kind)
   }
 }
 
 proof fn no_ticks_without_a_run(
   samples: Samples,
   path: PathId,
+  frames: Frames,
   verdicts: [Verdict],
   kind: Verdict,
 ) {
-  claim samples.has_run(path) or samples.tick_count(path, verdicts, kind) == 0
+  claim samples.has_run(path) or samples.tick_count(path, frames, verdicts, kind) == 0
 }
