@@ -27,6 +27,9 @@ test "lost lines are reported, and aren't an error" with scenarios {
         stdout: "update;[incomplete] 0\n",
         stderr: "framefold: the trace has lost 2 lines\n",
       }
+
+    expect run_command("fold", input: "2 0 main frame\n5 1 main frame\n10 2 main frame\n")
+      == CommandResult { stderr: "framefold: the trace has lost 7 lines\n" }
   })
 }
 

@@ -19,6 +19,7 @@ test "the table shows the top rows, and says what was left out" {
     and 1 more (see --top)
 
     """
+  expect text(comparison, each(3, 4)).ends_with("  audio\n")
 }
 
 fn conclusion(verdicts: [Verdict]) -> Text {
