@@ -233,6 +233,8 @@ spec fn Replay.is_after(self, record: Record, earlier: Replay, closed: [Section]
       and open[depth].own.is_empty()
       and open[depth].is_complete
       and open[depth].hidden is none
+      and open[depth].unseen.is_empty()
+      and open[depth].has_known_path == (caller is none or was.open.last()?.has_known_path == true)
       and @paths.is_step(
         open[depth].path,
         if caller is none { none } else { was.open.last()?.path },
