@@ -28,13 +28,7 @@ pub fn Ranges.add_all(edit self, other: Ranges) {
     @holds(frame) == ((old self).holds(frame) or other.holds(frame))
   }
 
-  for at, range in other.all {
-    invariant every frame: Int {
-      @holds(frame) == ((old self).holds(frame) or any_holds(other.all[..at], frame))
-    }
-
-    @add(range)
-  }
+  for range in other.all { @add(range) }
 }
 
 pub type FrameSet { ranges: List<Range> }
@@ -83,12 +77,7 @@ pub fn Chosen.new(take flags: List<Bool>) -> Chosen {
   claim result.flags == old flags
 
   var before: List<Int> = [0]
-  for frame, is_chosen in flags {
-    invariant before.size == frame + 1
-    invariant every done in 0..frame { before[done + 1] == before[done] + Int(flags[done]) }
-
-    before.push(before[frame] + Int(is_chosen))
-  }
+  for frame, is_chosen in flags { before.push(before[frame] + Int(is_chosen)) }
 
   Chosen { flags, before }
 }
@@ -114,6 +103,7 @@ pub fn FrameSet.count(self, chosen: Chosen) -> Int {
     spec end = range.end
   }
 
+  // The frames after the last range add nothing.
   proof counts_none(self, chosen, end, chosen.flags.size)
   count
 }

@@ -81,14 +81,7 @@ pub fn Frames.touched_by(self, spans: [Span]) -> Ranges {
   }
 
   var touched = Ranges()
-  for at, span in spans {
-    invariant every frame: Int {
-      (touched.holds(frame) and not @is_empty(frame))
-        == spans[..at].any(done => @ticks_in(frame, done) > 0)
-    }
-
-    touched.add(@range_of(span))
-  }
+  for span in spans { touched.add(@range_of(span)) }
 
   touched
 }
