@@ -27,7 +27,7 @@ Each line has a path's own ticks, which leave out its children's. Flame graph to
 
 A frame is slow if it takes more ticks than `--deadline`. `--top N` shows N paths in place of 20.
 
-The exit code is 1 for a line that's malformed or contradicts earlier ones, 2 for a wrong option or input that can't be read, and 3 if output was lost. Lost lines aren't an error.
+The exit code is 1 for a line that's malformed or contradicts earlier ones, 2 for a wrong option or input that can't be read, and 3 if output was lost. A closed pipe, as after `| head`, gives 141. Lost lines aren't an error, and they can hide a contradiction (see NOTES.md).
 
 ## The trace
 
@@ -64,9 +64,9 @@ Proved to hold after every line of any trace, even one that contradicts itself:
 Proved of each line:
 
 - A line is accepted if it has the next number, doesn't go back in time, and fits what's known to be open. Unless it starts a frame, it first gives its thread's innermost section exactly the ticks since that thread was last charged, and its callers none. Only then does it begin, end, pause or resume anything. Other threads are left alone.
-- On such a line, a section that begins has no ticks, and its path is its caller's with its name added. A job that pauses or resumes moves whole, and gets none of the ticks before its resume.
+- On such a line, a section that begins has no ticks, and its path is its caller's with its name added. That path counts as unknown just if the caller's does. A job that pauses or resumes moves whole, and gets none of the ticks before its resume.
 - While no lines are lost, a paused job doesn't change until it resumes.
-- A jump in the numbers marks the frame that it falls in, and no other. It closes each open section once, as incomplete, with its ticks up to the line before the jump.
+- A jump in the numbers marks the frame that it falls in, and no other. It closes each open section once, as incomplete, with its ticks up to the line before the jump. Anything else that the line closes is marked, and has no ticks.
 - A section that's reopened after a loss is still marked, and starts with no ticks.
 
 Proved of the results, given the closed sections and the frames:
@@ -74,15 +74,15 @@ Proved of the results, given the closed sections and the frames:
 - The folded totals hold every section's own ticks once. Each total is listed once, with `[incomplete]` added to just those of incomplete sections.
 - A complete section adds to its path just the own ticks that fall in each frame, and the parts add up to all of them from the first frame on. An incomplete one adds none. The frames in which it was found that it may have run stop counting for its path, and for those that may be open inside it. Finding when it may have run is only tested.
 - A frame is compared just if it has ended, lost no lines and, without `--keep-unknown`, wasn't found to have an unknown path. It's then slow just if it's longer than the deadline.
-- A path's mean is its ticks in the frames that count, divided by their number, to the nearest tenth. The ranking has just the paths whose mean grew, with the largest growth first.
+- A path's mean is its ticks in the frames that count, divided by their number, to the nearest tenth. The ranking has just the paths whose mean grew, with the largest growth first. A path isn't ranked unless a slow frame and an ordinary one both count for it.
 
 Only tested:
 
 - That the charges add up over a whole trace, so that own ticks plus children's ticks equal running time. Generated games, whose true times are known, check this.
 - Which sections come back after a loss, under which callers, and when they may have run. The same games lose lines, and check the paths, the marks and each frame's totals. A cut job that never shows again is taken to have ended in the loss (see NOTES.md).
-- Which contradictions are refused, by example. Damaged traces, and random lines that the program accepts, check that no job is charged twice for a tick, while it's paused or after its end.
-- Parsing, the options, passing each closed section to the totals, giving a path just one id and joining its names, the order of ties, and the output's layout.
+- Which contradictions are refused, by example. Damaged traces, and random lines that the program accepts, check that no job is charged twice for a tick, while it's paused or after its end, and that no job holds another job, an older section or one that it was seen without.
+- Parsing, the options, passing each closed section to the totals, giving a path just one id and joining its names, ranking it just once, the order of ties, and the output's layout.
 
 Checked at run time, with a panic if a bug breaks them: a thread's clock and the frames' starts never go back, and no total overflows.
 
-On one machine, a trace of 30 million lines (1.2 GB) took 2 s and 13 MB to fold, and 5 s and 700 MB to compare. `compare` keeps a total for each path in each frame. Each loss takes time in proportion to the sections that are open.
+On one machine, a trace of 30 million lines (1.2 GB) took 3 s and 13 MB to fold, and 6 s and 700 MB to compare. `compare` keeps a total for each path in each frame that it ran in. Very deep nesting is costly. Both commands spell out every path, which takes 2 GB at a depth of 20,000. Each loss takes time in proportion to the sections that are open, so 100,000 losses take 5 s at a depth of 1,000.
