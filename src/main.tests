@@ -76,6 +76,32 @@ test "compare takes its options" with scenarios {
   })
 }
 
+const open_loop = """
+  1 0 main begin - loop
+  2 0 main frame
+  3 2 main begin 1 draw
+  4 7 main end 3
+  5 10 main frame
+  6 12 main begin 1 draw
+  7 17 main end 6
+  8 110 main frame
+  """
+
+test "a main loop that's open at the trace's end is listed as not compared" with scenarios {
+  stdout = """
+    Compared 1 slow frame with 1 ordinary frame.
+
+    No compared path grew in the slow frames.
+
+    Not compared (incomplete in every slow frame, or in every ordinary one):
+      loop
+
+    """
+  with_tool(() => {
+    expect run_command("compare --deadline 16", input: open_loop) == CommandResult { stdout }
+  })
+}
+
 test "a bad line gives exit code 1 and no output" with scenarios {
   with_tool(() => {
     expect run_command("fold", input: nested + "\n5 11 main begin -\n")
