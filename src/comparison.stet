@@ -18,7 +18,11 @@ pub fn Row.growth(self) -> i128 { @slow - @ordinary }
 
 pub type Verdict = slow | ordinary | has_loss | has_unknown | unfinished
 
-pub data Comparison { verdicts: List<Verdict>, ranking: List<Row> }
+pub data Comparison {
+  verdicts: List<Verdict>,
+  ranking: List<Row>,
+  not_compared: List<Text> = [],  // the paths that have no slow mean, or no ordinary one
+}
 
 data Cell { frame: Int, path: PathId }
 
@@ -161,6 +165,21 @@ pub fn Samples.compare(self, frames: Frames, paths: CallPaths, rules: Rules) -> 
 
   claim is_ranked(result.ranking)
 
+  // No path is dropped without a word, and none that could be ranked is listed instead.
+  claim if result.verdicts.has(:slow) and result.verdicts.has(:ordinary) {
+    every path: PathId {
+      @has_means(path, frames, result.verdicts) or result.not_compared.has(paths.text(path))
+    }
+  } else {
+    result.not_compared.is_empty()
+  }
+
+  claim every text in result.not_compared {
+    any path: PathId {
+      not @has_means(path, frames, result.verdicts) and text == paths.text(path)
+    }
+  }
+
   unknown = FrameSet.of(@frames_with_unknown)
   verdicts = List.filled_by(frames.all.size, frame => @verdict(frames, frame, unknown, rules))
   ordinary_means = @means(frames, verdicts, :ordinary)
@@ -215,16 +234,19 @@ spec fn Samples.is_verdict(
   }
 }
 
-spec fn Samples.is_row(self, row: Row, path: PathId, frames: Frames, verdicts: [Verdict]) -> Bool {
+spec fn Samples.has_means(self, path: PathId, frames: Frames, verdicts: [Verdict]) -> Bool {
   @frame_count(path, frames, verdicts, :slow) > 0
     and @frame_count(path, frames, verdicts, :ordinary) > 0
+}
+
+spec fn Samples.is_row(self, row: Row, path: PathId, frames: Frames, verdicts: [Verdict]) -> Bool {
+  @has_means(path, frames, verdicts)
     and row.slow == @mean(path, frames, verdicts, :slow)
     and row.ordinary == @mean(path, frames, verdicts, :ordinary)
 }
 
 spec fn Samples.has_grown(self, path: PathId, frames: Frames, verdicts: [Verdict]) -> Bool {
-  @frame_count(path, frames, verdicts, :slow) > 0
-    and @frame_count(path, frames, verdicts, :ordinary) > 0
+  @has_means(path, frames, verdicts)
     and @mean(path, frames, verdicts, :slow) > @mean(path, frames, verdicts, :ordinary)
 }
 

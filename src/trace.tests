@@ -126,22 +126,28 @@ test "the comparison matches a plain one" (seed: u32, keep_unknown: Bool) {
   rules = Rules { deadline: 10, keep_unknown }
   outcome = read_game(played, rules)
   frames = plain_frames(played, outcome.seen, rules)
-  var by_path = Map<Text, List<Int>>(), rows = List<Row>()
-  for number in played.sections.keys().filter(number => played.is_complete(number)) {
-    by_path.get_or_insert(played.path(number), []).append(played.own_ticks(number))
+  var by_path = Map<Text, List<Int>>(), rows = List<Row>(), not_compared = List<Text>()
+  for number, _ in played.sections {
+    edit ticks = by_path.get_or_insert(played.path(number), [])
+    if played.is_complete(number) { ticks.append(played.own_ticks(number)) }
   }
 
+  verdicts = frames.map(frame => frame.verdict)
   for path in by_path.keys().sorted() {
     cut = outcome.seen.filter(
       section => not section.is_complete and section.possible_paths.has(path)
     )
-    slow = plain_mean(frames, :slow, by_path[path], cut) else continue
-    ordinary = plain_mean(frames, :ordinary, by_path[path], cut) else continue
-    if slow > ordinary { rows.push(Row { path, slow, ordinary }) }
+    if plain_mean(frames, :slow, by_path[path], cut) is some(slow)
+        and plain_mean(frames, :ordinary, by_path[path], cut) is some(ordinary) {
+      if slow > ordinary { rows.push(Row { path, slow, ordinary }) }
+    } else if verdicts.has(:slow) and verdicts.has(:ordinary) {
+      not_compared.push(path)
+    }
   }
 
-  expect outcome.comparison.verdicts == frames.map(frame => frame.verdict) + [Verdict.unfinished]
+  expect outcome.comparison.verdicts == verdicts + [Verdict.unfinished]
   expect outcome.comparison.ranking == rows.sorted_by(row => row.ordinary - row.slow)
+  expect outcome.comparison.not_compared == not_compared
 }
 
 fn expect_harmless(lines: [[u8]]) {
