@@ -6,7 +6,6 @@
 - **Is a job a child of the section that it interrupts?** Here it isn't. A job has its own call path, which stays the same on every thread, and the interrupted section isn't running meanwhile.
 - **Should a frame with lost lines be compared at all?** SPEC.md keeps out only the cut sections. Here the whole frame is left out too, since the lost lines could hold whole sections, or the start of another frame.
 - **Did a cut job that never shows again end in the loss?** Here it's taken to have ended, so its paths count as 0 where no other run of them shows. It could have gone on running on a thread that wrote nothing more about it, and a steady path can then be ranked as having grown. The trace can't tell these apart, and doubting it would let one lost end line remove a path from every later frame.
-- **Should `compare` name the paths that it couldn't compare?** If an incomplete section ran in every ordinary frame, or in every slow one, its path has no mean there, and is left out without a word. That needs no loss: a main loop that's still open when the trace ends is enough, and `compare` says "No path grew" even if the loop's own ticks made the frame slow. It could list such paths, or count a section that only the trace's end cut.
 - **Must every contradiction after a loss be refused?** Three kinds are accepted: two unknown sections in one job that end in the wrong order, an unknown section that turns up in a job after running while that job was paused or elsewhere, and more changes than the lost lines could hold. A working profiler writes none of them. Refusing them would mean keeping each cut job's history.
 
 ## Rules that must always hold
@@ -16,6 +15,7 @@
 4. Time is never put under a guessed caller.
 5. An incomplete section never counts in the comparison, even as 0 ticks in a frame where the trace shows that it may have run.
 6. A path is ranked only if it took longer in slow frames, and the one that grew most comes first.
+7. When slow frames are compared with ordinary ones, every path either has a mean in both, or is listed as not compared (or counted in that list's "and K more"). No path is both ranked and listed.
 
 ## Other rules
 - Paths leave out the thread, so a path's ticks are added up over all threads, and may exceed a frame's length.
@@ -28,7 +28,7 @@
 - A section that spans frames counts in each for the ticks that fall there. Ticks before the first frame line and after the last are folded, but not compared.
 - In a mean, a frame where the path didn't run counts as 0. A frame where an incomplete section ran, or may have run, doesn't count for that section's path. If that path is unknown, the whole frame is left out. Only a section's own ticks matter here, so a frame of no ticks is never left out for one.
 - A cut section may have run whenever its job did, until a line shows what's open in the job. A job may have run at any time from the loss until it shows again, except that one which shows by resuming has been paused since the latest loss.
-- Means are rounded to a tenth of a tick before they're compared. Equal growths are ordered by path.
-- With no slow frames or no ordinary ones, `compare` says so and exits with 0.
+- Means are rounded to a tenth of a tick before they're compared. Equal growths are ordered by path, and so are the paths that weren't compared.
+- With no slow frames or no ordinary ones, `compare` says so, lists no paths and exits with 0.
 - The first bad line stops the run with no output, even if it's a last line that was cut short. Its message gives its position in the file, and not its NUMBER.
 - A trace can't use the names `[incomplete]` and `[unknown]`.

@@ -25,7 +25,18 @@ Each line has a path's own ticks, which leave out its children's. Flame graph to
     +215.0  240.0      25.0  update;physics
      +70.0   80.0      10.0  stream level;decompress
 
-A frame is slow if it takes more ticks than `--deadline`. `--top N` shows N paths in place of 20.
+A frame is slow if it takes more ticks than `--deadline`.
+
+A frame in which an incomplete section may have run doesn't count toward its path's mean. A path that's left with no slow frame, or no ordinary one, can't be compared and is listed last. It may still be the cause of a hitch, as with a main loop that's open when the capture stops:
+
+    Compared 1 slow frame with 1 ordinary frame.
+
+    No compared path grew in the slow frames.
+
+    Not compared (incomplete in every slow frame, or in every ordinary one):
+      loop
+
+`--top N` shows N paths in place of 20, both in the ranking and in this list.
 
 The exit code is 1 for a line that's malformed or contradicts earlier ones, 2 for a wrong option or input that can't be read, and 3 if output was lost. A closed pipe, as after `| head`, gives 141. Lost lines aren't an error, and they can hide a contradiction (see NOTES.md).
 
@@ -48,7 +59,7 @@ A name is the rest of the line. It may have spaces, but no semicolon or ASCII co
 
 A jump in the numbers means that lines were lost.
 
-- Every section that's open then is incomplete, and so is one that's open when the trace ends. The ticks seen in it are written under `;[incomplete]`, and the comparison ignores them. A frame in which it may have run doesn't count toward its path's mean.
+- Every section that's open then is incomplete, and so is one that's open when the trace ends. The ticks seen in it are written under `;[incomplete]`, and the comparison ignores them.
 - A section whose begin line was lost is called `[unknown]`, and the paths inside it start there.
 - `compare` leaves out the frames that lost lines, and those in which an `[unknown]` path may have run. If that section is one that wraps the whole game, add `--keep-unknown` to compare the latter anyway.
 

@@ -211,7 +211,8 @@ pub fn Samples.compare(self, frames: Frames, paths: CallPaths, rules: Rules) -> 
     no_ticks_without_a_run(self, path, frames, verdicts, :ordinary)
   }
 
-  Comparison { verdicts, ranking: rank(rows) }
+  not_compared = @without_means(frames, verdicts).map(path => paths.text(path)).sorted()
+  Comparison { verdicts, ranking: rank(rows), not_compared }
 }
 
 spec fn Samples.is_verdict(
@@ -270,6 +271,18 @@ fn Samples.verdict(self, frames: Frames, frame: Int, unknown: FrameSet, rules: R
   if has_unknown and not rules.keep_unknown { return :has_unknown }
   if next.start - frames.all[frame].start > rules.deadline { :slow } else { :ordinary }
 }
+
+// The slow frames, or the ordinary ones.
+data Group { size: Int, with_ticks: Chosen }
+
+fn Group.new(frames: Frames, verdicts: [Verdict], kind: Verdict) -> Group {
+  with_ticks =
+    List.filled_by(verdicts.size, frame => verdicts[frame] == kind and not frames.is_empty(frame))
+  Group { size: verdicts.count(verdict => verdict == kind), with_ticks: Chosen(with_ticks) }
+}
+
+// An empty frame is never left out.
+fn Group.count_without(self, left_out: FrameSet) -> Int { @size - left_out.count(@with_ticks) }
 
 data Total { ticks: i128 = 0, frames: Int, left_out: FrameSet }
 
@@ -362,10 +375,7 @@ fn Samples.totals(self, frames: Frames, verdicts: [Verdict], kind: Verdict) -> M
   claim every path, total in result { total.ticks == @tick_count(path, frames, verdicts, kind) }
   claim every path, total in result { total.frames == @frame_count(path, frames, verdicts, kind) }
 
-  all_frames = verdicts.count(verdict => verdict == kind)
-  with_ticks = Chosen(
-    List.filled_by(verdicts.size, frame => verdicts[frame] == kind and not frames.is_empty(frame))
-  )
+  group = Group(frames, verdicts, kind)
   var totals = Map<PathId, Total>()
   spec var added: [Cell] = []
   for cell, ticks in @complete {
@@ -391,9 +401,9 @@ fn Samples.totals(self, frames: Frames, verdicts: [Verdict], kind: Verdict) -> M
     edit total = totals.get_or_insert_by(cell.path, () => {
       left_out = FrameSet.of(@incomplete.get(cell.path) else Ranges())
       proof leaves_out_ranges(
-        self, cell.path, left_out, with_ticks.flags, verdicts.size, frames, verdicts, kind,
+        self, cell.path, left_out, group.with_ticks.flags, verdicts.size, frames, verdicts, kind,
       )
-      Total { frames: all_frames - left_out.count(with_ticks), left_out }
+      Total { frames: group.count_without(left_out), left_out }
     })
 
     is_left_out = total.left_out.has(cell.frame) and not frames.is_empty(cell.frame)
@@ -404,6 +414,48 @@ fn Samples.totals(self, frames: Frames, verdicts: [Verdict], kind: Verdict) -> M
 
   proof has_all_ticks(self, added, frames, verdicts, kind)
   totals
+}
+
+// The paths that have no slow frame left, or no ordinary one, though there are frames of each kind.
+fn Samples.without_means(self, frames: Frames, verdicts: [Verdict]) -> List<PathId> {
+  claim every path: PathId {
+    result.has(path)
+      == (verdicts.has(:slow)
+        and verdicts.has(:ordinary)
+        and not @has_means(path, frames, verdicts))
+  }
+
+  slow = Group(frames, verdicts, :slow)
+  ordinary = Group(frames, verdicts, :ordinary)
+  if slow.size == 0 or ordinary.size == 0 { return [] }
+
+  var found = List<PathId>()
+  for path, ranges in @incomplete {
+    invariant every done: PathId {
+      found.has(done)
+        == (@incomplete.has(done)
+          and not _rest.has(done)
+          and not @has_means(done, frames, verdicts))
+    }
+
+    left_out = FrameSet.of(ranges)
+    proof leaves_out_ranges(
+      self, path, left_out, slow.with_ticks.flags, verdicts.size, frames, verdicts, :slow,
+    )
+    proof leaves_out_ranges(
+      self, path, left_out, ordinary.with_ticks.flags, verdicts.size, frames, verdicts, :ordinary,
+    )
+    if slow.count_without(left_out) == 0 or ordinary.count_without(left_out) == 0 {
+      found.push(path)
+    }
+  }
+
+  prove every path: PathId { @incomplete.has(path) or @has_means(path, frames, verdicts) } by {
+    leaves_out_none(self, path, verdicts.size, frames, verdicts, :slow)
+    leaves_out_none(self, path, verdicts.size, frames, verdicts, :ordinary)
+  }
+
+  found
 }
 
 // Rounds a half up.

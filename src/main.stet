@@ -24,7 +24,7 @@ data Fold { file: cli.FileOrDash? }
 data Compare {
   file: cli.FileOrDash?,
   deadline: Positive,  // a frame that takes more ticks than this is slow
-  top: Positive = 20,  // show at most N paths
+  top: Positive = 20,  // show at most N paths in each list
   keep_unknown: Bool,  // also compare frames that ran a section whose begin line was lost
 }
 

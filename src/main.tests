@@ -6,6 +6,8 @@ const nested =
 
 const hitch: [u8] = embed "../examples/hitch.trace"
 
+const not_compared = "Not compared (incomplete in every slow frame, or in every ordinary one):"
+
 fn with_tool(scene: fn()) {
   scenarios.run(main, autostart: false, files: [("nested", nested)], scene)
 }
@@ -69,7 +71,7 @@ test "compare takes its options" with scenarios {
     expect run_command("compare --deadline 10", input: lost_start).stdout
       .contains("no whole frames")
     expect run_command("compare --deadline 10 --keep-unknown", input: lost_start).stdout
-      .ends_with("[unknown];draw\n")
+      .ends_with("[unknown];draw\n\n{not_compared}\n  [unknown]\n")
     for options in ["", "--deadline 0", "--deadline 1 --top 0"] {
       expect run_command("compare nested {options}").exit_code == 2
     }

@@ -3,20 +3,27 @@ import unicode
 import ./comparison { Comparison, Row, Verdict }
 
 pub fn text(comparison: Comparison, top: Int) -> Text {
-  verdicts = comparison.verdicts
-  summary(verdicts)
+  summary(comparison.verdicts)
     + "\n"
-    + if not verdicts.has(:slow) and not verdicts.has(:ordinary) {
-      "There are no whole frames to compare.\n"
-    } else if not verdicts.has(:slow) {
-      "None of the compared frames missed the deadline.\n"
-    } else if not verdicts.has(:ordinary) {
-      "All of the compared frames missed the deadline, so there's nothing to contrast them with.\n"
-    } else if comparison.ranking.is_empty() {
-      "No path grew in the slow frames.\n"
-    } else {
-      ranking_table(comparison.ranking, top)
-    }
+    + findings(comparison, top)
+    + not_compared_list(comparison.not_compared, top)
+}
+
+fn findings(comparison: Comparison, top: Int) -> Text {
+  verdicts = comparison.verdicts
+  if not verdicts.has(:slow) and not verdicts.has(:ordinary) {
+    "There are no whole frames to compare.\n"
+  } else if not verdicts.has(:slow) {
+    "None of the compared frames missed the deadline.\n"
+  } else if not verdicts.has(:ordinary) {
+    "All of the compared frames missed the deadline, so there's nothing to contrast them with.\n"
+  } else if not comparison.ranking.is_empty() {
+    ranking_table(comparison.ranking, top)
+  } else if comparison.not_compared.is_empty() {
+    "No path grew in the slow frames.\n"
+  } else {
+    "No compared path grew in the slow frames.\n"
+  }
 }
 
 fn summary(verdicts: [Verdict]) -> Text {
@@ -44,9 +51,22 @@ fn ranking_table(ranking: [Row], top: Int) -> Text {
     cells.push(["+{tenths(row.growth())}", tenths(row.slow), tenths(row.ordinary), row.path])
   }
 
-  var text = unicode.format_table(cells, [:right, :right, :right])
-  if ranking.size > top { text.add("and {ranking.size - top} more (see --top)\n") }
-  text
+  unicode.format_table(cells, [:right, :right, :right]) + more_line(ranking.size, top)
+}
+
+fn not_compared_list(paths: [Text], top: Int) -> Text {
+  if paths.is_empty() { return "" }
+
+  // A table replaces what isn't safe to print, so this spells a path just as the ranking does.
+  // Its empty first column makes the indent.
+  cells: List<List<Text>> = paths.first_items(top).map(path => ["", path])
+  "\nNot compared (incomplete in every slow frame, or in every ordinary one):\n"
+    + unicode.format_table(cells, [])
+    + more_line(paths.size, top)
+}
+
+fn more_line(count: Int, top: Int) -> Text {
+  if count > top { "and {count - top} more (see --top)\n" } else { "" }
 }
 
 fn tenths(amount: i128) -> Text {

@@ -32,3 +32,37 @@ test "a report with no rows says why" {
   expect conclusion([:slow]).starts_with("All of the compared frames missed the deadline")
   expect conclusion([:slow, :ordinary]) == "No path grew in the slow frames."
 }
+
+test "the paths that weren't compared come last, and --top cuts them apart from the ranking" {
+  comparison = Comparison {
+    verdicts: [:slow, :ordinary],
+    ranking: [Row { path: "draw", slow: 30, ordinary: 0 }],
+    not_compared: ["audio;mix", "load level", "net"],
+  }
+
+  expect text(comparison, 2) == """
+    Compared 1 slow frame with 1 ordinary frame.
+
+    growth  slow  ordinary  path (mean own ticks per frame)
+      +3.0   3.0       0.0  draw
+
+    Not compared (incomplete in every slow frame, or in every ordinary one):
+      audio;mix
+      load level
+    and 1 more (see --top)
+
+    """
+  expect text(comparison, each(3, 4)).ends_with("  load level\n  net\n")
+}
+
+test "a path that wasn't compared is spelled as the ranking would spell it" {
+  path = "a\u{9b}b\u{202e}c\u{200e} d"
+  comparison = Comparison {
+    verdicts: [:slow, :ordinary],
+    ranking: [Row { path, slow: 30, ordinary: 0 }],
+    not_compared: [path],
+  }
+
+  lines = text(comparison, 1).lines()
+  expect lines[6] == "  a\u{fffd}b\u{fffd}c d" and lines[3].ends_with(lines[6])
+}

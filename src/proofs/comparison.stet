@@ -102,6 +102,25 @@ proof fn leaves_out_ranges(
   }
 }
 
+// Every frame counts for a path that no incomplete section stands for.
+proof fn leaves_out_none(
+  samples: Samples,
+  path: PathId,
+  end: Int,
+  frames: Frames,
+  verdicts: [Verdict],
+  kind: Verdict,
+) {
+  require 0 <= end <= verdicts.size <= Int.max_value()
+  claim samples.incomplete.has(path)
+    or cells_of(path, end).count(cell => samples.counts(cell, frames, verdicts, kind))
+      == verdicts[..end].count(verdict => verdict == kind)
+
+  if end > 0 {
+    leaves_out_none(samples, path, end - 1, frames, verdicts, kind)
+  }
+}
+
 proof fn no_ticks_without_a_run(
   samples: Samples,
   path: PathId,
