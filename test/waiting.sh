@@ -26,9 +26,27 @@ write_trace() {
     }' > trace
 }
 
+# The paths of the jobs of kind $1. They may have run in every frame, so none can be compared.
+cut_paths() {
+  case $1 in
+    alike) echo script ;;
+    unknown) echo "[unknown]" ;;
+    nested) printf 'script\nscript;wait\n' ;;
+    named) awk -v size="$size" 'BEGIN { for (j = 0; j < size; j++) print "script" j }' ;;
+  esac
+}
+
+write_expected() {
+  printf ' +15.0  20.0       5.0  update\n\n'
+  echo "Not compared (incomplete in every slow frame, or in every ordinary one):"
+  cut_paths "$1" | LC_ALL=C sort \
+    | awk 'NR <= 20 { print "  " $0 } END { if (NR > 20) print "and", NR - 20, "more (see --top)" }'
+}
+
 for jobs in "alike resume" "unknown resume" "nested end" "named pause"; do
   write_trace $jobs
   timeout 30 "$PROGRAM" compare --deadline 10 --keep-unknown trace > out \
     || { echo "$jobs: exit code $?"; exit 1; }
-  [ "$(tail -n +4 out)" = " +15.0  20.0       5.0  update" ]
+  write_expected $jobs > expected
+  tail -n +4 out | diff expected -
 done
