@@ -16,6 +16,8 @@ Build it with `stet build -o tmp/framefold`. Both commands read standard input i
 
 Each line has a path's own ticks, which leave out its children's. Flame graph tools read this format. The note about lost lines goes to standard error.
 
+Names are written as the profiler gave them. A flame graph tool that accepts two counts on a line may misread one that ends in a space and a number, such as `system 7`.
+
     $ tmp/framefold compare --deadline 160 examples/hitch.trace
     framefold: the trace has lost 3 lines
     Compared 1 slow frame with 2 ordinary frames.
@@ -37,6 +39,8 @@ A frame in which an incomplete section may have run doesn't count toward its pat
       loop
 
 `--top N` shows N paths in place of 20, both in the ranking and in this list.
+
+If lost lines cut a job and it never shows again, it's taken to have ended in the loss. One that in fact ran on can make a steady path seem to have grown.
 
 The exit code is 1 for a line that's malformed or contradicts earlier ones, 2 for a wrong option or input that can't be read, and 3 if output was lost. A closed pipe, as after `| head`, gives 141. Lost lines aren't an error, and they can hide a contradiction (see NOTES.md).
 
@@ -90,7 +94,7 @@ Proved of the results, given the closed sections and the frames:
 Only tested:
 
 - That the charges add up over a whole trace, so that own ticks plus children's ticks equal running time. Generated games, whose true times are known, check this.
-- Which sections come back after a loss, under which callers, and when they may have run. The same games lose lines, and check the paths, the marks and each frame's totals. A cut job that never shows again is taken to have ended in the loss (see NOTES.md).
+- Which sections come back after a loss, under which callers, and when they may have run. The same games lose lines, and check the paths, the marks and each frame's totals.
 - Which contradictions are refused, by example. Damaged traces, and random lines that the program accepts, check that no job is charged twice for a tick, while it's paused or after its end, and that no job holds another job, an older section or one that it was seen without.
 - Parsing, the options, passing each closed section to the totals, giving a path just one id and joining its names, ranking it just once, the order of ties, and the output's layout.
 
