@@ -90,13 +90,14 @@ Proved of the results, given the closed sections and the frames:
 - A complete section adds to its path just the own ticks that fall in each frame, and the parts add up to all of them from the first frame on. An incomplete one adds none. The frames in which it was found that it may have run stop counting for its path, and for those that may be open inside it. Finding when it may have run is only tested.
 - A frame is compared just if it has ended, lost no lines and, without `--keep-unknown`, wasn't found to have an unknown path. It's then slow just if it's longer than the deadline.
 - A path's mean is its ticks in the frames that count, divided by their number, to the nearest tenth. The ranking has just the paths whose mean grew, with the largest growth first. A path isn't ranked unless a slow frame and an ordinary one both count for it.
+- If slow frames and ordinary ones were compared, the paths that weren't compared are just those for which no slow frame counts, or no ordinary one. So none of them is ranked. Otherwise there are none. Printing that list, and cutting it at `--top`, are only tested.
 
 Only tested:
 
 - That the charges add up over a whole trace, so that own ticks plus children's ticks equal running time. Generated games, whose true times are known, check this.
 - Which sections come back after a loss, under which callers, and when they may have run. The same games lose lines, and check the paths, the marks and each frame's totals.
 - Which contradictions are refused, by example. Damaged traces, and random lines that the program accepts, check that no job is charged twice for a tick, while it's paused or after its end, and that no job holds another job, an older section or one that it was seen without.
-- Parsing, the options, passing each closed section to the totals, giving a path just one id and joining its names, ranking it just once, the order of ties, and the output's layout.
+- Parsing, the options, passing each closed section to the totals, giving a path just one id and joining its names, ranking or listing it just once, the order of ties and of the paths that weren't compared, and the output's layout.
 
 Checked at run time, with a panic if a bug breaks them: a thread's clock and the frames' starts never go back, and no total overflows.
 
