@@ -8,14 +8,17 @@ None.
 2. A paused job is charged nothing until it resumes, and keeps its call path on any thread. No job is charged twice for one tick, even after a loss.
 3. A section that was cut by lost lines is marked incomplete. One that isn't marked has its true time.
 4. Time is never put under a guessed caller.
-5. An incomplete section never counts in the comparison, even as 0 ticks in a frame where the trace shows that it may have run.
+5. An incomplete section never counts in the comparison, even as 0 ticks in a frame where the trace shows that it may have run. Nor does it count toward a growth or a cause in `hitches`.
 6. A path is ranked only if it took longer in slow frames, and the one that grew most comes first.
-7. When slow frames are compared with ordinary ones, every path either has a mean in both, or is listed as not compared (or counted in that list's "and K more"). No path is both ranked and listed.
+7. When `compare` contrasts slow frames with ordinary ones, every path either has a mean in both, or is listed as not compared (or counted in that list's "and K more"). No path is both ranked and listed.
+8. When `hitches` has slow frames and ordinary ones, every compared slow frame is counted exactly once, under one cause or as having none, whatever `--top` and `--paths` are.
 
 ## Other rules
 - The line format is the one in README.md. One series of numbers covers all threads, so a loss cuts every section that's open at the time, even in a paused job.
 - A job isn't a child of the section that it interrupts. It has its own call path, and the interrupted section isn't running meanwhile.
-- Paths leave out the thread, so a path's ticks are added up over all threads, and may exceed a frame's length.
+- Paths leave out the thread, so without `--thread` a path's ticks are added up over all threads, and may exceed a frame's length.
+- With `--thread`, only own ticks spent on that thread count, under their whole path. It doesn't affect which frames are compared, which count for a path, or which paths aren't compared.
+- `--thread` has to match a line's THREAD exactly, and a `frame` line will do. If none does, the exit code is 2, but a bad line is reported first.
 - Folded lines are sorted by path, and a section that took no ticks still has a line.
 - The ticks between the lines on either side of a loss are charged to nothing.
 - After a loss, a line that names a cut section shows that its callers are open on that thread too, and that the cut sections inside it have ended. A later line that says otherwise is refused, and so is one that runs a section that's known to be in a paused job.
@@ -29,8 +32,12 @@ None.
 - In a mean, a frame where the path didn't run counts as 0. A frame where an incomplete section ran, or may have run, doesn't count for that section's path. If that path is unknown, the whole frame is left out. Only a section's own ticks matter here, so a frame of no ticks is never left out for one.
 - A cut section may have run whenever its job did, until a line shows what's open in the job. A job may have run at any time from the loss until it shows again, except that one which shows by resuming has been paused since the latest loss.
 - Means are rounded to a tenth of a tick before they're compared. Equal growths are ordered by path, and so are the paths that weren't compared.
-- With no slow frames or no ordinary ones, `compare` says so, lists no paths and exits with 0.
+- With no slow frames or no ordinary ones, `compare` says so, lists no paths and exits with 0. `hitches` writes the same.
+- In `hitches`, a path's growth is its own ticks in one frame less its rounded ordinary mean. The frame's cause is the path that grew most, if that's at least half of the overrun. Equal growths go by path.
+- A path isn't compared in a frame that doesn't count for it. If no ordinary frame counts for it, it's listed as not compared in every slow frame, even one that it didn't run in.
+- Causes are ordered by their number of frames, then the sum of their overruns, then path, and are never cut. Of slow frames that are equally long, the earlier comes first, and is its cause's worst.
+- A count of frames in a sentence has commas, as in "No single cause in 1,200 slow frames". Ticks, frame numbers, tables and "and K more" have none.
 - The first bad line stops the run with no output, even if it's a last line that was cut short. Its message gives its position in the file, and not its NUMBER.
-- `fold` writes names as the profiler gave them. `compare` replaces the characters that aren't safe to print, in the ranking and the list alike.
+- `fold` writes names as the profiler gave them. `compare` and `hitches` replace the characters that aren't safe to print, in tables and lists alike.
 - Very deep nesting may be costly in time and memory. README.md has the figures.
 - A trace can't use the names `[incomplete]` and `[unknown]`.
