@@ -1,9 +1,10 @@
 // Contrasts each path's own ticks in slow frames with its own ticks in ordinary ones.
-part proofs/comparison
+part hitches, proofs/comparison
 
 import ./call_paths { CallPaths, PathId }
 import ./frame_sets { Chosen, FrameSet, Ranges }
-import ./frames { Frames }
+import ./frames { Frame, Frames }
+import ./records { Number, Tick }
 import ./sections { Section, Span }
 
 pub data Rules {
@@ -17,6 +18,10 @@ pub data Row { path: Text, slow: i128, ordinary: i128 }
 pub fn Row.growth(self) -> i128 { @slow - @ordinary }
 
 pub type Verdict = slow | ordinary | has_loss | has_unknown | unfinished
+
+pub fn has_both_kinds(verdicts: [Verdict]) -> Bool {
+  verdicts.has(:slow) and verdicts.has(:ordinary)
+}
 
 pub data Comparison {
   verdicts: List<Verdict>,
@@ -180,8 +185,7 @@ pub fn Samples.compare(self, frames: Frames, paths: CallPaths, rules: Rules) -> 
     }
   }
 
-  unknown = FrameSet.of(@frames_with_unknown)
-  verdicts = List.filled_by(frames.all.size, frame => @verdict(frames, frame, unknown, rules))
+  verdicts = @verdicts(frames, rules)
   ordinary_means = @means(frames, verdicts, :ordinary)
   slow_means = @means(frames, verdicts, :slow)
   var rows = List<Row>()
@@ -255,6 +259,11 @@ spec fn is_ranked(rows: [Row]) -> Bool {
   every i in 1..rows.size {
     rows[i - 1].slow - rows[i - 1].ordinary >= rows[i].slow - rows[i].ordinary
   }
+}
+
+fn Samples.verdicts(self, frames: Frames, rules: Rules) -> List<Verdict> {
+  unknown = FrameSet.of(@frames_with_unknown)
+  List.filled_by(frames.all.size, frame => @verdict(frames, frame, unknown, rules))
 }
 
 // Ticks under an unknown path are missing from their true one, which would then seem to have

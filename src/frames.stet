@@ -1,9 +1,10 @@
 // Where each frame starts. A frame lasts until the next one starts, so the last has no length.
 import ./frame_sets { Range, Ranges }
-import ./records { Tick }
+import ./records { Number, Tick }
 import ./sections { Span }
 
-pub data Frame { start: Tick, has_loss: Bool = false }
+// A frame is known by the number of the line that starts it.
+pub data Frame { number: Number, start: Tick, has_loss: Bool = false }
 
 // The part of a span that falls in one frame.
 pub data Share { frame: Int, ticks: Int }
@@ -15,9 +16,9 @@ pub type Frames { pub readonly all: List<Frame> = [] }
 
 pub fn Frames.new() -> Frames { Frames {} }
 
-pub fn Frames.start(edit self, now: Tick) {
+pub fn Frames.start(edit self, number: Number, now: Tick) {
   require if @all.last() is some(latest) { latest.start <= now }
-  claim @all == old @all + [Frame { start: now, has_loss: false }]
+  claim @all == old @all + [Frame { number, start: now, has_loss: false }]
 
   // So a section can be split as soon as it closes, without waiting for the later frames.
   claim every span: Span {
@@ -26,7 +27,7 @@ pub fn Frames.start(edit self, now: Tick) {
     }
   }
 
-  @all.push(Frame { start: now })
+  @all.push(Frame { number, start: now })
 }
 
 pub fn Frames.mark_loss(edit self) {

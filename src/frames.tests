@@ -1,6 +1,6 @@
 fn frames_at(starts: [Tick]) -> Frames {
   var frames = Frames()
-  for start in starts { frames.start(start) }
+  for at, start in starts { frames.start(at + 1, start) }
   frames
 }
 
@@ -15,9 +15,9 @@ test "a span is split where frames start" {
 test "a loss belongs to the latest frame, if one has started" {
   var frames = Frames()
   frames.mark_loss()
-  frames.start(0)
-  frames.start(5)
+  frames.start(2, 0)
+  frames.start(3, 5)
   frames.mark_loss()
-  frames.start(9)
+  frames.start(5, 9)
   expect frames.all.map(frame => frame.has_loss) == [false, true, false]
 }

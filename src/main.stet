@@ -16,6 +16,7 @@ data Options { command: Command }
 type Command =
   | fold(Fold)        // write each call path with its own ticks
   | compare(Compare)  // rank the paths that grew most in slow frames
+  | hitches(Hitches)  // explain each slow frame, and count them by cause
 
 type Positive = Int where it >= 1
 
@@ -28,9 +29,16 @@ data Compare {
   keep_unknown: Bool,  // also compare frames that ran a section whose begin line was lost
 }
 
+data Hitches {
+  file: cli.FileOrDash?,
+  deadline: Positive,  // a frame that takes more ticks than this is slow
+  keep_unknown: Bool,  // also compare frames that ran a section whose begin line was lost
+}
+
 Options is cli.Cli { command as "COMMAND" }
 Fold is cli.Cli { file as "FILE" }
 Compare is cli.Cli { file as "FILE", deadline as "--deadline TICKS" }
+Hitches is cli.Cli { file as "FILE", deadline as "--deadline TICKS" }
 
 fn read_trace(file: cli.FileOrDash?, on_section: fn(Section, Frames)) -> Replay {
   var reader = trace.Reader()
@@ -50,17 +58,29 @@ fn run_fold(options: Fold) -> Text {
   folded.text(replay.paths)
 }
 
-fn run_compare(options: Compare) -> Text {
+fn read_samples(file: cli.FileOrDash?) -> (Samples, Replay) {
   var samples = Samples()
-  replay = read_trace(options.file, (section, frames) => samples.add(section, frames))
+  replay = read_trace(file, (section, frames) => samples.add(section, frames))
+  (samples, replay)
+}
+
+fn run_compare(options: Compare) -> Text {
+  (samples, replay) = read_samples(options.file)
   rules = Rules { deadline: options.deadline, keep_unknown: options.keep_unknown }
   report.text(samples.compare(replay.frames, replay.paths, rules), options.top)
+}
+
+fn run_hitches(options: Hitches) -> Text {
+  (samples, replay) = read_samples(options.file)
+  rules = Rules { deadline: options.deadline, keep_unknown: options.keep_unknown }
+  report.hitches_text(samples.explain(replay.frames, replay.paths, rules))
 }
 
 fn run(command: Command) -> Text {
   match command {
     :fold(options) => run_fold(options)
     :compare(options) => run_compare(options)
+    :hitches(options) => run_hitches(options)
   }
 }
 

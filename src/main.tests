@@ -268,6 +268,93 @@ test "a section that's hidden in a cut job is listed along with it" with scenari
   expect_compared("--deadline 16", input, stdout, "framefold: the trace has lost 2 lines\n")
 }
 
+fn expect_explained(options: Str, input: Str, stdout: Str, stderr: Str = "") {
+  with_tool(() => {
+    expect run_command("hitches {options}", input: input) == CommandResult { stdout, stderr }
+  })
+}
+
+test "a frequent cause comes before one long load" with scenarios {
+  input = """
+    1 0 main frame
+    2 0 main begin - tick
+    3 10 main end 2
+    4 10 main frame
+    5 10 main begin - tick
+    6 20 main begin 5 gc
+    7 32 main end 6
+    8 32 main end 5
+    9 32 main frame
+    10 32 main begin - tick
+    11 43 main end 10
+    12 43 main frame
+    13 43 main begin - tick
+    14 55 main begin 13 load level
+    15 1255 main end 14
+    16 1255 main end 13
+    17 1255 main frame
+    18 1255 main begin - tick
+    19 1265 main begin 18 gc
+    20 1280 main end 19
+    21 1280 main end 18
+    22 1280 main frame
+    """
+  stdout = """
+    Compared 3 slow frames with 2 ordinary frames.
+
+    frames  over  worst  cause
+         2    15     17  tick;gc
+         1  1196     12  tick;load level
+
+    """
+  expect_explained("--deadline 16", input, stdout)
+}
+
+test "a cause has to grow by at least half of the overrun" with scenarios {
+  input = """
+    1 0 main frame
+    2 0 main begin - draw
+    3 4 main end 2
+    4 10 main frame
+    5 10 main begin - draw
+    6 19 main end 5
+    7 36 main frame
+    8 36 main begin - draw
+    9 45 main end 8
+    10 63 main frame
+    11 63 main begin - draw
+    12 67 main end 11
+    13 83 main frame
+    """
+  stdout = """
+    Compared 3 slow frames with 1 ordinary frame.
+
+    frames  over  worst  cause
+         1    10      4  draw
+    No single cause in 2 slow frames.
+
+    """
+  expect_explained("--deadline 16", input, stdout)
+}
+
+test "without both kinds of frame, hitches writes what compare does" with scenarios {
+  input = each(open_loop, "")
+  options = each("--deadline 9", "--deadline 100")
+  with_tool(() => {
+    expect run_command("hitches {options}", input: input)
+      == run_command("compare {options}", input: input)
+  })
+}
+
+test "hitches fails as compare does" with scenarios {
+  (options, exit_code) = each(("--deadline 1", 1), ("--deadline 1 x", 2))
+  with_tool(() => {
+    failure = run_command("hitches {options}", input: "nonsense")
+    expect failure.exit_code == exit_code
+    expect failure == run_command("compare {options}", input: "nonsense")
+  })
+}
+
 test "a bad line gives exit code 1 and no output" with scenarios {
   with_tool(() => {
     expect run_command("fold", input: nested + "\n5 11 main begin -\n")

@@ -196,7 +196,7 @@ fn Replay.follow(edit self, record: Record, edit closed: List<Section>) {
       if section.number != job { fail Contradiction.not_paused }
       thread.begin(section)
     }
-    :frame => @frames.start(@now)
+    :frame => @frames.start(record.number, @now)
   }
 }
 

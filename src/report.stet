@@ -1,6 +1,6 @@
 // Writes a comparison for a person to read.
 import unicode
-import ./comparison { Comparison, Row, Verdict }
+import ./comparison { Cause, Comparison, Hitches, Row, Verdict, has_both_kinds }
 
 pub fn text(comparison: Comparison, top: Int) -> Text {
   summary(comparison.verdicts)
@@ -9,14 +9,25 @@ pub fn text(comparison: Comparison, top: Int) -> Text {
     + not_compared_list(comparison.not_compared, top)
 }
 
-fn findings(comparison: Comparison, top: Int) -> Text {
-  verdicts = comparison.verdicts
-  if not verdicts.has(:slow) and not verdicts.has(:ordinary) {
-    "There are no whole frames to compare.\n"
-  } else if not verdicts.has(:slow) {
-    "None of the compared frames missed the deadline.\n"
-  } else if not verdicts.has(:ordinary) {
+pub fn hitches_text(hitches: Hitches) -> Text {
+  start = summary(hitches.verdicts) + "\n"
+  if not has_both_kinds(hitches.verdicts) { return start + why_no_contrast(hitches.verdicts) }
+  start + causes_table(hitches.causes) + without_cause_line(hitches.without_cause)
+}
+
+fn why_no_contrast(verdicts: [Verdict]) -> Text {
+  if verdicts.has(:slow) {
     "All of the compared frames missed the deadline, so there's nothing to contrast them with.\n"
+  } else if verdicts.has(:ordinary) {
+    "None of the compared frames missed the deadline.\n"
+  } else {
+    "There are no whole frames to compare.\n"
+  }
+}
+
+fn findings(comparison: Comparison, top: Int) -> Text {
+  if not has_both_kinds(comparison.verdicts) {
+    why_no_contrast(comparison.verdicts)
   } else if not comparison.ranking.is_empty() {
     ranking_table(comparison.ranking, top)
   } else if comparison.not_compared.is_empty() {
@@ -63,6 +74,21 @@ fn not_compared_list(paths: [Text], top: Int) -> Text {
   "\nNot compared (incomplete in every slow frame, or in every ordinary one):\n"
     + unicode.format_table(cells, [])
     + more_line(paths.size, top)
+}
+
+fn causes_table(causes: [Cause]) -> Text {
+  if causes.is_empty() { return "" }
+
+  var cells: List<List<Text>> = [["frames", "over", "worst", "cause"]]
+  for cause in causes {
+    cells.push(["{cause.frames}", "{cause.overrun}", "{cause.worst.number}", cause.path])
+  }
+
+  unicode.format_table(cells, [:right, :right, :right])
+}
+
+fn without_cause_line(frames: Int) -> Text {
+  if frames > 0 { "No single cause in {frames.with_noun("slow frame")}.\n" } else { "" }
 }
 
 fn more_line(count: Int, top: Int) -> Text {

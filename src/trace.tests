@@ -1,6 +1,6 @@
 // Compares the program with the truth about generated games.
 import random
-import ./comparison { Row, Rules, Samples, Verdict }
+import ./comparison { Cause, Row, Rules, Samples, SlowFrame, Verdict }
 import ./folded { Folded }
 import ./game { Game }
 import ./harm
@@ -18,7 +18,12 @@ data Seen {
   possible_spans: List<Span>,
 }
 
-data Outcome { seen: List<Seen>, folded: Text, comparison: comparison.Comparison }
+data Outcome {
+  seen: List<Seen>,
+  folded: Text,
+  comparison: comparison.Comparison,
+  hitches: comparison.Hitches,
+}
 
 fn read_game(played: Game, rules: Rules = Rules { deadline: 10 }) -> Outcome {
   var reader = Reader(), closed = List<Section>(), folded = Folded(), samples = Samples()
@@ -49,6 +54,7 @@ fn read_game(played: Game, rules: Rules = Rules { deadline: 10 }) -> Outcome {
     seen,
     folded: folded.text(replay.paths),
     comparison: samples.compare(replay.frames, replay.paths, rules),
+    hitches: samples.explain(replay.frames, replay.paths, rules),
   }
 }
 
@@ -90,7 +96,7 @@ test "whatever is lost, a section is either exact or marked" (seed: u32) {
   }
 }
 
-data PlainFrame { from: Int, to: Int, verdict: Verdict }
+data PlainFrame { number: Int, from: Int, to: Int, verdict: Verdict }
 
 fn may_have_run(frame: PlainFrame, section: Seen) -> Bool {
   section.possible_spans.any(span => max(span.from, frame.from) < min(span.to, frame.to))
@@ -99,7 +105,13 @@ fn may_have_run(frame: PlainFrame, section: Seen) -> Bool {
 fn plain_frames(played: Game, seen: [Seen], rules: Rules) -> List<PlainFrame> {
   starts = played.lines.filter(line => line.is_frame and not line.is_lost)
   List.filled_by(starts.size - 1, i => {
-    var frame = PlainFrame { from: starts[i].tick, to: starts[i + 1].tick, verdict: :ordinary }
+    var frame = PlainFrame {
+      number: starts[i].number,
+      from: starts[i].tick,
+      to: starts[i + 1].tick,
+      verdict: :ordinary,
+    }
+
     has_unknown = seen.any(
       section => may_have_run(frame, section)
         and section.possible_paths.any(path => path.starts_with("["))
@@ -113,11 +125,33 @@ fn plain_frames(played: Game, seen: [Seen], rules: Rules) -> List<PlainFrame> {
 
 // The ticks are the game's. Which cut sections may have run is the program's word, and
 // comparison.tests checks that against the game.
-fn plain_mean(frames: [PlainFrame], kind: Verdict, own_ticks: [Int], cut: [Seen]) -> Int? {
-  counted = frames.filter(
-    frame => frame.verdict == kind and not cut.any(section => may_have_run(frame, section))
-  )
-  ticks = counted.sum(frame => own_ticks.count(tick => frame.from <= tick < frame.to))
+data PlainPath { text: Text, own_ticks: List<Int>, cut: List<Seen> }
+
+fn plain_paths(played: Game, seen: [Seen]) -> List<PlainPath> {
+  var by_path = Map<Text, List<Int>>()
+  for number, _ in played.sections {
+    edit ticks = by_path.get_or_insert(played.path(number), [])
+    if played.is_complete(number) { ticks.append(played.own_ticks(number)) }
+  }
+
+  by_path.keys().sorted().map(text => PlainPath {
+    text,
+    own_ticks: by_path[text],
+    cut: seen.filter(section => not section.is_complete and section.possible_paths.has(text)),
+  })
+}
+
+fn PlainPath.counts(self, frame: PlainFrame) -> Bool {
+  not @cut.any(section => may_have_run(frame, section))
+}
+
+fn PlainPath.ticks_in(self, frame: PlainFrame) -> Int {
+  @own_ticks.count(tick => frame.from <= tick < frame.to)
+}
+
+fn PlainPath.mean(self, frames: [PlainFrame], kind: Verdict) -> Int? {
+  counted = frames.filter(frame => frame.verdict == kind and @counts(frame))
+  ticks = counted.sum(frame => @ticks_in(frame))
   (F64(ticks * 10) / F64(counted.size)).round().to_int()
 }
 
@@ -126,28 +160,79 @@ test "the comparison matches a plain one" (seed: u32, keep_unknown: Bool) {
   rules = Rules { deadline: 10, keep_unknown }
   outcome = read_game(played, rules)
   frames = plain_frames(played, outcome.seen, rules)
-  var by_path = Map<Text, List<Int>>(), rows = List<Row>(), not_compared = List<Text>()
-  for number, _ in played.sections {
-    edit ticks = by_path.get_or_insert(played.path(number), [])
-    if played.is_complete(number) { ticks.append(played.own_ticks(number)) }
-  }
-
+  var rows = List<Row>(), not_compared = List<Text>()
   verdicts = frames.map(frame => frame.verdict)
-  for path in by_path.keys().sorted() {
-    cut = outcome.seen.filter(
-      section => not section.is_complete and section.possible_paths.has(path)
-    )
-    if plain_mean(frames, :slow, by_path[path], cut) is some(slow)
-        and plain_mean(frames, :ordinary, by_path[path], cut) is some(ordinary) {
-      if slow > ordinary { rows.push(Row { path, slow, ordinary }) }
+  for path in plain_paths(played, outcome.seen) {
+    if path.mean(frames, :slow) is some(slow) and path.mean(frames, :ordinary) is some(ordinary) {
+      if slow > ordinary { rows.push(Row { path: path.text, slow, ordinary }) }
     } else if verdicts.has(:slow) and verdicts.has(:ordinary) {
-      not_compared.push(path)
+      not_compared.push(path.text)
     }
   }
 
   expect outcome.comparison.verdicts == verdicts + [Verdict.unfinished]
   expect outcome.comparison.ranking == rows.sorted_by(row => row.ordinary - row.slow)
   expect outcome.comparison.not_compared == not_compared
+}
+
+// A slow frame, with all the paths that grew in it.
+data PlainHitch { frame: SlowFrame, grown: List<Row> }
+
+// Longest first, and then earliest.
+fn plain_hitches(frames: [PlainFrame], paths: [PlainPath], deadline: Int) -> List<PlainHitch> {
+  if not frames.any(frame => frame.verdict == :ordinary) { return [] }
+
+  var hitches = List<PlainHitch>()
+  for index, frame in frames {
+    if frame.verdict != :slow { continue }
+    var grown = List<Row>()
+    for path in paths {
+      if path.counts(frame) and path.mean(frames, :ordinary) is some(ordinary) {
+        slow = path.ticks_in(frame) * 10
+        if slow > ordinary { grown.push(Row { path: path.text, slow, ordinary }) }
+      }
+    }
+
+    length = frame.to - frame.from
+    overrun = length - deadline
+    hitches.push(PlainHitch {
+      frame: SlowFrame { index, number: frame.number, start: frame.from, length, overrun },
+      grown: grown.sorted_by(row => row.ordinary - row.slow),
+    })
+  }
+
+  hitches.sorted_by(hitch => (-hitch.frame.length, hitch.frame.number))
+}
+
+fn PlainHitch.cause(self) -> Text? {
+  row = try @grown.first()
+  if row.slow - row.ordinary >= @frame.overrun * 5 { row.path } else { none }
+}
+
+fn plain_causes(hitches: [PlainHitch], paths: [PlainPath]) -> List<Cause> {
+  var causes = List<Cause>()
+  for path in paths {
+    caused = hitches.filter(hitch => hitch.cause() == path.text).map(hitch => hitch.frame)
+    worst = caused.min_by(frame => (-frame.length, frame.number)) else continue
+    overrun = caused.sum(frame => frame.overrun)
+    causes.push(Cause { path: path.text, frames: caused.size, overrun, worst })
+  }
+
+  causes.sorted_by(cause => (-cause.frames, -cause.overrun))
+}
+
+test "the slow frames are explained as a plain version explains them" (
+  seed: u32,
+  keep_unknown: Bool,
+) {
+  played = game.play(seed, 150, each(0, 2))
+  rules = Rules { deadline: each(4, 10), keep_unknown }
+  outcome = read_game(played, rules)
+  paths = plain_paths(played, outcome.seen)
+  hitches = plain_hitches(plain_frames(played, outcome.seen, rules), paths, rules.deadline)
+  expect outcome.hitches.verdicts == outcome.comparison.verdicts
+  expect outcome.hitches.causes == plain_causes(hitches, paths)
+  expect outcome.hitches.without_cause == hitches.count(hitch => hitch.cause() is none)
 }
 
 fn expect_harmless(lines: [[u8]]) {
@@ -165,6 +250,7 @@ fn expect_harmless(lines: [[u8]]) {
   })
 
   _ = samples.compare(replay.frames, replay.paths, Rules { deadline: 10 })
+  _ = samples.explain(replay.frames, replay.paths, Rules { deadline: 10 })
   harm.expect_no_harm(lines.filter_map(line => records.parse(line)), closed)
 }
 

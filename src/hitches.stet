@@ -1,0 +1,118 @@
+// Measures each slow frame on its own against the ordinary means, and finds what caused it.
+part of comparison
+
+// `index` is its place among the frames, and `number` is that of the line which starts it.
+pub data SlowFrame { index: Int, number: Number, start: Tick, length: Int, overrun: Int }
+
+pub data Cause { path: Text, frames: Int, overrun: Int, worst: SlowFrame }
+
+pub data Hitches {
+  verdicts: List<Verdict>,
+  causes: List<Cause> = [],
+  without_cause: Int = 0,  // how many slow frames have no single cause
+}
+
+pub fn Samples.explain(self, frames: Frames, paths: CallPaths, rules: Rules) -> Hitches {
+  verdicts = @verdicts(frames, rules)
+  if not has_both_kinds(verdicts) { return Hitches { verdicts } }
+
+  baselines = @baselines(frames, verdicts, paths)
+  slow = slow_frames(frames, verdicts, rules.deadline)
+  (causes, without_cause) = count_causes(slow, @largest_growths(verdicts, baselines))
+  Hitches { verdicts, causes, without_cause }
+}
+
+// Longest first. The sort is stable, so the earlier of two equal frames stays first.
+fn slow_frames(frames: Frames, verdicts: [Verdict], deadline: Int) -> List<SlowFrame> {
+  var slow = List<SlowFrame>()
+  for index, verdict in verdicts {
+    if verdict is not :slow { continue }
+    Frame { number, start, .. } = frames.all[index]
+    length = frames.all[index + 1].start - start
+    slow.push(SlowFrame { index, number, start, length, overrun: length - deadline })
+  }
+
+  slow.sort_by(frame => -frame.length)
+  slow
+}
+
+// What a path's ticks in a slow frame are measured against.
+data Baseline { path: Text, mean: i128, left_out: FrameSet }
+
+// A path that has no ordinary mean has no baseline.
+fn Samples.baselines(
+  self,
+  frames: Frames,
+  verdicts: [Verdict],
+  paths: CallPaths,
+) -> Map<PathId, Baseline> {
+  var baselines = Map<PathId, Baseline>()
+  for path, mean in @means(frames, verdicts, :ordinary) {
+    left_out = FrameSet.of(@incomplete.get(path) else Ranges())
+    baselines[path] = Baseline { path: paths.text(path), mean, left_out }
+  }
+
+  baselines
+}
+
+// A path's growth in one frame, in tenths of a tick. It borrows the path's text, as there's one of
+// these for each path in each slow frame.
+data Growth { path: Str, amount: i128 }
+
+// Returns none unless the frame is slow, and the path is compared in it and grew.
+fn growth_in(
+  cell: Cell,
+  ticks: i128,
+  verdicts: [Verdict],
+  baselines: Map<PathId, Baseline>,
+) -> Growth? {
+  if verdicts[cell.frame] is not :slow { return none }
+  baseline = try baselines.get(cell.path)
+  amount = ticks * 10 - baseline.mean
+  if amount <= 0 or baseline.left_out.has(cell.frame) { return none }
+  Growth { path: baseline.path, amount }
+}
+
+fn Growth.outranks(self, other: Growth) -> Bool {
+  @amount > other.amount or (@amount == other.amount and @path < other.path)
+}
+
+// For each slow frame in which a compared path grew, the one that grew most.
+fn Samples.largest_growths(
+  self,
+  verdicts: [Verdict],
+  baselines: Map<PathId, Baseline>,
+) -> Map<Int, Growth> {
+  var largest = Map<Int, Growth>()
+  for cell, ticks in @complete {
+    growth = growth_in(cell, ticks, verdicts, baselines) else continue
+    if largest.get(cell.frame) is some(best) and best.outranks(growth) { continue }
+    largest[cell.frame] = growth
+  }
+
+  largest
+}
+
+// The path that grew most is the cause only if it grew by at least half of the overrun.
+fn cause_of(frame: SlowFrame, largest: Map<Int, Growth>) -> Str? {
+  growth = try largest.get(frame.index)
+  if growth.amount * 2 >= i128(frame.overrun) * 10 { growth.path } else { none }
+}
+
+// Returns the causes, and how many frames have none. The frames have to come longest first.
+fn count_causes(slow: [SlowFrame], largest: Map<Int, Growth>) -> (List<Cause>, Int) {
+  var by_path = Map<Text, Cause>(), without_cause = 0
+  for frame in slow {
+    if cause_of(frame, largest) is some(path) {
+      edit cause =
+        by_path.get_or_insert_by(path, () => Cause { path, frames: 0, overrun: 0, worst: frame })
+      cause.frames += 1
+      cause.overrun += frame.overrun
+    } else {
+      without_cause += 1
+    }
+  }
+
+  causes = by_path.values().sorted_by(cause => (-cause.frames, -cause.overrun, cause.path[..]))
+  (causes, without_cause)
+}
