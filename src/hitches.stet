@@ -6,20 +6,43 @@ pub data SlowFrame { index: Int, number: Number, start: Tick, length: Int, overr
 
 pub data Cause { path: Text, frames: Int, overrun: Int, worst: SlowFrame }
 
+pub data Limits { frames: Int, paths: Int }
+
+// The start of a list, and how long the whole of it is.
+pub data Excerpt<T> { shown: List<T> = [], total: Int = 0 }
+
+// In each row, the slow mean is that of this frame alone.
+pub data Hitch { frame: SlowFrame, grown: Excerpt<Row> }
+
 pub data Hitches {
   verdicts: List<Verdict>,
   causes: List<Cause> = [],
   without_cause: Int = 0,  // how many slow frames have no single cause
+  longest: Excerpt<Hitch> = Excerpt {},
 }
 
-pub fn Samples.explain(self, frames: Frames, paths: CallPaths, rules: Rules) -> Hitches {
+pub fn Samples.explain(
+  self,
+  frames: Frames,
+  paths: CallPaths,
+  rules: Rules,
+  limits: Limits,
+) -> Hitches {
   verdicts = @verdicts(frames, rules)
   if not has_both_kinds(verdicts) { return Hitches { verdicts } }
 
   baselines = @baselines(frames, verdicts, paths)
   slow = slow_frames(frames, verdicts, rules.deadline)
   (causes, without_cause) = count_causes(slow, @largest_growths(verdicts, baselines))
-  Hitches { verdicts, causes, without_cause }
+
+  shown = slow.first_items(limits.frames)
+  ran = @paths_that_ran(shown)
+  hitches = shown.map(frame => Hitch {
+    frame,
+    grown: @grown_in(frame.index, ran[frame.index], verdicts, baselines, limits.paths),
+  })
+
+  Hitches { verdicts, causes, without_cause, longest: Excerpt { shown: hitches, total: slow.size } }
 }
 
 // Longest first. The sort is stable, so the earlier of two equal frames stays first.
@@ -57,7 +80,7 @@ fn Samples.baselines(
 
 // A path's growth in one frame, in tenths of a tick. It borrows the path's text, as there's one of
 // these for each path in each slow frame.
-data Growth { path: Str, amount: i128 }
+data Growth { path: Str, amount: i128, ordinary: i128 }
 
 // Returns none unless the frame is slow, and the path is compared in it and grew.
 fn growth_in(
@@ -70,7 +93,7 @@ fn growth_in(
   baseline = try baselines.get(cell.path)
   amount = ticks * 10 - baseline.mean
   if amount <= 0 or baseline.left_out.has(cell.frame) { return none }
-  Growth { path: baseline.path, amount }
+  Growth { path: baseline.path, amount, ordinary: baseline.mean }
 }
 
 fn Growth.outranks(self, other: Growth) -> Bool {
@@ -115,4 +138,36 @@ fn count_causes(slow: [SlowFrame], largest: Map<Int, Growth>) -> (List<Cause>, I
 
   causes = by_path.values().sorted_by(cause => (-cause.frames, -cause.overrun, cause.path[..]))
   (causes, without_cause)
+}
+
+// The paths whose complete sections have ticks in each of these frames, by the frame's index.
+fn Samples.paths_that_ran(self, shown: [SlowFrame]) -> Map<Int, List<PathId>> {
+  var ran = Map.of(shown, frame => (frame.index, List<PathId>()))
+  for cell, _ in @complete {
+    if edit ran.get(cell.frame) is some(paths) { paths.push(cell.path) }
+  }
+
+  ran
+}
+
+fn Samples.grown_in(
+  self,
+  frame: Int,
+  ran: [PathId],
+  verdicts: [Verdict],
+  baselines: Map<PathId, Baseline>,
+  limit: Int,
+) -> Excerpt<Row> {
+  var growths = List<Growth>()
+  for path in ran {
+    cell = Cell { frame, path }
+    growths.push(growth_in(cell, @complete[cell], verdicts, baselines) else continue)
+  }
+
+  growths.sort_with((growth, other) => growth.outranks(other))
+  Excerpt { shown: growths.first_items(limit).map(growth => growth.row()), total: growths.size }
+}
+
+fn Growth.row(self) -> Row {
+  Row { path: @path, slow: @ordinary + @amount, ordinary: @ordinary }
 }

@@ -2,7 +2,7 @@
 import cli
 import io
 import system
-import ./comparison { Rules, Samples }
+import ./comparison { Limits, Rules, Samples }
 import ./folded { Folded }
 import ./frames { Frames }
 import ./replay { Replay }
@@ -31,8 +31,10 @@ data Compare {
 
 data Hitches {
   file: cli.FileOrDash?,
-  deadline: Positive,  // a frame that takes more ticks than this is slow
-  keep_unknown: Bool,  // also compare frames that ran a section whose begin line was lost
+  deadline: Positive,   // a frame that takes more ticks than this is slow
+  top: Positive = 5,    // show at most N frames
+  paths: Positive = 3,  // show at most N paths in each of a frame's lists
+  keep_unknown: Bool,   // also compare frames that ran a section whose begin line was lost
 }
 
 Options is cli.Cli { command as "COMMAND" }
@@ -73,7 +75,8 @@ fn run_compare(options: Compare) -> Text {
 fn run_hitches(options: Hitches) -> Text {
   (samples, replay) = read_samples(options.file)
   rules = Rules { deadline: options.deadline, keep_unknown: options.keep_unknown }
-  report.hitches_text(samples.explain(replay.frames, replay.paths, rules))
+  limits = Limits { frames: options.top, paths: options.paths }
+  report.hitches_text(samples.explain(replay.frames, replay.paths, rules, limits))
 }
 
 fn run(command: Command) -> Text {

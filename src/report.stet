@@ -1,6 +1,6 @@
 // Writes a comparison for a person to read.
 import unicode
-import ./comparison { Cause, Comparison, Hitches, Row, Verdict, has_both_kinds }
+import ./comparison { Cause, Comparison, Excerpt, Hitch, Hitches, Row, Verdict, has_both_kinds }
 
 pub fn text(comparison: Comparison, top: Int) -> Text {
   summary(comparison.verdicts)
@@ -10,9 +10,15 @@ pub fn text(comparison: Comparison, top: Int) -> Text {
 }
 
 pub fn hitches_text(hitches: Hitches) -> Text {
-  start = summary(hitches.verdicts) + "\n"
-  if not has_both_kinds(hitches.verdicts) { return start + why_no_contrast(hitches.verdicts) }
-  start + causes_table(hitches.causes) + without_cause_line(hitches.without_cause)
+  Hitches { verdicts, causes, without_cause, longest } = hitches
+  var text = summary(verdicts) + "\n"
+  if not has_both_kinds(verdicts) { return text + why_no_contrast(verdicts) }
+
+  text.add(causes_table(causes) + without_cause_line(without_cause))
+  for hitch in longest.shown { text.add("\n" + hitch_text(hitch)) }
+
+  more = more_line(longest.total, longest.shown.size, "--top")
+  if more.is_empty() { text } else { text + "\n" + more }
 }
 
 fn why_no_contrast(verdicts: [Verdict]) -> Text {
@@ -62,7 +68,7 @@ fn ranking_table(ranking: [Row], top: Int) -> Text {
     cells.push(["+{tenths(row.growth())}", tenths(row.slow), tenths(row.ordinary), row.path])
   }
 
-  unicode.format_table(cells, [:right, :right, :right]) + more_line(ranking.size, top)
+  unicode.format_table(cells, [:right, :right, :right]) + more_line(ranking.size, top, "--top")
 }
 
 fn not_compared_list(paths: [Text], top: Int) -> Text {
@@ -73,7 +79,7 @@ fn not_compared_list(paths: [Text], top: Int) -> Text {
   cells: List<List<Text>> = paths.first_items(top).map(path => ["", path])
   "\nNot compared (incomplete in every slow frame, or in every ordinary one):\n"
     + unicode.format_table(cells, [])
-    + more_line(paths.size, top)
+    + more_line(paths.size, top, "--top")
 }
 
 fn causes_table(causes: [Cause]) -> Text {
@@ -91,8 +97,26 @@ fn without_cause_line(frames: Int) -> Text {
   if frames > 0 { "No single cause in {frames.with_noun("slow frame")}.\n" } else { "" }
 }
 
-fn more_line(count: Int, top: Int) -> Text {
-  if count > top { "and {count - top} more (see --top)\n" } else { "" }
+fn hitch_text(hitch: Hitch) -> Text {
+  frame = hitch.frame
+  "Frame {frame.number} at tick {frame.start} took {frame.length} ticks, {frame.overrun} over.\n"
+    + growth_table(hitch.grown)
+}
+
+fn growth_table(grown: Excerpt<Row>) -> Text {
+  if grown.total == 0 { return "No compared path grew.\n" }
+
+  var cells: List<List<Text>> = [["growth", "ticks", "ordinary", "path"]]
+  for row in grown.shown {
+    cells.push(["+{tenths(row.growth())}", "{row.slow / 10}", tenths(row.ordinary), row.path])
+  }
+
+  unicode.format_table(cells, [:right, :right, :right])
+    + more_line(grown.total, grown.shown.size, "--paths")
+}
+
+fn more_line(count: Int, limit: Int, option: Str) -> Text {
+  if count > limit { "and {count - limit} more (see {option})\n" } else { "" }
 }
 
 fn tenths(amount: i128) -> Text {

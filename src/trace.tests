@@ -1,6 +1,6 @@
 // Compares the program with the truth about generated games.
 import random
-import ./comparison { Cause, Row, Rules, Samples, SlowFrame, Verdict }
+import ./comparison { Cause, Excerpt, Hitch, Limits, Row, Rules, Samples, SlowFrame, Verdict }
 import ./folded { Folded }
 import ./game { Game }
 import ./harm
@@ -25,7 +25,13 @@ data Outcome {
   hitches: comparison.Hitches,
 }
 
-fn read_game(played: Game, rules: Rules = Rules { deadline: 10 }) -> Outcome {
+const usual_limits = Limits { frames: 5, paths: 3 }
+
+fn read_game(
+  played: Game,
+  rules: Rules = Rules { deadline: 10 },
+  limits: Limits = usual_limits,
+) -> Outcome {
   var reader = Reader(), closed = List<Section>(), folded = Folded(), samples = Samples()
   for line in played.trace().lines() {
     reader.add_line(line, (section, frames) => {
@@ -54,7 +60,7 @@ fn read_game(played: Game, rules: Rules = Rules { deadline: 10 }) -> Outcome {
     seen,
     folded: folded.text(replay.paths),
     comparison: samples.compare(replay.frames, replay.paths, rules),
-    hitches: samples.explain(replay.frames, replay.paths, rules),
+    hitches: samples.explain(replay.frames, replay.paths, rules, limits),
   }
 }
 
@@ -221,18 +227,30 @@ fn plain_causes(hitches: [PlainHitch], paths: [PlainPath]) -> List<Cause> {
   causes.sorted_by(cause => (-cause.frames, -cause.overrun))
 }
 
+fn excerpt<T: Copy>(items: [T], limit: Int) -> Excerpt<T> {
+  Excerpt { shown: copy items.first_items(limit), total: items.size }
+}
+
 test "the slow frames are explained as a plain version explains them" (
   seed: u32,
   keep_unknown: Bool,
 ) {
   played = game.play(seed, 150, each(0, 2))
   rules = Rules { deadline: each(4, 10), keep_unknown }
-  outcome = read_game(played, rules)
+  limits = each(Limits { frames: 2, paths: 1 }, Limits { frames: 150, paths: 4 })
+  outcome = read_game(played, rules, limits)
   paths = plain_paths(played, outcome.seen)
   hitches = plain_hitches(plain_frames(played, outcome.seen, rules), paths, rules.deadline)
   expect outcome.hitches.verdicts == outcome.comparison.verdicts
   expect outcome.hitches.causes == plain_causes(hitches, paths)
   expect outcome.hitches.without_cause == hitches.count(hitch => hitch.cause() is none)
+
+  cut = hitches.map(hitch => Hitch {
+    frame: hitch.frame,
+    grown: excerpt(hitch.grown, limits.paths),
+  })
+
+  expect outcome.hitches.longest == excerpt(cut, limits.frames)
 }
 
 fn expect_harmless(lines: [[u8]]) {
@@ -250,7 +268,7 @@ fn expect_harmless(lines: [[u8]]) {
   })
 
   _ = samples.compare(replay.frames, replay.paths, Rules { deadline: 10 })
-  _ = samples.explain(replay.frames, replay.paths, Rules { deadline: 10 })
+  _ = samples.explain(replay.frames, replay.paths, Rules { deadline: 10 }, usual_limits)
   harm.expect_no_harm(lines.filter_map(line => records.parse(line)), closed)
 }
 
