@@ -2,7 +2,7 @@
 part hitches, proofs/comparison
 
 import ./call_paths { CallPaths, PathId }
-import ./frame_sets { Chosen, FrameSet, Ranges }
+import ./frame_sets { Chosen, FrameSet, Ranges, Sweep }
 import ./frames { Frame, Frames }
 import ./records { Number, Tick }
 import ./sections { Section, Span }

@@ -1,4 +1,5 @@
 // Sets of frames. They're kept as ranges, so that a long wait costs no more than a short one.
+import sorted { SortedSet }
 
 // The frames from `first` up to, but not including, `end`.
 pub data Range { first: Int, end: Int } where 0 <= first <= end
@@ -45,12 +46,12 @@ pub spec fn FrameSet.holds(self, frame: Int) -> Bool { any_holds(@ranges, frame)
 pub fn FrameSet.of(found: Ranges) -> FrameSet {
   claim every frame: Int { result.holds(frame) == found.holds(frame) }
 
-  sorted = found.all.sorted_by(range => range.first)
+  by_first = found.all.sorted_by(range => range.first)
   var ranges = List<Range>(), end = 0
-  for at, range in sorted {
+  for at, range in by_first {
     invariant end >= 0 and are_apart(ranges) and every kept in ranges { kept.end <= end }
-    invariant end == 0 or any done in sorted[..at] { done.end == end }
-    invariant every frame: Int { any_holds(ranges, frame) == any_holds(sorted[..at], frame) }
+    invariant end == 0 or any done in by_first[..at] { done.end == end }
+    invariant every frame: Int { any_holds(ranges, frame) == any_holds(by_first[..at], frame) }
 
     if range.end > end {
       ranges.push(Range { first: max(range.first, end), end: range.end })
@@ -59,6 +60,10 @@ pub fn FrameSet.of(found: Ranges) -> FrameSet {
   }
 
   FrameSet { ranges }
+}
+
+pub fn FrameSet.all(frame_count: Size) -> FrameSet {
+  FrameSet { ranges: [Range { first: 0, end: frame_count }] }
 }
 
 pub fn FrameSet.has(self, frame: Int) -> Bool {
@@ -123,6 +128,60 @@ proof fn counts_all(set: FrameSet, chosen: Chosen, first: Int, end: Int) {
     == chosen.before[end] - chosen.before[first]
 
   if first < end { counts_all(set, chosen, first, end - 1) }
+}
+
+// Where one of a set's ranges starts or ends.
+data Edge { frame: Int, is_start: Bool, set: Int }
+
+// Goes through the frames in order, and keeps track of which of many sets hold the current one.
+// That takes time for each range, where asking each set about each frame could take minutes.
+pub type Sweep {
+  pub readonly holders: SortedSet<Int> = SortedSet(),  // each by its position among the sets
+  frame: Int = 0,
+  ahead: List<Edge>,
+}
+
+pub fn Sweep.new(sets: [FrameSet]) -> Sweep {
+  var edges = List<Edge>()
+  for at, set in sets {
+    for range in set.ranges {
+      if range.first == range.end { continue }
+      edges.push(Edge { frame: range.first, is_start: true, set: at })
+      edges.push(Edge { frame: range.end, is_start: false, set: at })
+    }
+  }
+
+  // The next edge is last. A range ends before one that touches it starts.
+  edges.sort_by(edge => (-edge.frame, not edge.is_start))
+  Sweep { ahead: edges }
+}
+
+pub fn Sweep.move_to(edit self, frame: Int) {
+  require frame >= @frame
+
+  @frame = frame
+  while @ahead.last() is some(edge) and edge.frame <= frame {
+    _ = if edge.is_start { @holders.add(edge.set) } else { @holders.remove(edge.set) }
+    _ = @ahead.pop()
+  }
+}
+
+test "a sweep finds the sets that hold each frame" (ends: List<List<(u8, u8)>>, frames: List<u8>) {
+  sets = ends.map(pairs => {
+    var found = Ranges()
+    for (first, size) in pairs {
+      found.add(Range { first: first % 16, end: first % 16 + size % 4 })
+    }
+
+    FrameSet.of(found)
+  })
+
+  var sweep = Sweep(sets)
+  for frame in frames.map(number => Int(number % 20)).sorted() {
+    sweep.move_to(frame)
+    expect sweep.holders.keys()
+      == List.filled_by(sets.size, at => at).filter(at => sets[at].has(frame))
+  }
 }
 
 test "ranges may overlap, nest, be empty and come in any order" {

@@ -12,7 +12,7 @@ pub data Limits { frames: Int, paths: Int }
 pub data Excerpt<T> { shown: List<T> = [], total: Int = 0 }
 
 // In each row, the slow mean is that of this frame alone.
-pub data Hitch { frame: SlowFrame, grown: Excerpt<Row> }
+pub data Hitch { frame: SlowFrame, grown: Excerpt<Row>, not_compared: Excerpt<Text> }
 
 pub data Hitches {
   verdicts: List<Verdict>,
@@ -37,9 +37,12 @@ pub fn Samples.explain(
 
   shown = slow.first_items(limits.frames)
   ran = @paths_that_ran(shown)
+  not_compared =
+    list_by_frame(@not_compared_in(shown, frames, verdicts, paths), shown, limits.paths)
   hitches = shown.map(frame => Hitch {
     frame,
     grown: @grown_in(frame.index, ran[frame.index], verdicts, baselines, limits.paths),
+    not_compared: not_compared[frame.index],
   })
 
   Hitches { verdicts, causes, without_cause, longest: Excerpt { shown: hitches, total: slow.size } }
@@ -170,4 +173,51 @@ fn Samples.grown_in(
 
 fn Growth.row(self) -> Row {
   Row { path: @path, slow: @ordinary + @amount, ordinary: @ordinary }
+}
+
+// A path, and the slow frames in which it isn't compared. The set may hold other frames too.
+data NotCompared { path: Text, frames: FrameSet }
+
+// The paths that aren't compared in one of these frames or more, in order.
+fn Samples.not_compared_in(
+  self,
+  shown: [SlowFrame],
+  frames: Frames,
+  verdicts: [Verdict],
+  paths: CallPaths,
+) -> List<NotCompared> {
+  var flags = List.filled(verdicts.size, false)
+  for frame in shown { flags[frame.index] = true }
+  chosen = Chosen(flags)
+  ordinary = Group(frames, verdicts, :ordinary)
+
+  var found = List<NotCompared>()
+  for path, ranges in @incomplete {
+    left_out = FrameSet.of(ranges)
+    if ordinary.count_without(left_out) == 0 {
+      found.push(NotCompared { path: paths.text(path), frames: FrameSet.all(verdicts.size) })
+    } else if left_out.count(chosen) > 0 {
+      found.push(NotCompared { path: paths.text(path), frames: left_out })
+    }
+  }
+
+  found.sort_by(each => each.path[..])
+  found
+}
+
+// Each frame's own list of those paths, by the frame's index.
+fn list_by_frame(found: [NotCompared], shown: [SlowFrame], limit: Int) -> Map<Int, Excerpt<Text>> {
+  var sweep = Sweep(found.map(each => each.frames)), lists = Map<Int, Excerpt<Text>>()
+  for index in shown.map(frame => frame.index).sorted() {
+    sweep.move_to(index)
+    var listed = List<Text>()
+    for at in sweep.holders.iter() {
+      if listed.size == limit { break }
+      listed.push(found[at].path)
+    }
+
+    lists[index] = Excerpt { shown: listed, total: sweep.holders.size() }
+  }
+
+  lists
 }

@@ -407,6 +407,69 @@ test "--top and --paths cut the frames and their paths, but not the causes" with
   expect_explained("--deadline 16 --top 2 --paths 1", input, stdout)
 }
 
+test "a path with no ordinary mean isn't compared in a slow frame" with scenarios {
+  input = """
+    1 0 main begin - loop
+    2 0 w begin - audio
+    3 0 main frame
+    4 2 main begin 1 draw
+    5 7 main end 4
+    6 10 main frame
+    7 12 main begin 1 draw
+    8 18 main end 7
+    9 110 main frame
+    """
+  stdout = """
+    Compared 1 slow frame with 1 ordinary frame.
+
+    No single cause in 1 slow frame.
+
+    Frame 6 at tick 10 took 100 ticks, 84 over.
+    growth  ticks  ordinary  path
+      +1.0      6       5.0  loop;draw
+    Not compared:
+      audio
+    and 1 more (see --paths)
+
+    """
+  expect_explained("--deadline 16 --paths 1", input, stdout)
+}
+
+test "a cut section is no cause, though its path is one in another frame" with scenarios {
+  input = """
+    1 0 main frame
+    2 0 w begin - stream
+    3 4 w end 2
+    4 10 main frame
+    5 10 w begin - stream
+    6 40 w end 5
+    7 40 main frame
+    8 40 w begin - stream
+    9 90 main frame
+    12 95 w end 8
+    13 190 main frame
+    """
+  stdout = """
+    Compared 2 slow frames with 1 ordinary frame.
+    Left out 1 frame with lost lines.
+
+    frames  over  worst  cause
+         1    14      4  stream
+    No single cause in 1 slow frame.
+
+    Frame 7 at tick 40 took 50 ticks, 34 over.
+    No compared path grew.
+    Not compared:
+      stream
+
+    Frame 4 at tick 10 took 30 ticks, 14 over.
+    growth  ticks  ordinary  path
+     +26.0     30       4.0  stream
+
+    """
+  expect_explained("--deadline 16", input, stdout, "framefold: the trace has lost 2 lines\n")
+}
+
 test "hitches takes its options" with scenarios {
   lost_start = "2 0 t frame\n3 10 t frame\n4 30 t begin 1 draw\n5 35 t end 4\n6 40 t frame\n"
   most = Int.max_value()

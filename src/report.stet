@@ -74,12 +74,16 @@ fn ranking_table(ranking: [Row], top: Int) -> Text {
 fn not_compared_list(paths: [Text], top: Int) -> Text {
   if paths.is_empty() { return "" }
 
-  // A table replaces what isn't safe to print, so this spells a path just as the ranking does.
-  // Its empty first column makes the indent.
-  cells: List<List<Text>> = paths.first_items(top).map(path => ["", path])
   "\nNot compared (incomplete in every slow frame, or in every ordinary one):\n"
-    + unicode.format_table(cells, [])
+    + indented(paths.first_items(top))
     + more_line(paths.size, top, "--top")
+}
+
+// A table replaces what isn't safe to print, so this spells a path just as the ranking does.
+// Its empty first column makes the indent.
+fn indented(paths: [Text]) -> Text {
+  cells: List<List<Text>> = paths.map(path => ["", path])
+  unicode.format_table(cells, [])
 }
 
 fn causes_table(causes: [Cause]) -> Text {
@@ -101,6 +105,7 @@ fn hitch_text(hitch: Hitch) -> Text {
   frame = hitch.frame
   "Frame {frame.number} at tick {frame.start} took {frame.length} ticks, {frame.overrun} over.\n"
     + growth_table(hitch.grown)
+    + frame_not_compared_list(hitch.not_compared)
 }
 
 fn growth_table(grown: Excerpt<Row>) -> Text {
@@ -113,6 +118,12 @@ fn growth_table(grown: Excerpt<Row>) -> Text {
 
   unicode.format_table(cells, [:right, :right, :right])
     + more_line(grown.total, grown.shown.size, "--paths")
+}
+
+fn frame_not_compared_list(paths: Excerpt<Text>) -> Text {
+  if paths.total == 0 { return "" }
+
+  "Not compared:\n" + indented(paths.shown) + more_line(paths.total, paths.shown.size, "--paths")
 }
 
 fn more_line(count: Int, limit: Int, option: Str) -> Text {

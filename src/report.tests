@@ -66,3 +66,39 @@ test "a path that wasn't compared is spelled as the ranking would spell it" {
   lines = text(comparison, 1).lines()
   expect lines[6] == "  a\u{fffd}b\u{fffd}c d" and lines[3].ends_with(lines[6])
 }
+
+test "hitches spells paths as compare does, and has commas only in counts of frames in sentences" {
+  path = "a\u{9b}b\u{202e}c\u{200e} d"
+  frame = comparison.SlowFrame { index: 0, number: 1000, start: 2000, length: 4000, overrun: 3000 }
+  hitch = Hitch {
+    frame,
+    grown: Excerpt { shown: [Row { path, slow: 35_000, ordinary: 10_005 }], total: 1001 },
+    not_compared: Excerpt { shown: [path], total: 1002 },
+  }
+
+  hitches = Hitches {
+    verdicts: List.filled(2300, Verdict.slow) + [Verdict.ordinary],
+    causes: [Cause { path, frames: 1100, overrun: 5000, worst: frame }],
+    without_cause: 1200,
+    longest: Excerpt { shown: [hitch], total: 2300 },
+  }
+
+  expect hitches_text(hitches) == """
+    Compared 2,300 slow frames with 1 ordinary frame.
+
+    frames  over  worst  cause
+      1100  5000   1000  a\u{fffd}b\u{fffd}c d
+    No single cause in 1,200 slow frames.
+
+    Frame 1000 at tick 2000 took 4000 ticks, 3000 over.
+     growth  ticks  ordinary  path
+    +2499.5   3500    1000.5  a\u{fffd}b\u{fffd}c d
+    and 1000 more (see --paths)
+    Not compared:
+      a\u{fffd}b\u{fffd}c d
+    and 1001 more (see --paths)
+
+    and 2299 more (see --top)
+
+    """
+}

@@ -181,8 +181,8 @@ test "the comparison matches a plain one" (seed: u32, keep_unknown: Bool) {
   expect outcome.comparison.not_compared == not_compared
 }
 
-// A slow frame, with all the paths that grew in it.
-data PlainHitch { frame: SlowFrame, grown: List<Row> }
+// A slow frame, with all the paths that grew in it and all that weren't compared.
+data PlainHitch { frame: SlowFrame, grown: List<Row>, not_compared: List<Text> }
 
 // Longest first, and then earliest.
 fn plain_hitches(frames: [PlainFrame], paths: [PlainPath], deadline: Int) -> List<PlainHitch> {
@@ -191,11 +191,13 @@ fn plain_hitches(frames: [PlainFrame], paths: [PlainPath], deadline: Int) -> Lis
   var hitches = List<PlainHitch>()
   for index, frame in frames {
     if frame.verdict != :slow { continue }
-    var grown = List<Row>()
+    var grown = List<Row>(), not_compared = List<Text>()
     for path in paths {
       if path.counts(frame) and path.mean(frames, :ordinary) is some(ordinary) {
         slow = path.ticks_in(frame) * 10
         if slow > ordinary { grown.push(Row { path: path.text, slow, ordinary }) }
+      } else {
+        not_compared.push(path.text)
       }
     }
 
@@ -204,6 +206,7 @@ fn plain_hitches(frames: [PlainFrame], paths: [PlainPath], deadline: Int) -> Lis
     hitches.push(PlainHitch {
       frame: SlowFrame { index, number: frame.number, start: frame.from, length, overrun },
       grown: grown.sorted_by(row => row.ordinary - row.slow),
+      not_compared,
     })
   }
 
@@ -248,6 +251,7 @@ test "the slow frames are explained as a plain version explains them" (
   cut = hitches.map(hitch => Hitch {
     frame: hitch.frame,
     grown: excerpt(hitch.grown, limits.paths),
+    not_compared: excerpt(hitch.not_compared, limits.paths),
   })
 
   expect outcome.hitches.longest == excerpt(cut, limits.frames)
