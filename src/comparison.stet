@@ -44,11 +44,12 @@ pub fn Samples.add(edit self, section: Section, frames: Frames) {
   // An incomplete section adds to no total.
   claim if not section.is_complete { identical(@complete, old @complete) }
 
-  // A complete one adds its own ticks to its path, each in its frame, and changes no other total.
+  // A complete one adds its own ticks on a watched thread to its path, each in its frame, and
+  // changes no other total.
   claim every cell: Cell {
     @ticks(cell) - (old self).ticks(cell)
       == if section.is_complete and cell.path == section.path {
-        section.own.sum(span => frames.ticks_in(cell.frame, span))
+        section.own.sum(span => if span.is_watched { frames.ticks_in(cell.frame, span) } else { 0 })
       } else {
         0
       }
@@ -70,7 +71,9 @@ pub fn Samples.add(edit self, section: Section, frames: Frames) {
   }
 
   if section.is_complete {
-    for span in section.own { @count(section.path, span, frames) }
+    for span in section.own {
+      if span.is_watched { @count(section.path, span, frames) }
+    }
   }
 
   is_known =

@@ -7,6 +7,7 @@ pub data TrueSection {
   name: Text,
   end_line: Int? = none,
   running: List<Int> = [],  // each tick at which it was open in the job that a thread was running
+  threads: Map<Int, Int> = Map(),  // which thread that was, by tick
 }
 
 pub data TrueLine {
@@ -52,9 +53,12 @@ fn Game.write(edit self, thread: Int, event: Str, is_lost: Bool) {
 }
 
 fn Game.pass_tick(edit self) {
-  for jobs in @threads {
+  for thread, jobs in @threads {
     job = jobs.last() else continue
-    for number in job.open { @sections[number].running.push(@now) }
+    for number in job.open {
+      @sections[number].running.push(@now)
+      @sections[number].threads[@now] = thread
+    }
   }
 
   @now += 1
@@ -126,6 +130,12 @@ pub fn Game.children_ticks(self, number: Int) -> List<Int> {
 pub fn Game.own_ticks(self, number: Int) -> List<Int> {
   children = @children_ticks(number)
   @sections[number].running.filter(tick => not children.has(tick))
+}
+
+// None stands for all threads.
+pub fn Game.own_ticks_on(self, number: Int, thread: Text?) -> List<Int> {
+  threads = @sections[number].threads
+  @own_ticks(number).filter(tick => thread is none or thread == "thread-{threads[tick]}")
 }
 
 // Whether the lines that were kept show that the section's job was open at this tick: a later one

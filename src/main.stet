@@ -26,6 +26,7 @@ data Compare {
   file: cli.FileOrDash?,
   deadline: Positive,  // a frame that takes more ticks than this is slow
   top: Positive = 20,  // show at most N paths in each list
+  thread: Text?,       // count only the ticks that were spent on this thread
   keep_unknown: Bool,  // also compare frames that ran a section whose begin line was lost
 }
 
@@ -34,16 +35,23 @@ data Hitches {
   deadline: Positive,   // a frame that takes more ticks than this is slow
   top: Positive = 5,    // show at most N frames
   paths: Positive = 3,  // show at most N paths in each of a frame's lists
+  thread: Text?,        // count only the ticks that were spent on this thread
   keep_unknown: Bool,   // also compare frames that ran a section whose begin line was lost
 }
 
 Options is cli.Cli { command as "COMMAND" }
 Fold is cli.Cli { file as "FILE" }
-Compare is cli.Cli { file as "FILE", deadline as "--deadline TICKS" }
-Hitches is cli.Cli { file as "FILE", deadline as "--deadline TICKS" }
 
-fn read_trace(file: cli.FileOrDash?, on_section: fn(Section, Frames)) -> Replay {
-  var reader = trace.Reader()
+Compare is cli.Cli {
+  file as "FILE", deadline as "--deadline TICKS", thread as "--thread NAME"
+}
+
+Hitches is cli.Cli {
+  file as "FILE", deadline as "--deadline TICKS", thread as "--thread NAME"
+}
+
+fn read_trace(file: cli.FileOrDash?, thread: Text?, on_section: fn(Section, Frames)) -> Replay {
+  var reader = trace.Reader(thread)
   io.reader_or_stdin(file?.path()).each_line(line => reader.add_line(line, on_section))
   replay = reader.finish(on_section)
   lost = replay.losses.line_count()
@@ -56,24 +64,24 @@ fn read_trace(file: cli.FileOrDash?, on_section: fn(Section, Frames)) -> Replay 
 
 fn run_fold(options: Fold) -> Text {
   var folded = Folded()
-  replay = read_trace(options.file, (section, _) => folded.add(section))
+  replay = read_trace(options.file, none, (section, _) => folded.add(section))
   folded.text(replay.paths)
 }
 
-fn read_samples(file: cli.FileOrDash?) -> (Samples, Replay) {
+fn read_samples(file: cli.FileOrDash?, thread: Text?) -> (Samples, Replay) {
   var samples = Samples()
-  replay = read_trace(file, (section, frames) => samples.add(section, frames))
+  replay = read_trace(file, thread, (section, frames) => samples.add(section, frames))
   (samples, replay)
 }
 
 fn run_compare(options: Compare) -> Text {
-  (samples, replay) = read_samples(options.file)
+  (samples, replay) = read_samples(options.file, options.thread)
   rules = Rules { deadline: options.deadline, keep_unknown: options.keep_unknown }
   report.text(samples.compare(replay.frames, replay.paths, rules), options.top)
 }
 
 fn run_hitches(options: Hitches) -> Text {
-  (samples, replay) = read_samples(options.file)
+  (samples, replay) = read_samples(options.file, options.thread)
   rules = Rules { deadline: options.deadline, keep_unknown: options.keep_unknown }
   limits = Limits { frames: options.top, paths: options.paths }
   report.hitches_text(samples.explain(replay.frames, replay.paths, rules, limits))
@@ -93,6 +101,8 @@ fn main() -> u8 {
     return match e {
       trace.BadLine(bad) =>
         io.report(1, "framefold: line {bad.line_number}: {system.unquoted_line(bad.problem)}")
+      trace.MissingThread(missing) =>
+        io.report(2, "framefold: no line of the trace has the thread {missing.name}")
       io.Error(reason) => io.report(2, "framefold: {reason}")
     }
   }

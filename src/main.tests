@@ -529,6 +529,82 @@ test "hitches fails as compare does" with scenarios {
   })
 }
 
+const moving_job = """
+  1 0 main frame
+  2 0 w begin - stream
+  3 0 w begin 2 unzip
+  4 0 main begin - tick
+  5 8 main end 4
+  6 10 main frame
+  7 10 main begin - tick
+  8 18 main begin 7 gc
+  9 38 main end 8
+  10 38 main end 7
+  11 40 w pause 2
+  12 42 main resume 2
+  13 47 main end 3
+  14 48 main end 2
+  15 50 main frame
+  """
+
+test "a job that moved counts for just the part that it ran on the thread" with scenarios {
+  stdout = """
+    Compared 1 slow frame with 1 ordinary frame.
+
+    frames  over  worst  cause
+         1    24      6  tick;gc
+
+    Frame 6 at tick 10 took 40 ticks, 24 over.
+    growth  ticks  ordinary  path
+     +20.0     20       0.0  tick;gc
+      +5.0      5       0.0  stream;unzip
+      +1.0      1       0.0  stream
+
+    """
+  expect_explained("--deadline 16 --thread main", moving_job, stdout)
+}
+
+test "compare takes --thread too" with scenarios {
+  stdout = """
+    Compared 1 slow frame with 1 ordinary frame.
+
+    growth  slow  ordinary  path (mean own ticks per frame)
+     +20.0  30.0      10.0  stream;unzip
+
+    """
+  expect_compared("--deadline 16 --thread w", moving_job, stdout)
+}
+
+test "a thread that no line has gives exit code 2, unless a line is bad" with scenarios {
+  command = "{each("hitches", "compare")} --deadline 16 --thread Main"
+  input = each("1 0 main frame\n2 10 main frame\n3 50 main frame\n", "# 1 0 Main frame\n", "")
+  with_tool(() => {
+    expect run_command(command, input: input) == CommandResult {
+      exit_code: 2,
+      stderr: "framefold: no line of the trace has the thread Main\n",
+    }
+
+    expect run_command(command, input: input + "nonsense").exit_code == 1
+  })
+}
+
+test "a frame line shows a thread, even if lines are lost after it" with scenarios {
+  input = "1 0 timer frame\n3 10 main frame\n"
+  stdout = """
+    Compared 0 slow frames with 0 ordinary frames.
+    Left out 1 frame with lost lines.
+
+    There are no whole frames to compare.
+
+    """
+  expect_explained(
+    "--deadline 16 --thread timer",
+    input,
+    stdout,
+    "framefold: the trace has lost 1 line\n",
+  )
+}
+
 test "a bad line gives exit code 1 and no output" with scenarios {
   with_tool(() => {
     expect run_command("fold", input: nested + "\n5 11 main begin -\n")

@@ -20,6 +20,7 @@ pub type Replay {
   pub readonly paths: CallPaths = CallPaths(),
   pub readonly frames: Frames = Frames(),
   pub readonly losses: Losses = Losses(),
+  pub readonly watched: Text?,  // the thread that was asked about, or none for all of them
   threads: Map<Text, Thread> = Map(),
   paused: Map<Number, List<Section>> = Map(),  // each job's open sections, outermost first
   last_number: Int = 0,
@@ -54,7 +55,9 @@ spec fn may_be_open(section: Section, losses: Losses, last_number: Int) -> Bool 
     and not losses.holds(section.job)
 }
 
-pub fn Replay.new() -> Replay { Replay {} }
+pub fn Replay.new(take watched: Text?) -> Replay { Replay { watched } }
+
+fn is_watched(thread: Str, watched: Text?) -> Bool { watched is none or watched == thread }
 
 // Takes the next record, and adds the sections that it closes to `closed`.
 pub fn Replay.apply(edit self, record: Record, edit closed: List<Section>) {
@@ -160,7 +163,10 @@ fn Replay.follow(edit self, record: Record, edit closed: List<Section>) {
   @last_number = record.number
   @now = record.tick
 
-  edit thread = @threads.get_or_insert(record.thread, Thread(@unbroken_since))
+  edit thread = @threads.get_or_insert(
+    record.thread,
+    Thread(@unbroken_since, is_watched(record.thread, @watched)),
+  )
   recover_named(record.event, edit thread, edit @losses, edit @paths, edit closed)
 
   // A frame line doesn't show what its thread was running, which may be unknown after a gap.
@@ -200,7 +206,9 @@ fn Replay.follow(edit self, record: Record, edit closed: List<Section>) {
   }
 }
 
-spec fn Replay.thread(self, name: Str) -> Thread { @threads.get(name) else Thread(@unbroken_since) }
+spec fn Replay.thread(self, name: Str) -> Thread {
+  @threads.get(name) else Thread(@unbroken_since, @watched is none or @watched == name)
+}
 
 // Whether the record comes next, and names nothing that has to be recovered from a loss.
 spec fn Replay.fits(self, record: Record) -> Bool {

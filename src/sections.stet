@@ -2,7 +2,11 @@ import ./call_paths { PathId }
 import ./records { Number, Tick }
 
 // The ticks from `from` up to, but not including, `to`.
-pub data Span { from: Tick, to: Tick } where from < to
+pub data Span {
+  from: Tick,
+  to: Tick,
+  is_watched: Bool = true,  // false if they were spent on a thread other than the one asked about
+} where from < to
 
 pub spec fn length(spans: [Span]) -> Int { spans.sum(span => span.to - span.from) }
 

@@ -7,6 +7,7 @@ import ./sections { Contents, Section, Span, contents_of, spans_between }
 pub type Thread {
   pub readonly open: List<Section> = [],  // outermost first
   pub readonly charged_until: Tick,
+  pub readonly is_watched: Bool,
 }
   // A job's sections are together, and start with the job itself.
   claim every i, section in @open {
@@ -14,10 +15,10 @@ pub type Thread {
       or (section.job == section.number and every k in 0..i { @open[k].job != section.job })
   }
 
-pub fn Thread.new(now: Tick) -> Thread {
-  claim result.open.is_empty() and result.charged_until == now
+pub fn Thread.new(now: Tick, is_watched: Bool) -> Thread {
+  claim result.open.is_empty() and result.charged_until == now and result.is_watched == is_watched
 
-  Thread { charged_until: now }
+  Thread { charged_until: now, is_watched }
 }
 
 pub spec fn Thread.holds(self, job: Int) -> Bool {
@@ -62,7 +63,7 @@ pub fn Thread.run_until(edit self, now: Tick) {
   claim (old self).is_charged_as(@open, now)
 
   if now > @charged_until and not @open.is_empty() {
-    @open[@open.size - 1].own.push(Span { from: @charged_until, to: now })
+    @open[@open.size - 1].own.push(Span { from: @charged_until, to: now, is_watched: @is_watched })
   }
 
   @charged_until = now
@@ -85,7 +86,7 @@ pub spec fn Thread.contents_at(self, now: Tick) -> [Contents] {
 pub spec fn Thread.own_at(self, depth: Int, now: Tick) -> [Span] {
   section = @open.get(depth) else return []
   if depth == @open.size - 1 and @charged_until < now {
-    section.own + [Span { from: @charged_until, to: now }]
+    section.own + [Span { from: @charged_until, to: now, is_watched: @is_watched }]
   } else {
     section.own
   }

@@ -31,8 +31,9 @@ fn read_game(
   played: Game,
   rules: Rules = Rules { deadline: 10 },
   limits: Limits = usual_limits,
+  thread: Text? = none,
 ) -> Outcome {
-  var reader = Reader(), closed = List<Section>(), folded = Folded(), samples = Samples()
+  var reader = Reader(thread), closed = List<Section>(), folded = Folded(), samples = Samples()
   for line in played.trace().lines() {
     reader.add_line(line, (section, frames) => {
       closed.push(section)
@@ -133,11 +134,11 @@ fn plain_frames(played: Game, seen: [Seen], rules: Rules) -> List<PlainFrame> {
 // comparison.tests checks that against the game.
 data PlainPath { text: Text, own_ticks: List<Int>, cut: List<Seen> }
 
-fn plain_paths(played: Game, seen: [Seen]) -> List<PlainPath> {
+fn plain_paths(played: Game, seen: [Seen], thread: Text?) -> List<PlainPath> {
   var by_path = Map<Text, List<Int>>()
   for number, _ in played.sections {
     edit ticks = by_path.get_or_insert(played.path(number), [])
-    if played.is_complete(number) { ticks.append(played.own_ticks(number)) }
+    if played.is_complete(number) { ticks.append(played.own_ticks_on(number, thread)) }
   }
 
   by_path.keys().sorted().map(text => PlainPath {
@@ -164,11 +165,12 @@ fn PlainPath.mean(self, frames: [PlainFrame], kind: Verdict) -> Int? {
 test "the comparison matches a plain one" (seed: u32, keep_unknown: Bool) {
   played = game.play(seed, 150, each(0, 2))
   rules = Rules { deadline: 10, keep_unknown }
-  outcome = read_game(played, rules)
+  thread: Text? = each(none, "thread-0")
+  outcome = read_game(played, rules, thread: thread)
   frames = plain_frames(played, outcome.seen, rules)
   var rows = List<Row>(), not_compared = List<Text>()
   verdicts = frames.map(frame => frame.verdict)
-  for path in plain_paths(played, outcome.seen) {
+  for path in plain_paths(played, outcome.seen, thread) {
     if path.mean(frames, :slow) is some(slow) and path.mean(frames, :ordinary) is some(ordinary) {
       if slow > ordinary { rows.push(Row { path: path.text, slow, ordinary }) }
     } else if verdicts.has(:slow) and verdicts.has(:ordinary) {
@@ -241,8 +243,9 @@ test "the slow frames are explained as a plain version explains them" (
   played = game.play(seed, 150, each(0, 2))
   rules = Rules { deadline: each(4, 10), keep_unknown }
   limits = each(Limits { frames: 2, paths: 1 }, Limits { frames: 150, paths: 4 })
-  outcome = read_game(played, rules, limits)
-  paths = plain_paths(played, outcome.seen)
+  thread: Text? = each(none, "thread-0")
+  outcome = read_game(played, rules, limits, thread)
+  paths = plain_paths(played, outcome.seen, thread)
   hitches = plain_hitches(plain_frames(played, outcome.seen, rules), paths, rules.deadline)
   expect outcome.hitches.verdicts == outcome.comparison.verdicts
   expect outcome.hitches.causes == plain_causes(hitches, paths)
@@ -255,6 +258,16 @@ test "the slow frames are explained as a plain version explains them" (
   })
 
   expect outcome.hitches.longest == excerpt(cut, limits.frames)
+}
+
+test "--thread changes neither the compared frames nor the paths that aren't compared" (seed: u32) {
+  played = game.play(seed, 150, each(0, 2, 5))
+  whole = read_game(played)
+  part = read_game(played, thread: "thread-0")
+  expect part.comparison.verdicts == whole.comparison.verdicts
+  expect part.comparison.not_compared == whole.comparison.not_compared
+  expect part.hitches.longest.shown.map(hitch => (hitch.frame, hitch.not_compared))
+    == whole.hitches.longest.shown.map(hitch => (hitch.frame, hitch.not_compared))
 }
 
 fn expect_harmless(lines: [[u8]]) {
