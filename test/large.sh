@@ -28,6 +28,11 @@ grep -qx "stream $((frames * 7))" out
 grep -qx "update;system 7 $((frames * 102))" out
 "$PROGRAM" compare --deadline 1500 long > out
 [ "$(tail -n +4 out)" = "+1000.0  1002.0       2.0  update;system 7" ]
+"$PROGRAM" hitches --deadline 1500 --top "$frames" long > out
+[ "$(sed -n 4p out | tr -s ' ')" = " $((frames / 10)) $((frames / 10 * 507)) 1 update;system 7" ]
+[ "$(grep -cx "+1000.0   1002       2.0  update;system 7" out)" -eq $((frames / 10)) ]
+"$PROGRAM" hitches --deadline 1500 --thread worker-2 long > out
+[ "$(sed -n 3p out | tr -d ,)" = "No single cause in $((frames / 10)) slow frames." ]
 
 # Losing a line in every frame but the first 20 leaves those 20 to compare.
 awk 'NR <= 20 * 1007 || NR % 1007 != 500' long | "$PROGRAM" compare --deadline 1500 > out 2> err

@@ -1,6 +1,7 @@
 #!/bin/sh
-# Many cut jobs wait through many frames. The built program, $PROGRAM, compares them in under a
-# second, but would need minutes if it did any work for each job, or each path, in each frame.
+# Many cut jobs wait through many frames. The built program, $PROGRAM, compares or explains them
+# in under a second, but would need minutes if it did any work for each job, or each path, in each
+# frame.
 set -eu
 size=${SIZE:-100000}
 
@@ -43,10 +44,27 @@ write_expected() {
     | awk 'NR <= 20 { print "  " $0 } END { if (NR > 20) print "and", NR - 20, "more (see --top)" }'
 }
 
+# What hitches lists under each slow frame.
+write_frame_list() {
+  cut_paths "$1" | LC_ALL=C sort \
+    | awk 'NR <= 3 { print "  " $0 } END { if (NR > 3) print "and", NR - 3, "more (see --paths)" }'
+}
+
 for jobs in "alike resume" "unknown resume" "nested end" "named pause"; do
   write_trace $jobs
   timeout 30 "$PROGRAM" compare --deadline 10 --keep-unknown trace > out \
     || { echo "$jobs: exit code $?"; exit 1; }
   write_expected $jobs > expected
   tail -n +4 out | diff expected -
+
+  timeout 30 "$PROGRAM" hitches --deadline 10 --keep-unknown --top "$size" trace > out \
+    || { echo "hitches, $jobs: exit code $?"; exit 1; }
+  write_frame_list $jobs > list
+  awk -v size="$size" '{ list = list $0 "\n" } END {
+    for (f = 0; f < size; f += 10) {
+      printf "\ngrowth  ticks  ordinary  path\n +15.0     20       5.0  update\nNot compared:\n%s", list
+    }
+  }' list > expected
+  [ "$(sed -n 4p out | awk '{ print $1, $2, $4 }')" = "$((size / 10)) $size update" ]
+  tail -n +5 out | grep -v "^Frame .* took 20 ticks, 10 over.$" | diff expected -
 done
