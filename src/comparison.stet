@@ -265,6 +265,9 @@ spec fn is_ranked(rows: [Row]) -> Bool {
 }
 
 fn Samples.verdicts(self, frames: Frames, rules: Rules) -> List<Verdict> {
+  claim result.size == frames.all.size
+  claim every frame, verdict in result { @is_verdict(verdict, frames, frame, rules) }
+
   unknown = FrameSet.of(@frames_with_unknown)
   List.filled_by(frames.all.size, frame => @verdict(frames, frame, unknown, rules))
 }

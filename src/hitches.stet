@@ -28,6 +28,15 @@ pub fn Samples.explain(
   rules: Rules,
   limits: Limits,
 ) -> Hitches {
+  claim result.verdicts.size == frames.all.size
+  claim every frame, verdict in result.verdicts { @is_verdict(verdict, frames, frame, rules) }
+
+  // Whatever the limits, the counts add up to the number of slow frames.
+  claim if result.verdicts.has(:slow) and result.verdicts.has(:ordinary) {
+    result.causes.sum(cause => cause.frames) + result.without_cause
+      == result.verdicts.count(verdict => verdict == :slow)
+  }
+
   verdicts = @verdicts(frames, rules)
   if not has_both_kinds(verdicts) { return Hitches { verdicts } }
 
@@ -50,8 +59,22 @@ pub fn Samples.explain(
 
 // Longest first. The sort is stable, so the earlier of two equal frames stays first.
 fn slow_frames(frames: Frames, verdicts: [Verdict], deadline: Int) -> List<SlowFrame> {
+  // Each slow frame is there once, and no other frame is.
+  claim result.size == verdicts.count(verdict => verdict == :slow)
+  claim every index: Int {
+    result.count(frame => frame.index == index) == Int(verdicts.get(index) == :slow)
+  }
+
+  claim every frame in result { is_measured(frame, frames, deadline) }
+  claim every i in 1..result.size { result[i - 1].length >= result[i].length }
+
   var slow = List<SlowFrame>()
   for index, verdict in verdicts {
+    invariant every other: Int {
+      slow.count(frame => frame.index == other)
+        == Int(other < index and verdicts.get(other) == :slow)
+    }
+
     if verdict is not :slow { continue }
     Frame { number, start, .. } = frames.all[index]
     length = frames.all[index + 1].start - start
@@ -60,6 +83,14 @@ fn slow_frames(frames: Frames, verdicts: [Verdict], deadline: Int) -> List<SlowF
 
   slow.sort_by(frame => -frame.length)
   slow
+}
+
+spec fn is_measured(frame: SlowFrame, frames: Frames, deadline: Int) -> Bool {
+  0 <= frame.index < frames.all.size - 1
+    and frame.number == frames.all[frame.index].number
+    and frame.start == frames.all[frame.index].start
+    and frame.start + frame.length == frames.all[frame.index + 1].start
+    and frame.length == deadline + frame.overrun
 }
 
 // What a path's ticks in a slow frame are measured against.
@@ -125,10 +156,47 @@ fn cause_of(frame: SlowFrame, largest: Map<Int, Growth>) -> Str? {
   if growth.amount * 2 >= i128(frame.overrun) * 10 { growth.path } else { none }
 }
 
+spec fn has_cause(frame: SlowFrame, largest: Map<Int, Growth>) -> Bool {
+  largest.get(frame.index) is some(growth) and growth.amount >= frame.overrun * 5
+}
+
+spec fn is_caused_by(frame: SlowFrame, path: Str, largest: Map<Int, Growth>) -> Bool {
+  has_cause(frame, largest) and largest.get(frame.index)?.path == path
+}
+
 // Returns the causes, and how many frames have none. The frames have to come longest first.
 fn count_causes(slow: [SlowFrame], largest: Map<Int, Growth>) -> (List<Cause>, Int) {
+  // Each frame is counted once, under its own cause or as having none.
+  claim result.0.sum(cause => cause.frames) + result.1 == slow.size
+  claim result.1 == slow.count(frame => not has_cause(frame, largest))
+  claim every cause in result.0 {
+    cause.frames == slow.count(frame => is_caused_by(frame, cause.path, largest))
+      and cause.overrun == slow.sum(frame => if is_caused_by(frame, cause.path, largest) {
+        frame.overrun
+      } else {
+        0
+      })
+      and slow.has(cause.worst)
+      and is_caused_by(cause.worst, cause.path, largest)
+  }
+
   var by_path = Map<Text, Cause>(), without_cause = 0
-  for frame in slow {
+  for at, frame in slow {
+    invariant by_path.values().sum(cause => cause.frames) + without_cause == at
+    invariant every path, cause in by_path {
+      cause.path == path and slow.has(cause.worst) and is_caused_by(cause.worst, path, largest)
+    }
+
+    invariant every path: Text {
+      (by_path.get(path)?.frames else 0)
+        == slow[..at].count(done => is_caused_by(done, path, largest))
+    }
+
+    invariant every path: Text {
+      (by_path.get(path)?.overrun else 0)
+        == slow[..at].sum(done => if is_caused_by(done, path, largest) { done.overrun } else { 0 })
+    }
+
     if cause_of(frame, largest) is some(path) {
       edit cause =
         by_path.get_or_insert_by(path, () => Cause { path, frames: 0, overrun: 0, worst: frame })
