@@ -37,6 +37,7 @@ pub type Samples {
   incomplete: Map<PathId, Ranges> = Map(),
   frames_with_unknown: Ranges = Ranges(),
 }
+  claim every _, ticks in @complete { ticks > 0 }
 
 pub fn Samples.new() -> Samples { Samples {} }
 

@@ -28,6 +28,7 @@ pub fn Samples.explain(
   rules: Rules,
   limits: Limits,
 ) -> Hitches {
+  require rules.deadline > 0
   claim result.verdicts.size == frames.all.size
   claim every frame, verdict in result.verdicts { @is_verdict(verdict, frames, frame, rules) }
 
@@ -37,12 +38,28 @@ pub fn Samples.explain(
       == result.verdicts.count(verdict => verdict == :slow)
   }
 
+  // No path is blamed for a frame, or shown to have grown in it, unless it's compared there.
+  claim every cause in result.causes {
+    any path: PathId {
+      cause.path == paths.text(path) and @is_cause(path, cause.worst, frames, result.verdicts)
+    }
+  }
+
+  claim every hitch in result.longest.shown {
+    every row in hitch.grown.shown {
+      any path: PathId {
+        row.path == paths.text(path)
+          and @is_growth_row(row, Cell { frame: hitch.frame.index, path }, frames, result.verdicts)
+      }
+    }
+  }
+
   verdicts = @verdicts(frames, rules)
   if not has_both_kinds(verdicts) { return Hitches { verdicts } }
 
   baselines = @baselines(frames, verdicts, paths)
   slow = slow_frames(frames, verdicts, rules.deadline)
-  (causes, without_cause) = count_causes(slow, @largest_growths(verdicts, baselines))
+  (causes, without_cause) = count_causes(slow, @largest_growths(frames, verdicts, baselines))
 
   shown = slow.first_items(limits.frames)
   ran = @paths_that_ran(shown)
@@ -55,6 +72,45 @@ pub fn Samples.explain(
   })
 
   Hitches { verdicts, causes, without_cause, longest: Excerpt { shown: hitches, total: slow.size } }
+}
+
+// The frame is slow and counts for the path, and so does an ordinary one.
+spec fn Samples.is_compared(self, cell: Cell, frames: Frames, verdicts: [Verdict]) -> Bool {
+  @counts(cell, frames, verdicts, :slow)
+    and @frame_count(cell.path, frames, verdicts, :ordinary) > 0
+}
+
+// In tenths of a tick. It's 0 for a path that isn't compared in the frame, which has no growth.
+spec fn Samples.growth(self, cell: Cell, frames: Frames, verdicts: [Verdict]) -> Int {
+  if not @is_compared(cell, frames, verdicts) { return 0 }
+  @ticks(cell) * 10 - @mean(cell.path, frames, verdicts, :ordinary)
+}
+
+spec fn Samples.is_cause(
+  self,
+  path: PathId,
+  frame: SlowFrame,
+  frames: Frames,
+  verdicts: [Verdict],
+) -> Bool {
+  cell = Cell { frame: frame.index, path }
+  growth = @growth(cell, frames, verdicts)
+  @is_compared(cell, frames, verdicts) and growth >= frame.overrun * 5 and every other: PathId {
+    @growth(Cell { frame: frame.index, path: other }, frames, verdicts) <= growth
+  }
+}
+
+spec fn Samples.is_growth_row(
+  self,
+  row: Row,
+  cell: Cell,
+  frames: Frames,
+  verdicts: [Verdict],
+) -> Bool {
+  @is_compared(cell, frames, verdicts)
+    and row.slow == @ticks(cell) * 10
+    and row.ordinary == @mean(cell.path, frames, verdicts, :ordinary)
+    and row.slow > row.ordinary
 }
 
 // Longest first. The sort is stable, so the earlier of two equal frames stays first.
@@ -96,6 +152,22 @@ spec fn is_measured(frame: SlowFrame, frames: Frames, deadline: Int) -> Bool {
 // What a path's ticks in a slow frame are measured against.
 data Baseline { path: Text, mean: i128, left_out: FrameSet }
 
+spec fn Samples.has_baselines(
+  self,
+  baselines: Map<PathId, Baseline>,
+  frames: Frames,
+  verdicts: [Verdict],
+) -> Bool {
+  every path: PathId {
+    baselines.has(path) == (@has_run(path) and @frame_count(path, frames, verdicts, :ordinary) > 0)
+  }
+    and every path, baseline in baselines {
+      baseline.mean == @mean(path, frames, verdicts, :ordinary) and every frame: Int {
+        baseline.left_out.holds(frame) == @is_in_range(Cell { frame, path })
+      }
+    }
+}
+
 // A path that has no ordinary mean has no baseline.
 fn Samples.baselines(
   self,
@@ -103,8 +175,23 @@ fn Samples.baselines(
   verdicts: [Verdict],
   paths: CallPaths,
 ) -> Map<PathId, Baseline> {
+  claim @has_baselines(result, frames, verdicts)
+  claim every path, baseline in result { baseline.path == paths.text(path) }
+
   var baselines = Map<PathId, Baseline>()
-  for path, mean in @means(frames, verdicts, :ordinary) {
+  means = @means(frames, verdicts, :ordinary)
+  for path, mean in means {
+    invariant every done: PathId {
+      baselines.has(done) == (means.has(done) and not _rest.has(done))
+    }
+
+    invariant every done, baseline in baselines { baseline.mean == means.get(done) }
+    invariant every done, baseline in baselines {
+      every frame: Int {
+        baseline.left_out.holds(frame) == @is_in_range(Cell { frame, path: done })
+      }
+    }
+
     left_out = FrameSet.of(@incomplete.get(path) else Ranges())
     baselines[path] = Baseline { path: paths.text(path), mean, left_out }
   }
@@ -137,14 +224,37 @@ fn Growth.outranks(self, other: Growth) -> Bool {
 // For each slow frame in which a compared path grew, the one that grew most.
 fn Samples.largest_growths(
   self,
+  frames: Frames,
   verdicts: [Verdict],
   baselines: Map<PathId, Baseline>,
 ) -> Map<Int, Growth> {
+  proved require @has_baselines(baselines, frames, verdicts)
+  proved require every frame, verdict in verdicts { verdict != :slow or not frames.is_empty(frame) }
+  claim every frame, best in result {
+    best.amount > 0 and any path, baseline in baselines {
+      best.path == baseline.path and best.amount == @growth(Cell { frame, path }, frames, verdicts)
+    }
+  }
+
+  claim every cell: Cell {
+    @growth(cell, frames, verdicts) <= (result.get(cell.frame)?.amount else 0)
+  }
+
   var largest = Map<Int, Growth>()
   for cell, ticks in @complete {
+    invariant every _, best in largest { best.amount > 0 }
+    invariant every done, _ in @complete {
+      _rest.has(done) or @growth(done, frames, verdicts) <= (largest.get(done.frame)?.amount else 0)
+    }
+
+    proof growth_from_baseline(self, cell, frames, verdicts, baselines)
     growth = growth_in(cell, ticks, verdicts, baselines) else continue
     if largest.get(cell.frame) is some(best) and best.outranks(growth) { continue }
     largest[cell.frame] = growth
+  }
+
+  prove every cell: Cell { @complete.has(cell) or @growth(cell, frames, verdicts) <= 0 } by {
+    no_mean_is_negative(self, cell.path, frames, verdicts, :ordinary)
   }
 
   largest
@@ -229,8 +339,28 @@ fn Samples.grown_in(
   baselines: Map<PathId, Baseline>,
   limit: Int,
 ) -> Excerpt<Row> {
+  claim every row in result.shown {
+    any path, baseline in baselines {
+      row.path == baseline.path
+        and row.slow == @ticks(Cell { frame, path }) * 10
+        and row.ordinary == baseline.mean
+        and row.slow > row.ordinary
+        and verdicts.get(frame) == :slow
+        and not baseline.left_out.holds(frame)
+    }
+  }
+
   var growths = List<Growth>()
   for path in ran {
+    invariant every growth in growths {
+      growth.amount > 0 and verdicts.get(frame) == :slow and any done, baseline in baselines {
+        growth.path == baseline.path
+          and growth.ordinary == baseline.mean
+          and growth.amount == @ticks(Cell { frame, path: done }) * 10 - baseline.mean
+          and not baseline.left_out.holds(frame)
+      }
+    }
+
     cell = Cell { frame, path }
     growths.push(growth_in(cell, @complete[cell], verdicts, baselines) else continue)
   }

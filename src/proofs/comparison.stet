@@ -130,3 +130,32 @@ proof fn no_ticks_without_a_run(
 ) {
   claim samples.has_run(path) or samples.tick_count(path, frames, verdicts, kind) == 0
 }
+
+proof fn no_mean_is_negative(
+  samples: Samples,
+  path: PathId,
+  frames: Frames,
+  verdicts: [Verdict],
+  kind: Verdict,
+) {
+  claim samples.mean(path, frames, verdicts, kind) >= 0
+}
+
+proof fn growth_from_baseline(
+  samples: Samples,
+  cell: Cell,
+  frames: Frames,
+  verdicts: [Verdict],
+  baselines: Map<PathId, Baseline>,
+) {
+  require samples.has_baselines(baselines, frames, verdicts) and samples.complete.has(cell)
+  require verdicts.get(cell.frame) != :slow or not frames.is_empty(cell.frame)
+  claim samples.growth(cell, frames, verdicts)
+    == if verdicts.get(cell.frame) == :slow
+        and baselines.get(cell.path) is some(baseline)
+        and not baseline.left_out.holds(cell.frame) {
+          samples.ticks(cell) * 10 - baseline.mean
+        } else {
+          0
+        }
+}
