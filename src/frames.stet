@@ -39,7 +39,9 @@ pub fn Frames.mark_loss(edit self) {
 // The latest frame is marked, and nothing else has changed.
 pub spec fn Frames.is_after_loss(self, earlier: Frames) -> Bool {
   @all.size == earlier.all.size and every i, frame in earlier.all {
-    @all[i].start == frame.start and @all[i].has_loss == (frame.has_loss or i == @all.size - 1)
+    @all[i].number == frame.number
+      and @all[i].start == frame.start
+      and @all[i].has_loss == (frame.has_loss or i == @all.size - 1)
   }
 }
 

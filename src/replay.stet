@@ -46,6 +46,10 @@ pub type Replay {
   }
   claim every job: Number { job <= @last_number or not @losses.holds(job) }
   claim @losses.last_lost() <= @last_number
+  // So a tick is marked as watched just if it was spent on the thread that was asked about.
+  claim every name, thread in @threads {
+    thread.is_watched == (@watched is none or @watched == name)
+  }
 
 // An open section is marked if a line has been lost since it began, and its job can't be recovered
 // a second time.
@@ -135,12 +139,13 @@ pub fn Replay.apply(edit self, record: Record, edit closed: List<Section>) {
     @frames.all.size == old @frames.all.size + Int(record.event is :frame)
       and every i, frame in @frames.all {
         if (old @frames).all.get(i) is some(was) {
-          frame.start == was.start
+          frame.number == was.number
+            and frame.start == was.start
             and frame.has_loss
               == (was.has_loss
                 or (i == old @frames.all.size - 1 and record.number > old @last_number + 1))
         } else {
-          frame.start == record.tick and not frame.has_loss
+          frame.number == record.number and frame.start == record.tick and not frame.has_loss
         }
       }
   }
