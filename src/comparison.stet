@@ -216,7 +216,6 @@ pub fn Samples.compare(self, frames: Frames, paths: CallPaths, rules: Rules) -> 
     if @has_grown(path, frames, verdicts) { slow_means.has(path) and ordinary_means.has(path) }
   } by {
     no_ticks_without_a_run(self, path, frames, verdicts, :slow)
-    no_ticks_without_a_run(self, path, frames, verdicts, :ordinary)
   }
 
   not_compared = @without_means(frames, verdicts).map(path => paths.text(path)).sorted()

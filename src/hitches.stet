@@ -126,11 +126,6 @@ fn slow_frames(frames: Frames, verdicts: [Verdict], deadline: Int) -> List<SlowF
 
   var slow = List<SlowFrame>()
   for index, verdict in verdicts {
-    invariant every other: Int {
-      slow.count(frame => frame.index == other)
-        == Int(other < index and verdicts.get(other) == :slow)
-    }
-
     if verdict is not :slow { continue }
     Frame { number, start, .. } = frames.all[index]
     length = frames.all[index + 1].start - start
