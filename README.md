@@ -1,8 +1,8 @@
 # Frame Trace Folder
 
-`framefold` turns a game profiler's begin and end lines into folded call stacks, following jobs between threads. It also ranks the call paths that grew most in frames that missed their deadline.
+`framefold` turns a game profiler's begin and end lines into folded call stacks, following jobs between threads. It also ranks the call paths that grew most in frames that missed their deadline, and explains each of those frames.
 
-Build it with `stet build -o tmp/framefold`. Both commands read standard input if there's no file.
+Build it with `stet build -o tmp/framefold`. The commands read standard input if there's no file.
 
     $ tmp/framefold fold examples/hitch.trace
     framefold: the trace has lost 3 lines
@@ -44,6 +44,35 @@ If lost lines cut a job and it never shows again, it's taken to have ended in th
 
 The exit code is 1 for a line that's malformed or contradicts earlier ones, 2 for a wrong option or input that can't be read, and 3 if output was lost. A closed pipe, as after `| head`, gives 141. Lost lines aren't an error, and they can hide a contradiction (see NOTES.md).
 
+## Each slow frame
+
+`compare` averages the slow frames, so one long load can outrank garbage collection that spoils many. `hitches` chooses the same frames, and measures each slow one on its own.
+
+    $ tmp/framefold hitches --deadline 160 examples/hitch.trace
+    framefold: the trace has lost 3 lines
+    Compared 1 slow frame with 2 ordinary frames.
+    Left out 1 frame with lost lines.
+
+    frames  over  worst  cause
+         1   140     12  update;physics
+
+    Frame 12 at tick 300 took 300 ticks, 140 over.
+    growth  ticks  ordinary  path
+    +215.0    240      25.0  update;physics
+     +70.0     80      10.0  stream level;decompress
+
+A frame is named by the NUMBER of the line that starts it. A path's growth is its own ticks in that frame less its ordinary mean. The path that grew most is the frame's cause, if it grew by at least half of the ticks that the frame ran over. Otherwise the frame has no single cause.
+
+The first table covers all the slow frames. It gives how many each cause had, how far they ran over in all, and the longest of them. The longest frames follow. `--top N` shows N of them in place of 5, and `--paths N` shows N paths in each of a frame's lists in place of 3.
+
+A path is listed as not compared in a frame if an incomplete section with it may have run there, or in every ordinary frame. It then can't be named as the cause, though it may be the true one.
+
+## One thread
+
+A background job that merely runs through a long frame grows with it, and can outrank what held the frame up. If the frames wait for one thread, give it to `hitches` or `compare`, as in `--thread main`. Above, that leaves just `update;physics`.
+
+Only own ticks spent on that thread then count, so a job that moved counts for just the part that it ran there. The same frames are compared, and the same paths aren't, since a cut job may have run on any thread. If no line of the trace has the thread, the exit code is 2.
+
 ## The trace
 
 Each line is `NUMBER TICK THREAD EVENT`. The profiler numbers the lines of all threads in one series from 1, counting those that it drops, and ticks never go back. Blank lines, and those that start with `#`, are skipped.
@@ -65,7 +94,7 @@ A jump in the numbers means that lines were lost.
 
 - Every section that's open then is incomplete, and so is one that's open when the trace ends. The ticks seen in it are written under `;[incomplete]`, and the comparison ignores them.
 - A section whose begin line was lost is called `[unknown]`, and the paths inside it start there.
-- `compare` leaves out the frames that lost lines, and those in which an `[unknown]` path may have run. If that section is one that wraps the whole game, add `--keep-unknown` to compare the latter anyway.
+- `compare` and `hitches` leave out the frames that lost lines, and those in which an `[unknown]` path may have run. If that section is one that wraps the whole game, add `--keep-unknown` to compare the latter anyway.
 
 ## What's proved and what's tested
 
@@ -80,6 +109,7 @@ Proved of each line:
 
 - A line is accepted if it has the next number, doesn't go back in time, and fits what's known to be open. Unless it starts a frame, it first gives its thread's innermost section exactly the ticks since that thread was last charged, and its callers none. Only then does it begin, end, pause or resume anything. Other threads are left alone.
 - On such a line, a section that begins has no ticks, and its path is its caller's with its name added. That path counts as unknown just if the caller's does. A job that pauses or resumes moves whole, and gets none of the ticks before its resume.
+- The ticks that such a line charges are marked as counting just if there's no `--thread`, or it names the line's thread.
 - While no lines are lost, a paused job doesn't change until it resumes.
 - A jump in the numbers marks the frame that it falls in, and no other. It closes each open section once, as incomplete, with its ticks up to the line before the jump. Anything else that the line closes is marked, and has no ticks.
 - A section that's reopened after a loss is still marked, and starts with no ticks.
@@ -87,18 +117,21 @@ Proved of each line:
 Proved of the results, given the closed sections and the frames:
 
 - The folded totals hold every section's own ticks once. Each total is listed once, with `[incomplete]` added to just those of incomplete sections.
-- A complete section adds to its path just the own ticks that fall in each frame, and the parts add up to all of them from the first frame on. An incomplete one adds none. The frames in which it was found that it may have run stop counting for its path, and for those that may be open inside it. Finding when it may have run is only tested.
+- A complete section adds to its path just the own ticks that are marked as counting and fall in each frame, and the parts add up to all of those from the first frame on. An incomplete one adds none. The frames in which it was found that it may have run stop counting for its path, and for those that may be open inside it, whatever thread that was on. Finding when it may have run is only tested.
 - A frame is compared just if it has ended, lost no lines and, without `--keep-unknown`, wasn't found to have an unknown path. It's then slow just if it's longer than the deadline.
 - A path's mean is its ticks in the frames that count, divided by their number, to the nearest tenth. The ranking has just the paths whose mean grew, with the largest growth first. A path isn't ranked unless a slow frame and an ordinary one both count for it.
 - If slow frames and ordinary ones were compared, the paths that weren't compared are just those for which no slow frame counts, or no ordinary one. So none of them is ranked. Otherwise there are none. Printing that list, and cutting it at `--top`, are only tested.
+- When `hitches` has both kinds of frame, the causes' counts and the frames with no single cause add up to the number of slow frames, whatever `--top` and `--paths` are. Each slow frame is counted once, under the largest growth that was found in it if that's at least half of its overrun, and otherwise as having none.
+- A frame's largest growth is that of a path that's compared in it, and no compared path grew more. Each path that's shown as having grown is compared in that frame, and has its ticks there and its ordinary mean. So an incomplete section counts toward neither in a frame where it was found that it may have run.
 
 Only tested:
 
 - That the charges add up over a whole trace, so that own ticks plus children's ticks equal running time. Generated games, whose true times are known, check this.
 - Which sections come back after a loss, under which callers, and when they may have run. The same games lose lines, and check the paths, the marks and each frame's totals.
 - Which contradictions are refused, by example. Damaged traces, and random lines that the program accepts, check that no job is charged twice for a tick, while it's paused or after its end, and that no job holds another job, an older section or one that it was seen without.
+- In `hitches`, which frames are shown, the order of each table, which frame is a cause's worst, that no path which grew is missing, and each frame's list of paths that weren't compared. A plain version checks these on the games, with and without `--thread`.
 - Parsing, the options, passing each closed section to the totals, giving a path just one id and joining its names, ranking or listing it just once, the order of ties and of the paths that weren't compared, and the output's layout.
 
 Checked at run time, with a panic if a bug breaks them: a thread's clock and the frames' starts never go back, and no total overflows.
 
-On one machine, a trace of 30 million lines (1.2 GB) took 3 s and 13 MB to fold, and 6 s and 700 MB to compare. `compare` keeps a total for each path in each frame that it ran in. Very deep nesting is costly. Both commands spell out every path, which takes 2 GB at a depth of 20,000. Each loss takes time in proportion to the sections that are open, so 100,000 losses take 5 s at a depth of 1,000.
+On one machine, a trace of 30 million lines (1.2 GB) took 3 s and 13 MB to fold, and 6 s and 700 MB to compare. `compare` keeps a total for each path in each frame that it ran in. `hitches` costs about the same, and some 100 bytes more for each slow frame. Very deep nesting is costly. The commands spell out every path, which takes 2 GB at a depth of 20,000. Each loss takes time in proportion to the sections that are open, so 100,000 losses take 5 s at a depth of 1,000.

@@ -56,10 +56,27 @@ test "the sample trace" with scenarios {
      +70.0   80.0      10.0  stream level;decompress
 
     """
+  explained = """
+    Compared 1 slow frame with 2 ordinary frames.
+    Left out 1 frame with lost lines.
+
+    frames  over  worst  cause
+         1   140     12  update;physics
+
+    Frame 12 at tick 300 took 300 ticks, 140 over.
+    growth  ticks  ordinary  path
+    +215.0    240      25.0  update;physics
+     +70.0     80      10.0  stream level;decompress
+
+    """
   with_tool(() => {
     expect run_command("fold", input: hitch) == CommandResult { stdout: folded, stderr }
     expect run_command("compare --deadline 160", input: hitch)
       == CommandResult { stdout: compared, stderr }
+    expect run_command("hitches --deadline 160", input: hitch)
+      == CommandResult { stdout: explained, stderr }
+    expect run_command("hitches --deadline 160 --thread main", input: hitch).stdout
+      == explained.trim_suffix(" +70.0     80      10.0  stream level;decompress\n")
   })
 }
 

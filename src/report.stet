@@ -1,4 +1,4 @@
-// Writes a comparison for a person to read.
+// Writes a comparison, or an explanation of the slow frames, for a person to read.
 import unicode
 import ./comparison { Cause, Comparison, Excerpt, Hitch, Hitches, Row, Verdict, has_both_kinds }
 
