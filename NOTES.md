@@ -12,6 +12,8 @@ None.
 6. A path is ranked only if it took longer in slow frames, and the one that grew most comes first.
 7. When `compare` contrasts slow frames with ordinary ones, every path either has a mean in both, or is listed as not compared (or counted in that list's "and K more"). No path is both ranked and listed.
 8. When `hitches` has slow frames and ordinary ones, every compared slow frame is counted exactly once, under one cause or as having none, whatever `--top` and `--paths` are.
+9. No tick is counted in two frames.
+10. Where `hitches` without `--thread` shows a path's ticks in a frame, `fold --frame` gives that path the same ticks.
 
 ## Other rules
 - The line format is the one in README.md. One series of numbers covers all threads, so a loss cuts every section that's open at the time, even in a paused job.
@@ -19,7 +21,11 @@ None.
 - Paths leave out the thread, so without `--thread` a path's ticks are added up over all threads, and may exceed a frame's length.
 - With `--thread`, only own ticks spent on that thread count, under their whole path. It doesn't affect which frames are compared, which count for a path, or which paths aren't compared.
 - `--thread` has to match a line's THREAD exactly, and a `frame` line will do. If none does, the exit code is 2, but a bad line is reported first.
-- Folded lines are sorted by path, and a section that took no ticks still has a line.
+- Folded lines are sorted by path, and a section that took no ticks still has a line. With `--frame`, a line that would have 0 is left out, even an `[incomplete]` one.
+- `fold --frame` counts the own ticks from the tick of the `frame` line with that number up to that of the next, or to the trace's last line. They're added up over all threads, under their whole path.
+- It folds any frame, even one that isn't compared. An incomplete section's ticks there go under `[incomplete]`, even if it was cut in another frame. The note about lost lines still covers the whole trace.
+- A lost `frame` line starts no frame, so the one before runs on to the next that was kept.
+- If no `frame` line has the number given to `--frame`, even if that's 0 or negative, the exit code is 2. A bad line is reported first.
 - The ticks between the lines on either side of a loss are charged to nothing.
 - After a loss, a line that names a cut section shows that its callers are open on that thread too, and that the cut sections inside it have ended. A later line that says otherwise is refused, and so is one that runs a section that's known to be in a paused job.
 - An unknown section is refused inside a job if it has paused or resumed itself, began before the job, or began before a line that showed all that's open in the job without it.
