@@ -1,5 +1,6 @@
 // Adds up sections by call path, in the format that flame graph tools read.
 import ./call_paths { CallPaths, PathId }
+import ./frames { Frames }
 import ./records { incomplete_mark }
 import ./sections { Section, length }
 
@@ -31,6 +32,14 @@ pub fn Folded.add(edit self, section: Section) {
   line = Line { path: section.path, is_complete: section.is_complete }
   @ticks.get_or_insert(line, 0) += section.own_ticks()
   @added = proof_only(@added + [section])
+}
+
+// Adds just the part of the section that falls in the frame with this number, if it has one. A
+// frame that hasn't started when a section closes has none of its ticks.
+pub fn Folded.add_in_frame(edit self, section: Section, frames: Frames, number: Int) {
+  frame = frames.find(number) else return
+  own = section.own.filter_map(span => frames.clip(frame, span))
+  if not own.is_empty() { @add(Section { ..section, own }) }
 }
 
 pub fn Folded.text(self, paths: CallPaths) -> Text {

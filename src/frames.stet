@@ -17,7 +17,7 @@ pub type Frames { pub readonly all: List<Frame> = [] }
 pub fn Frames.new() -> Frames { Frames {} }
 
 pub fn Frames.start(edit self, number: Number, now: Tick) {
-  require if @all.last() is some(latest) { latest.start <= now }
+  require if @all.last() is some(latest) { latest.start <= now and latest.number < number }
   claim @all == old @all + [Frame { number, start: now, has_loss: false }]
 
   // So a section can be split as soon as it closes, without waiting for the later frames.
@@ -43,6 +43,21 @@ pub spec fn Frames.is_after_loss(self, earlier: Frames) -> Bool {
       and @all[i].start == frame.start
       and @all[i].has_loss == (frame.has_loss or i == @all.size - 1)
   }
+}
+
+// The place among the frames of the one that's started by the line with this number.
+pub fn Frames.find(self, number: Int) -> Int? {
+  frame = @all.partition_point(each => each.number < number)
+  if @all.get(frame)?.number == number { frame } else { none }
+}
+
+// The part of the span that falls in the frame. The latest frame gets all the ticks from its start.
+pub fn Frames.clip(self, frame: Int, span: Span) -> Span? {
+  require 0 <= frame < @all.size
+
+  from = max(span.from, @all[frame].start)
+  to = if @all.get(frame + 1) is some(next) { min(span.to, next.start) } else { span.to }
+  if from < to { Span { ..span, from, to } } else { none }
 }
 
 // Ticks before the first frame belong to none.

@@ -20,7 +20,10 @@ type Command =
 
 type Positive = Int where it >= 1
 
-data Fold { file: cli.FileOrDash? }
+data Fold {
+  file: cli.FileOrDash?,
+  frame: Int?,  // count only the ticks in the frame that's started by the line with this number
+}
 
 data Compare {
   file: cli.FileOrDash?,
@@ -40,7 +43,7 @@ data Hitches {
 }
 
 Options is cli.Cli { command as "COMMAND" }
-Fold is cli.Cli { file as "FILE" }
+Fold is cli.Cli { file as "FILE", frame as "--frame NUMBER" }
 
 Compare is cli.Cli {
   file as "FILE", deadline as "--deadline TICKS", thread as "--thread NAME"
@@ -49,6 +52,8 @@ Compare is cli.Cli {
 Hitches is cli.Cli {
   file as "FILE", deadline as "--deadline TICKS", thread as "--thread NAME"
 }
+
+data MissingFrame { number: Int }
 
 fn read_trace(file: cli.FileOrDash?, thread: Text?, on_section: fn(Section, Frames)) -> Replay {
   var reader = trace.Reader(thread)
@@ -64,7 +69,15 @@ fn read_trace(file: cli.FileOrDash?, thread: Text?, on_section: fn(Section, Fram
 
 fn run_fold(options: Fold) -> Text {
   var folded = Folded()
-  replay = read_trace(options.file, none, (section, _) => folded.add(section))
+  replay = read_trace(options.file, none, (section, frames) => match options.frame {
+    some(number) => folded.add_in_frame(section, frames, number)
+    none => folded.add(section)
+  })
+
+  if options.frame is some(number) and replay.frames.find(number) is none {
+    fail MissingFrame { number }
+  }
+
   folded.text(replay.paths)
 }
 
@@ -103,6 +116,8 @@ fn main() -> u8 {
         io.report(1, "framefold: line {bad.line_number}: {system.unquoted_line(bad.problem)}")
       trace.MissingThread(missing) =>
         io.report(2, "framefold: no line of the trace has the thread {missing.name}")
+      MissingFrame(missing) =>
+        io.report(2, "framefold: no frame line of the trace has the number {missing.number}")
       io.Error(reason) => io.report(2, "framefold: {reason}")
     }
   }

@@ -80,6 +80,124 @@ test "the sample trace" with scenarios {
   })
 }
 
+fn expect_folded(frame: Int, input: Str, stdout: Str, stderr: Str = "") {
+  with_tool(() => {
+    expect run_command("fold --frame {frame}", input: input) == CommandResult { stdout, stderr }
+  })
+}
+
+const gc_hitch = """
+  1 0 main frame
+  2 0 main begin - update
+  3 2 main begin 2 physics
+  4 7 main end 3
+  5 8 main begin 2 audio
+  6 9 main end 5
+  7 10 main end 2
+  8 16 main frame
+  9 16 main begin - update
+  10 17 main begin 9 physics
+  11 21 main end 10
+  12 21 main begin 9 gc
+  13 51 main end 12
+  14 51 main begin 9 physics
+  15 53 main end 14
+  16 53 main begin 9 log
+  17 53 main end 16
+  18 55 main end 9
+  19 56 main frame
+  20 56 main begin - update
+  21 60 main end 20
+  22 72 main frame
+  """
+
+test "--frame folds one frame, without the paths that took no time in it" with scenarios {
+  scenarios.run(main, autostart: false, files: [("play.trace", gc_hitch)], () => {
+    expect run_command("fold --frame 8 play.trace")
+      == CommandResult { stdout: "update 3\nupdate;gc 30\nupdate;physics 6\n" }
+  })
+}
+
+const long_load = """
+  1 0 main begin - game
+  2 5 main frame
+  3 8 main begin 1 load level
+  4 10 main begin 3 read file
+  5 20 main frame
+  6 45 main frame
+  7 50 main end 4
+  8 52 main end 3
+  9 60 main frame
+  10 63 main begin 1 save
+  11 70 main end 10
+  12 71 main end 1
+  """
+
+test "a section that spans frames counts for its part in each, under its whole path"
+    with scenarios {
+  expect_folded(2, long_load, "game 3\ngame;load level 2\ngame;load level;read file 10\n")
+  expect_folded(5, long_load, "game;load level;read file 25\n")
+}
+
+test "the last frame lasts until the trace's last line" with scenarios {
+  expect_folded(9, long_load, "game 4\ngame;save 7\n")
+}
+
+test "a frame's ticks are added up over all threads" with scenarios {
+  input = """
+    1 0 main frame
+    2 1 w1 begin - stream
+    3 3 w1 begin 2 decompress
+    4 12 main frame
+    5 14 w1 pause 2
+    6 14 w1 begin - mix
+    7 15 w3 begin - mix
+    8 20 w2 resume 2
+    9 26 w1 end 6
+    10 27 w3 end 7
+    11 30 main frame
+    12 34 w2 end 3
+    13 35 w2 end 2
+    14 40 main frame
+    """
+  expect_folded(4, input, "mix 24\nstream;decompress 12\n")
+}
+
+test "a frame in which nothing ran has no lines" with scenarios {
+  input = """
+    1 0 main frame
+    2 1 w1 begin - stream
+    3 4 w1 pause 2
+    4 10 main frame
+    5 20 main frame
+    6 22 w2 resume 2
+    7 25 w2 end 2
+    8 30 main frame
+    """
+  expect_folded(each(4, 8), input, "")
+}
+
+test "a number that no frame line has gives exit code 2" with scenarios {
+  number = each(12, 23, 0, -1)
+  with_tool(() => {
+    expect run_command("fold --frame {number}", input: each(gc_hitch, "")) == CommandResult {
+      exit_code: 2,
+      stderr: "framefold: no frame line of the trace has the number {number}\n",
+    }
+  })
+}
+
+test "a bad line anywhere gives exit code 1, whether or not the frame exists" with scenarios {
+  number = each(1, 12)
+  with_tool(() => {
+    expect run_command("fold --frame {number}", input: gc_hitch + "\n23 73 main end 9\n")
+      == CommandResult {
+        exit_code: 1,
+        stderr: "framefold: line 23: the section that ends isn't the innermost one on this thread\n",
+      }
+  })
+}
+
 test "compare takes its options" with scenarios {
   lost_start = "2 0 t frame\n3 10 t frame\n4 30 t begin 1 draw\n5 35 t end 4\n6 40 t frame\n"
   with_tool(() => {
