@@ -69,12 +69,21 @@ test "the sample trace" with scenarios {
      +70.0     80      10.0  stream level;decompress
 
     """
+  slow_frame = """
+    stream level 5
+    stream level;decompress 80
+    update 50
+    update;physics 240
+
+    """
   with_tool(() => {
     expect run_command("fold", input: hitch) == CommandResult { stdout: folded, stderr }
     expect run_command("compare --deadline 160", input: hitch)
       == CommandResult { stdout: compared, stderr }
     expect run_command("hitches --deadline 160", input: hitch)
       == CommandResult { stdout: explained, stderr }
+    expect run_command("fold --frame 12", input: hitch)
+      == CommandResult { stdout: slow_frame, stderr }
     expect run_command("hitches --deadline 160 --thread main", input: hitch).stdout
       == explained.trim_suffix(" +70.0     80      10.0  stream level;decompress\n")
   })
@@ -141,6 +150,33 @@ test "a section that spans frames counts for its part in each, under its whole p
 
 test "the last frame lasts until the trace's last line" with scenarios {
   expect_folded(9, long_load, "game 4\ngame;save 7\n")
+}
+
+test "a section that never ends is marked in each frame that it ran in" with scenarios {
+  input = "1 0 main begin - game\n2 5 main frame\n3 20 main frame\n4 26 w begin - save\n"
+  expect_folded(2, input, "game;[incomplete] 15\n")
+  expect_folded(3, input, "game;[incomplete] 6\n")
+}
+
+test "a frame runs on over lost lines, which start no frame and get no ticks" with scenarios {
+  input = """
+    1 0 main frame
+    2 0 main begin - update
+    3 4 main begin 2 physics
+    6 30 main begin 5 draw
+    7 35 main end 6
+    8 37 main end 5
+    9 40 main frame
+    """
+  stdout = "[unknown];[incomplete] 2\n[unknown];draw 5\nupdate;[incomplete] 4\n"
+  lost = "framefold: the trace has lost 2 lines\n"
+  with_tool(() => {
+    expect run_command("fold --frame 1", input: input) == CommandResult { stdout, stderr: lost }
+    expect run_command("fold --frame 4", input: input) == CommandResult {
+      exit_code: 2,
+      stderr: lost + "framefold: no frame line of the trace has the number 4\n",
+    }
+  })
 }
 
 test "a frame's ticks are added up over all threads" with scenarios {

@@ -270,6 +270,88 @@ test "--thread changes neither the compared frames nor the paths that aren't com
     == whole.hitches.longest.shown.map(hitch => (hitch.frame, hitch.not_compared))
 }
 
+// Folds the frame as the command does, with just the frames that have started as each section
+// closes.
+fn fold_frame(played: Game, number: Int) -> Text {
+  var reader = Reader(), folded = Folded()
+  for line in played.trace().lines() {
+    reader.add_line(line, (section, frames) => folded.add_in_frame(section, frames, number))
+  }
+
+  replay = reader.finish((section, frames) => folded.add_in_frame(section, frames, number))
+  folded.text(replay.paths)
+}
+
+// Each tick that's charged, with the label of its folded line. After a loss, which ticks were seen
+// in a cut section is the program's word.
+fn plain_charges(played: Game) -> List<(Text, Int)> {
+  seen = read_game(played).seen
+  has_loss = played.has_lost_any(1, played.lines.size)
+  played.sections.keys().flat_map(number => {
+    is_complete = played.is_complete(number)
+    label = played.path(number) + if is_complete { "" } else { ";[incomplete]" }
+    ticks = if is_complete or not has_loss {
+      played.own_ticks(number)
+    } else {
+      seen.filter(part => part.number == number).flat_map(part => part.own)
+    }
+
+    ticks.map(tick => (label, tick))
+  })
+}
+
+test "a frame is folded as a plain version folds it" (seed: u32, steps: Steps) {
+  played = game.play(seed, steps, each(0, 2, 10))
+  charges = plain_charges(played)
+  starts = played.lines.filter(line => line.is_frame and not line.is_lost)
+  for at, start in starts {
+    end = starts.get(at + 1)?.tick else Int.max_value()
+    var totals = Map<Text, Int>()
+    for (label, tick) in charges {
+      if start.tick <= tick < end { totals.increment(label) }
+    }
+
+    expect fold_frame(played, start.number)
+      == totals.keys().sorted().map(label => "{label} {totals[label]}\n").join("")
+  }
+}
+
+fn ticks_by_label(folded: Str) -> Map<Text, Int> {
+  var ticks = Map<Text, Int>()
+  for line in folded.lines() {
+    (label, some(count)) = line.cut_last(' ') else panic("a folded line ends with its ticks")
+    ticks[label] = count.to_int() else panic("a folded line ends with its ticks")
+  }
+
+  ticks
+}
+
+test "the frames add up to the whole fold, less what came before the first" (seed: u32) {
+  played = game.play(seed, 150, each(0, 2, 10))
+  starts = played.lines.filter(line => line.is_frame and not line.is_lost)
+  var left = ticks_by_label(read_game(played).folded)
+  for start in starts {
+    for label, ticks in ticks_by_label(fold_frame(played, start.number)) { left[label] -= ticks }
+  }
+
+  for (label, tick) in plain_charges(played) {
+    if tick < starts[0].tick { left[label] -= 1 }
+  }
+
+  expect left.all((_, ticks) => ticks == 0)
+}
+
+test "a path has the ticks in a folded frame that hitches shows" (seed: u32, keep_unknown: Bool) {
+  played = game.play(seed, 150, each(0, 2))
+  rules = Rules { deadline: each(4, 10), keep_unknown }
+  for hitch in read_game(played, rules, Limits { frames: 150, paths: 150 }).hitches.longest.shown {
+    folded = ticks_by_label(fold_frame(played, hitch.frame.number))
+    for row in hitch.grown.shown {
+      expect folded[row.path] * 10 == row.slow and not folded.has("{row.path};[incomplete]")
+    }
+  }
+}
+
 fn expect_harmless(lines: [[u8]]) {
   var reader = Reader(), closed = List<Section>(), samples = Samples()
   for line in lines {
