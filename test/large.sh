@@ -26,6 +26,12 @@ awk -v frames="$frames" '
 [ "$(wc -l < out)" -eq 502 ]
 grep -qx "stream $((frames * 7))" out
 grep -qx "update;system 7 $((frames * 102))" out
+
+# A frame has 1,007 lines. This is the last slow one, in which update has no time of its own.
+"$PROGRAM" fold --frame $(((frames - 1) / 10 * 10 * 1007 + 1)) long > out
+[ "$(wc -l < out)" -eq 501 ]
+[ "$(grep -v " 2$" out)" = "$(printf 'stream 7\nupdate;system 7 1002')" ]
+
 "$PROGRAM" compare --deadline 1500 long > out
 [ "$(tail -n +4 out)" = "+1000.0  1002.0       2.0  update;system 7" ]
 "$PROGRAM" hitches --deadline 1500 --top "$frames" long > out

@@ -1,7 +1,7 @@
 #!/bin/sh
-# Many cut jobs wait through many frames. The built program, $PROGRAM, compares or explains them
-# in under a second, but would need minutes if it did any work for each job, or each path, in each
-# frame.
+# Many cut jobs wait through many frames. The built program, $PROGRAM, folds, compares or explains
+# them in under a second, but would need minutes if it did any work for each job, or each path, in
+# each frame.
 set -eu
 size=${SIZE:-100000}
 
@@ -52,6 +52,10 @@ write_frame_list() {
 
 for jobs in "alike resume" "unknown resume" "nested end" "named pause"; do
   write_trace $jobs
+  timeout 30 "$PROGRAM" fold --frame "$(awk '$4 == "frame" { print $1; exit }' trace)" trace > out \
+    || { echo "fold, $jobs: exit code $?"; exit 1; }
+  echo "update 20" | diff - out
+
   timeout 30 "$PROGRAM" compare --deadline 10 --keep-unknown trace > out \
     || { echo "$jobs: exit code $?"; exit 1; }
   write_expected $jobs > expected
