@@ -38,8 +38,18 @@ pub fn Folded.add(edit self, section: Section) {
 // frame that hasn't started when a section closes has none of its ticks.
 pub fn Folded.add_in_frame(edit self, section: Section, frames: Frames, number: Int) {
   frame = frames.find(number) else return
-  own = section.own.filter_map(span => frames.clip(frame, span))
-  if not own.is_empty() { @add(Section { ..section, own }) }
+  ticks = section.own.sum(span => if frames.clip(frame, span) is some(part) {
+    i128(part.to - part.from)
+  } else {
+    0
+  })
+
+  if ticks == 0 { return }
+
+  @ticks.get_or_insert(Line { path: section.path, is_complete: section.is_complete }, 0) += ticks
+  @added = proof_only(
+    @added + [Section { ..section, own: section.own.filter_map(span => frames.clip(frame, span)) }]
+  )
 }
 
 pub fn Folded.text(self, paths: CallPaths) -> Text {
