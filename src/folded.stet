@@ -37,6 +37,23 @@ pub fn Folded.add(edit self, section: Section) {
 // Adds just the part of the section that falls in the frame with this number, if it has one. A
 // frame that hasn't started when a section closes has none of its ticks.
 pub fn Folded.add_in_frame(edit self, section: Section, frames: Frames, number: Int) {
+  // The section's line gets its own ticks in that frame, by the same measure as in Samples.add. No
+  // other line changes, and none is started for no ticks.
+  claim every at, frame in frames.all {
+    frame.number != number or every line: Line {
+      gain = if line.holds(section) {
+        section.own.sum(span => frames.ticks_in(at, span))
+      } else {
+        0
+      }
+
+      (@ticks.get(line) else 0) == ((old @ticks).get(line) else 0) + gain
+        and @ticks.has(line) == ((old @ticks).has(line) or gain > 0)
+    }
+  }
+
+  claim if frames.all.all(frame => frame.number != number) { identical(@ticks, old @ticks) }
+
   frame = frames.find(number) else return
   ticks = section.own.sum(span => if frames.clip(frame, span) is some(part) {
     i128(part.to - part.from)
@@ -47,9 +64,10 @@ pub fn Folded.add_in_frame(edit self, section: Section, frames: Frames, number: 
   if ticks == 0 { return }
 
   @ticks.get_or_insert(Line { path: section.path, is_complete: section.is_complete }, 0) += ticks
-  @added = proof_only(
-    @added + [Section { ..section, own: section.own.filter_map(span => frames.clip(frame, span)) }]
-  )
+  spec own = section.own.filter_map(span => frames.clip(frame, span))
+  prove ticks == section.own.sum(span => frames.ticks_in(frame, span))
+  prove length(own) == ticks
+  @added = proof_only(@added + [Section { ..section, own }])
 }
 
 pub fn Folded.text(self, paths: CallPaths) -> Text {

@@ -13,6 +13,9 @@ pub type Frames { pub readonly all: List<Frame> = [] }
   claim every i in 0..@all.size {
     every j in i..@all.size { @all[i].start <= @all[j].start }
   }
+  claim every i in 0..@all.size {
+    every j in i + 1..@all.size { @all[i].number < @all[j].number }
+  }
 
 pub fn Frames.new() -> Frames { Frames {} }
 
@@ -47,6 +50,9 @@ pub spec fn Frames.is_after_loss(self, earlier: Frames) -> Bool {
 
 // The place among the frames of the one that's started by the line with this number.
 pub fn Frames.find(self, number: Int) -> Int? {
+  claim if result is some(frame) { @all.get(frame)?.number == number }
+  claim every at, frame in @all { frame.number != number or result == at }
+
   frame = @all.partition_point(each => each.number < number)
   if @all.get(frame)?.number == number { frame } else { none }
 }
@@ -54,10 +60,26 @@ pub fn Frames.find(self, number: Int) -> Int? {
 // The part of the span that falls in the frame. The latest frame gets all the ticks from its start.
 pub fn Frames.clip(self, frame: Int, span: Span) -> Span? {
   require 0 <= frame < @all.size
+  claim if result is some(part) {
+    span.from <= part.from and part.to <= span.to and part.to - part.from == @ticks_in(frame, span)
+  } else {
+    @ticks_in(frame, span) == 0
+  }
 
   from = max(span.from, @all[frame].start)
   to = if @all.get(frame + 1) is some(next) { min(span.to, next.start) } else { span.to }
   if from < to { Span { ..span, from, to } } else { none }
+}
+
+// Whatever ran, the ticks that are counted under two frames' numbers never overlap.
+pub proof fn no_tick_is_in_two_frames(frames: Frames, numbers: (Int, Int), spans: (Span, Span)) {
+  require numbers.0 < numbers.1
+  claim if frames.find(numbers.0) is some(earlier) and frames.find(numbers.1) is some(later) {
+    if frames.clip(earlier, spans.0) is some(first)
+        and frames.clip(later, spans.1) is some(second) {
+      first.to <= second.from
+    }
+  }
 }
 
 // Ticks before the first frame belong to none.
