@@ -67,6 +67,23 @@ The first table covers all the slow frames. It gives how many each cause had, ho
 
 A path is listed as not compared in a frame if an incomplete section with it may have run there, or in every ordinary frame. It then can't be named as the cause, though it may be the true one.
 
+## One frame's flame graph
+
+`hitches` named frame 12 above. To see where all of its time went, give that number to `fold`:
+
+    $ tmp/framefold fold --frame 12 examples/hitch.trace
+    framefold: the trace has lost 3 lines
+    stream level 5
+    stream level;decompress 80
+    update 50
+    update;physics 240
+
+Only the own ticks that fall in that frame count, added up over all threads. They're the ticks that `hitches` shows without `--thread`. A section that spans frames counts for its part in this one, under its whole path. Paths that took no time of their own there are left out, so there may be no lines at all.
+
+Any frame will do, slow or not. It lasts until the next `frame` line, and the last one until the trace's last line. If lines were lost in it, their ticks are missing, and it takes in any frames whose `frame` lines were among them.
+
+The whole trace is still checked. If it's valid but no `frame` line has the number, the exit code is 2.
+
 ## One thread
 
 A background job that merely runs through a long frame grows with it, and can outrank what held the frame up. If the frames wait for one thread, give it to `hitches` or `compare`, as in `--thread main`. Above, that leaves just `update;physics`.
@@ -116,8 +133,9 @@ Proved of each line:
 
 Proved of the results, given the closed sections and the frames:
 
-- The folded totals hold every section's own ticks once. Each total is listed once, with `[incomplete]` added to just those of incomplete sections.
-- A complete section adds to its path just the own ticks that are marked as counting and fall in each frame, and the parts add up to all of those from the first frame on. An incomplete one adds none. The frames in which it was found that it may have run stop counting for its path, and for those that may be open inside it, whatever thread that was on. Finding when it may have run is only tested.
+- Without `--frame`, the folded totals hold every section's own ticks once. With or without it, each total is listed once, with `[incomplete]` added to just those of incomplete sections.
+- With `--frame`, a section adds to its line just its own ticks in the frame with that number, and starts no line if it has none there. The ticks that are counted under two frames' numbers never overlap.
+- In `compare` and `hitches`, a complete section adds to its path just the own ticks that are marked as counting and fall in each frame, and the parts add up to all of those from the first frame on. An incomplete one adds none. The frames in which it was found that it may have run stop counting for its path, and for those that may be open inside it, whatever thread that was on. Finding when it may have run is only tested.
 - A frame is compared just if it has ended, lost no lines and, without `--keep-unknown`, wasn't found to have an unknown path. It's then slow just if it's longer than the deadline.
 - A path's mean is its ticks in the frames that count, divided by their number, to the nearest tenth. The ranking has just the paths whose mean grew, with the largest growth first. A path isn't ranked unless a slow frame and an ordinary one both count for it.
 - If slow frames and ordinary ones were compared, the paths that weren't compared are just those for which no slow frame counts, or no ordinary one. So none of them is ranked. Otherwise there are none. Printing that list, and cutting it at `--top`, are only tested.
@@ -130,8 +148,9 @@ Only tested:
 - Which sections come back after a loss, under which callers, and when they may have run. The same games lose lines, and check the paths, the marks and each frame's totals.
 - Which contradictions are refused, by example. Damaged traces, and random lines that the program accepts, check that no job is charged twice for a tick, while it's paused or after its end, and that no job holds another job, an older section or one that it was seen without.
 - In `hitches`, which frames are shown, the order of each table, which frame is a cause's worst, that no path which grew is missing, and each frame's list of paths that weren't compared. A plain version checks these on the games, with and without `--thread`.
+- That over a whole trace `fold --frame` gives a path the ticks that `hitches` shows, and that the frames add up to the whole fold, less what came before the first. The games check both, and compare every frame with a plain version.
 - Parsing, the options, passing each closed section to the totals, giving a path just one id and joining its names, ranking or listing it just once, the order of ties and of the paths that weren't compared, and the output's layout.
 
-Checked at run time, with a panic if a bug breaks them: a thread's clock and the frames' starts never go back, and no total overflows.
+Checked at run time, with a panic if a bug breaks them: a thread's clock and the frames' starts never go back, the frames' numbers rise, and no total overflows.
 
-On one machine, a trace of 30 million lines (1.2 GB) took 3 s and 13 MB to fold, and 6 s and 700 MB to compare. `compare` keeps a total for each path in each frame that it ran in. `hitches` costs about the same, and some 100 bytes more for each slow frame. Very deep nesting is costly. The commands spell out every path, which takes 2 GB at a depth of 20,000. Each loss takes time in proportion to the sections that are open, so 100,000 losses take 5 s at a depth of 1,000.
+On one machine, a trace of 30 million lines (1.2 GB) took 3 s and 13 MB to fold, and 6 s and 700 MB to compare. `--frame` makes a fold some 10 to 20% slower, and takes no more memory. `compare` keeps a total for each path in each frame that it ran in. `hitches` costs about the same, and some 100 bytes more for each slow frame. Very deep nesting is costly. The commands spell out every path, which takes 2 GB at a depth of 20,000. Each loss takes time in proportion to the sections that are open, so 100,000 losses take 5 s at a depth of 1,000.
