@@ -115,41 +115,59 @@ A jump in the numbers means that lines were lost.
 
 ## What's proved and what's tested
 
-The proofs start from parsed lines. They cover calls that return, so they don't rule out a panic.
+The proofs start from parsed lines, and stop before the results are printed. They cover calls that return, so they don't rule out a panic.
 
 Proved to hold after every line of any trace, even one that contradicts itself:
 
-- No section of a paused job is on a thread, and no job is on two threads. Which job a section is put in after a loss is only tested.
-- A section that ends unmarked has had no line lost since it began.
+- No section of a paused job is on a thread, and no job is on two threads.
+- A section that ends as complete has had no line lost since it began.
 
-Proved of each line:
+Proved of a line that has the next number, doesn't go back in time, and fits what's known to be open:
 
-- A line is accepted if it has the next number, doesn't go back in time, and fits what's known to be open. Unless it starts a frame, it first gives its thread's innermost section exactly the ticks since that thread was last charged, and its callers none. Only then does it begin, end, pause or resume anything. Other threads are left alone.
-- On such a line, a section that begins has no ticks, and its path is its caller's with its name added. That path counts as unknown just if the caller's does. A job that pauses or resumes moves whole, and gets none of the ticks before its resume.
-- The ticks that such a line charges are marked as counting just if there's no `--thread`, or it names the line's thread.
-- While no lines are lost, a paused job doesn't change until it resumes.
-- A jump in the numbers marks the frame that it falls in, and no other. It closes each open section once, as incomplete, with its ticks up to the line before the jump. Anything else that the line closes is marked, and has no ticks.
-- A section that's reopened after a loss is still marked, and starts with no ticks.
+- It's accepted, and leaves other threads alone.
+- Unless it starts a frame, it first charges its thread's innermost section exactly the ticks since that thread was last charged. That section's callers get none.
+- With `--thread`, those ticks count just if it names the line's thread. Without it, they all count.
+- A section that begins has no ticks yet. Its path is its caller's with its name added, and is unknown just if the caller's is.
+- A job that pauses or resumes moves whole, and gets none of the ticks before its resume. While no lines are lost, a paused job doesn't change.
 
-Proved of the results, given the closed sections and the frames:
+Proved of lost lines:
 
-- Without `--frame`, the folded totals hold every section's own ticks once. With or without it, each total is listed once, with `[incomplete]` added to just those of incomplete sections.
-- With `--frame`, a section adds to its line just its own ticks in the frame with that number, and starts no line if it has none there. The ticks that are counted under two frames' numbers never overlap.
-- In `compare` and `hitches`, a complete section adds to its path just the own ticks that are marked as counting and fall in each frame, and the parts add up to all of those from the first frame on. An incomplete one adds none. The frames in which it was found that it may have run stop counting for its path, and for those that may be open inside it, whatever thread that was on. Finding when it may have run is only tested.
+- A jump in the numbers counts as a loss in the frame that it falls in, and in no other.
+- It closes each open section once, as incomplete, with its ticks up to the line before the jump. Anything else that the line closes is incomplete too, and has no ticks.
+- A section that's reopened after a loss is still incomplete, and starts with no ticks.
+
+The remaining proofs take the frames and the closed sections as given, including when each cut section may have run.
+
+Proved of `fold`:
+
+- Without `--frame`, the totals hold every section's own ticks once.
+- With `--frame`, a section adds just its own ticks in that frame, and starts no line if it has none there. No tick falls in two frames.
+- Each total is listed once, with `[incomplete]` added to just those of incomplete sections.
+
+Proved of `compare` and `hitches`:
+
 - A frame is compared just if it has ended, lost no lines and, without `--keep-unknown`, wasn't found to have an unknown path. It's then slow just if it's longer than the deadline.
-- A path's mean is its ticks in the frames that count, divided by their number, to the nearest tenth. The ranking has just the paths whose mean grew, with the largest growth first. A path isn't ranked unless a slow frame and an ordinary one both count for it.
-- If slow frames and ordinary ones were compared, the paths that weren't compared are just those for which no slow frame counts, or no ordinary one. So none of them is ranked. Otherwise there are none. Printing that list, and cutting it at `--top`, are only tested.
-- When `hitches` has both kinds of frame, the causes' counts and the frames with no single cause add up to the number of slow frames, whatever `--top` and `--paths` are. Each slow frame is counted once, under the largest growth that was found in it if that's at least half of its overrun, and otherwise as having none.
-- A frame's largest growth is that of a path that's compared in it, and no compared path grew more. Each path that's shown as having grown is compared in that frame, and has its ticks there and its ordinary mean. So an incomplete section counts toward neither in a frame where it was found that it may have run.
+- A complete section adds to its path, in each frame, just its own ticks there, less any that `--thread` leaves out. No other tick from the first frame on is dropped.
+- An incomplete section adds no ticks. A frame in which it may have run, on any thread, doesn't count for its path, or for the paths that may be open inside it.
+- A path's mean is its ticks in the frames that count for it, divided by their number, to the nearest tenth.
+- `compare` ranks just the paths whose mean grew, with the largest growth first.
+- If there are both slow frames and ordinary ones, the paths that `compare` lists as not compared are just those that lack a slow mean or an ordinary one. So none of them is ranked. Otherwise it lists none.
+- If there are both, the causes' counts in `hitches` and the frames with no single cause add up to the number of slow frames, whatever `--top` and `--paths` are.
+- Each cause is compared in the frame that's given as its worst, and no compared path grew more there.
+- Each path that's shown as having grown in a frame is compared in it, and has its ticks there and its ordinary mean.
+
+In `hitches`, each slow frame should be counted once: under the path that grew most if that's at least half of its overrun, and otherwise as having no single cause. Measuring the frames, finding each one's largest growth and counting by that rule are each proved. That the command puts them together rightly is only tested, so no proof rules out a wrong "No single cause" or a wrong overrun.
 
 Only tested:
 
 - That the charges add up over a whole trace, so that own ticks plus children's ticks equal running time. Generated games, whose true times are known, check this.
-- Which sections come back after a loss, under which callers, and when they may have run. The same games lose lines, and check the paths, the marks and each frame's totals.
+- Which sections come back after a loss, in which jobs and under which callers, and when they may have run. The same games lose lines, and check the paths, which sections are incomplete and each frame's totals.
 - Which contradictions are refused, by example. Damaged traces, and random lines that the program accepts, check that no job is charged twice for a tick, while it's paused or after its end, and that no job holds another job, an older section or one that it was seen without.
 - In `hitches`, which frames are shown, the order of each table, which frame is a cause's worst, that no path which grew is missing, and each frame's list of paths that weren't compared. A plain version checks these on the games, with and without `--thread`.
 - That over a whole trace `fold --frame` gives a path the ticks that `hitches` shows, and that the frames add up to the whole fold, less what came before the first. The games check both, and compare every frame with a plain version.
-- Parsing, the options, passing each closed section to the totals, giving a path just one id and joining its names, ranking or listing it just once, the order of ties and of the paths that weren't compared, and the output's layout.
+- Parsing, the options, and passing each closed section to the totals.
+- That a path is spelled rightly and appears just once in a list, and the order of the folded lines, of ties and of the paths that weren't compared.
+- All printing: the numbers, the layout, and cutting a list at `--top` or `--paths`.
 
 Checked at run time, with a panic if a bug breaks them: a thread's clock and the frames' starts never go back, the frames' numbers rise, and no total overflows.
 
