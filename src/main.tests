@@ -168,15 +168,57 @@ test "a frame runs on over lost lines, which start no frame and get no ticks" wi
     8 37 main end 5
     9 40 main frame
     """
-  stdout = "[unknown];[incomplete] 2\n[unknown];draw 5\nupdate;[incomplete] 4\n"
+  stdout = """
+    [unknown];[incomplete] 2
+    [unknown];draw 5
+    update;[incomplete] 4
+    update;physics;[incomplete] 0
+
+    """
   lost = "framefold: the trace has lost 2 lines\n"
   with_tool(() => {
-    expect run_command("fold --frame 1", input: input) == CommandResult { stdout, stderr: lost }
+    expect run_command("fold --frame 1", input: input)
+      == CommandResult { stdout, stderr: loss_notes("2 lines", 1) }
     expect run_command("fold --frame 4", input: input) == CommandResult {
       exit_code: 2,
       stderr: lost + "framefold: no frame line of the trace has the number 4\n",
     }
   })
+}
+
+fn loss_notes(lines: Str, frame: Int) -> Text {
+  "framefold: the trace has lost {lines}\n"
+    + "framefold: frame {frame} has lost lines, and may include later frames\n"
+}
+
+test "a section that a loss cut is marked in that frame, even with no ticks" with scenarios {
+  input = "1 0 m frame\n2 0 m begin - physics\n3 5 m end 2\n4 5 m begin - physics\n6 90 m frame\n"
+  expect_folded(1, input, "physics 5\nphysics;[incomplete] 0\n", loss_notes("1 line", 1))
+
+  stdout = "update;[incomplete] 20\nupdate;animate 30\nupdate;physics;[incomplete] 0\n"
+  expect_folded(20, hitch.utf8_lossy(), stdout, loss_notes("3 lines", 20))
+}
+
+test "a cut section is marked in a frame that it may have run in unseen" with scenarios {
+  input = "1 0 w begin - load\n3 0 m frame\n4 10 m frame\n5 100 m frame\n7 110 w end 1\n"
+  expect_folded(4, input, "load;[incomplete] 0\n", "framefold: the trace has lost 2 lines\n")
+}
+
+test "a section that's cut in another frame isn't marked where it only waited" with scenarios {
+  input = """
+    1 0 w begin - save
+    2 3 w pause 1
+    3 5 m begin - game
+    4 5 m frame
+    5 5 m begin 3 draw
+    6 15 m end 5
+    7 15 m frame
+    9 30 m frame
+    """
+  lost = "framefold: the trace has lost 1 line\n"
+  expect_folded(4, input, "game;draw 10\n", lost)
+  expect_folded(7, input, "game;[incomplete] 0\nsave;[incomplete] 0\n", loss_notes("1 line", 7))
+  expect_folded(9, input, "", lost)
 }
 
 test "a frame's ticks are added up over all threads" with scenarios {
