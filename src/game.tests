@@ -29,8 +29,9 @@ pub type Game {
   now: Int = 0,
 }
 
-// Before each line, a run of lost lines starts with a chance of `loss_percent`.
-pub fn play(seed: Int, steps: Int, loss_percent: Int) -> Game {
+// Before each line, a run of lost lines starts with a chance of `loss_percent`. The last line is
+// always kept, and starts a frame unless the game `stops_anywhere`.
+pub fn play(seed: Int, steps: Int, loss_percent: Int, stops_anywhere: Bool = false) -> Game {
   var game = Game {}, rng = random.new(seed), lines_to_lose = 0
   for _ in 0..steps {
     for _ in 0..rng.below(3) { game.pass_tick() }
@@ -41,7 +42,8 @@ pub fn play(seed: Int, steps: Int, loss_percent: Int) -> Game {
     if lines_to_lose > 0 { lines_to_lose -= 1 }
   }
 
-  game.write(0, "frame", false)
+  last_event: Text = if stops_anywhere { game.act(0, edit rng) } else { "frame" }
+  game.write(0, last_event, false)
   game
 }
 
@@ -155,4 +157,23 @@ pub fn Game.has_sign_of(self, number: Int, tick: Int) -> Bool {
 fn Game.outermost_known(self, number: Int) -> Int {
   caller = @sections[number].caller else return number
   if @has_lost_any(number, number) { number } else { @outermost_known(caller) }
+}
+
+// The lost lines that the section was open across, as far as the kept ones show. That's up to the
+// first loss after the last line that shows it.
+pub fn Game.lines_that_cut(self, number: Int) -> List<Int> {
+  last_sign = @lines.last_where(line => not line.is_lost and @shows(line, number)) else return []
+  next_loss = @lines[last_sign.number..].first_where(line => line.is_lost)?.number else @lines.size
+  end = min(next_loss, @sections[number].end_line else @lines.size)
+  @lines[number - 1..end].filter(line => line.is_lost).map(line => line.number)
+}
+
+// Whether the line is about the section, or one that's known to be inside it.
+fn Game.shows(self, line: TrueLine, number: Int) -> Bool {
+  var shown: Int? = if @sections.has(line.number) { line.number } else { line.named }
+  while shown is some(inner) and inner != number {
+    shown = if @has_lost_any(inner, inner) { none } else { @sections[inner].caller }
+  }
+
+  shown is not none
 }

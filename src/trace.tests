@@ -300,6 +300,7 @@ fn plain_charges(played: Game) -> List<(Text, Int)> {
   })
 }
 
+// Which marks have a line with 0 is left to the next test.
 test "a frame is folded as a plain version folds it" (seed: u32, steps: Steps) {
   played = game.play(seed, steps, each(0, 2, 10))
   charges = plain_charges(played)
@@ -311,9 +312,60 @@ test "a frame is folded as a plain version folds it" (seed: u32, steps: Steps) {
       if start.tick <= tick < end { totals.increment(label) }
     }
 
-    expect fold_frame(played, start.number)
-      == totals.keys().sorted().map(label => "{label} {totals[label]}\n").join("")
+    folded = fold_frame(played, start.number)
+    for path in marked_paths(folded) { _ = totals.get_or_insert("{path};[incomplete]", 0) }
+    expect folded == totals.keys().sorted().map(label => "{label} {totals[label]}\n").join("")
   }
+}
+
+test "a frame marks the paths that were cut in it or may have run incomplete, and no others" (
+  seed: u32,
+) {
+  played = game.play(seed, 100, each(0, 2, 10), stops_anywhere: true)
+  paths = plain_paths(played, read_game(played).seen, none)
+  cut = played.sections.keys().filter(number => not played.is_complete(number))
+  cutting_lines = Map.of(cut, number => (number, played.lines_that_cut(number)))
+  shown_ticks = Map.of(cut, number => {
+    (number, played.own_ticks(number).filter(tick => played.has_sign_of(number, tick)))
+  })
+
+  starts = played.lines.filter(line => line.is_frame and not line.is_lost)
+  for at, start in starts {
+    end = starts.get(at + 1) else played.lines[played.lines.size - 1]
+    lost = played.lines[start.number..end.number].filter(line => line.is_lost)
+    marked = marked_paths(fold_frame(played, start.number))
+
+    // What the game knows to have been cut in the frame, or to have run in it.
+    for number in cut {
+      if cutting_lines[number].any(line => start.number < line < end.number)
+          or shown_ticks[number].any(tick => start.tick <= tick < end.tick) {
+        expect marked.has(played.path(number))
+      }
+    }
+
+    // A path that hitches wouldn't compare is marked. Any other mark needs a loss in the frame,
+    // and a section that had begun by then and hadn't been seen to end.
+    frame = PlainFrame { number: start.number, from: start.tick, to: end.tick, verdict: :slow }
+    for path in paths {
+      if not path.counts(frame) {
+        expect marked.has(path.text)
+      } else if marked.has(path.text) {
+        expect cut.any(
+          number => played.path(number) == path.text
+            and lost.any(
+              line => number <= line.number
+                and not played.lines[..line.number].any(
+                  earlier => not earlier.is_lost and earlier.text.ends_with(" end {number}")
+                )
+            )
+        )
+      }
+    }
+  }
+}
+
+fn marked_paths(folded: Str) -> List<Text> {
+  ticks_by_label(folded).keys().filter_map(label => Text(try label.strip_suffix(";[incomplete]")))
 }
 
 fn ticks_by_label(folded: Str) -> Map<Text, Int> {
