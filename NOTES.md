@@ -14,6 +14,8 @@ None.
 8. When `hitches` has slow frames and ordinary ones, every compared slow frame is counted exactly once, under one cause or as having none, whatever `--top` and `--paths` are.
 9. No tick is counted in two frames.
 10. Where `hitches` without `--thread` shows a path's ticks in a frame, `fold --frame` gives that path the same ticks.
+11. A frame's fold marks every cut section that the trace shows may have run in it.
+12. `fold --frame` costs about what `fold` does.
 
 ## Other rules
 - The line format is the one in README.md. One series of numbers covers all threads, so a loss cuts every section that's open at the time, even in a paused job.
@@ -21,9 +23,10 @@ None.
 - Paths leave out the thread, so without `--thread` a path's ticks are added up over all threads, and may exceed a frame's length.
 - With `--thread`, only own ticks spent on that thread count, under their whole path. It doesn't affect which frames are compared, which count for a path, or which paths aren't compared.
 - `--thread` has to match a line's THREAD exactly, and a `frame` line will do. If none does, the exit code is 2, but a bad line is reported first.
-- Folded lines are sorted by path, and a section that took no ticks still has a line. With `--frame`, a line that would have 0 is left out, even an `[incomplete]` one.
+- Folded lines are sorted by path, and a section that took no ticks still has a line.
+- For `--frame`, a loss cuts the sections that are open then or that a later line shows to have been, such as one whose begin line it lost. It cuts those that may still be open inside them too.
 - `fold --frame` counts the own ticks from the tick of the `frame` line with that number up to that of the next, or to the trace's last line. They're added up over all threads, under their whole path.
-- It folds any frame, even one that isn't compared. An incomplete section's ticks there go under `[incomplete]`, even if it was cut in another frame. The note about lost lines still covers the whole trace.
+- It folds any frame, even one that isn't compared. An incomplete section's ticks there go under `[incomplete]`, even if it was cut in another frame. The count of lost lines still covers the whole trace, and comes before the note that the frame has lost some.
 - A lost `frame` line starts no frame, so the one before runs on to the next that was kept.
 - If no `frame` line has the number given to `--frame`, even if that's 0 or negative, the exit code is 2. A bad line is reported first.
 - The ticks between the lines on either side of a loss are charged to nothing.

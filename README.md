@@ -80,7 +80,16 @@ A path is listed as not compared in a frame if an incomplete section with it may
 
 Only the own ticks that fall in that frame count, added up over all threads. They're the ticks that `hitches` shows without `--thread`. A section that spans frames counts for its part in this one, under its whole path. Paths that took no time of their own there are left out, so there may be no lines at all.
 
-Any frame will do, slow or not. It lasts until the next `frame` line, and the last one until the trace's last line. If lines were lost in it, their ticks are missing, and it takes in any frames whose `frame` lines were among them.
+The exception is a path's `[incomplete]` line. It's written even with 0 if a loss in that frame cut one of the path's sections, or if an incomplete one may have run there, as `hitches` judges that without `--thread`.
+
+Any frame will do, slow or not. It lasts until the next `frame` line, and the last one until the trace's last line. If lines were lost in it, their ticks are missing, and it takes in any frames whose `frame` lines were among them. A note on standard error then says so:
+
+    $ tmp/framefold fold --frame 20 examples/hitch.trace
+    framefold: the trace has lost 3 lines
+    framefold: frame 20 has lost lines, and may include later frames
+    update;[incomplete] 20
+    update;animate 30
+    update;physics;[incomplete] 0
 
 The whole trace is still checked. If it's valid but no `frame` line has the number, the exit code is 2.
 
@@ -141,7 +150,8 @@ The remaining proofs take the frames and the closed sections as given, including
 Proved of `fold`:
 
 - Without `--frame`, the totals hold every section's own ticks once.
-- With `--frame`, a section adds just its own ticks in that frame, and starts no line if it has none there. No tick falls in two frames.
+- With `--frame`, a section adds just its own ticks in that frame. No tick falls in two frames.
+- A section with no ticks there starts a line just if it's incomplete, and either may have run there or began before a loss there. The same goes for those that may be open inside it.
 - Each total is listed once, with `[incomplete]` added to just those of incomplete sections.
 
 Proved of `compare` and `hitches`:
@@ -165,6 +175,7 @@ Only tested:
 - Which contradictions are refused, by example. Damaged traces, and random lines that the program accepts, check that no job is charged twice for a tick, while it's paused or after its end, and that no job holds another job, an older section or one that it was seen without.
 - In `hitches`, which frames are shown, the order of each table, which frame is a cause's worst, that no path which grew is missing, and each frame's list of paths that weren't compared. A plain version checks these on the games, with and without `--thread`.
 - That over a whole trace `fold --frame` gives a path the ticks that `hitches` shows, and that the frames add up to the whole fold, less what came before the first. The games check both, and compare every frame with a plain version.
+- That a frame marks every section that the trace shows to have been cut in it, and that a section which ended before a loss isn't marked for it. The games check both.
 - Parsing, the options, and passing each closed section to the totals.
 - That a path is spelled rightly and appears just once in a list, and the order of the folded lines, of ties and of the paths that weren't compared.
 - All printing: the numbers, the layout, and cutting a list at `--top` or `--paths`.

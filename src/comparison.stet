@@ -61,14 +61,14 @@ pub fn Samples.add(edit self, section: Section, frames: Frames) {
     @is_left_out(cell, frames)
       == ((old self).is_left_out(cell, frames)
         or (not section.is_complete
-          and stands_for(section, cell.path)
-          and may_have_run(section, cell.frame, frames)))
+          and section.stands_for(cell.path)
+          and frames.may_have_run(section, cell.frame)))
   }
 
   claim every frame: Int {
     @has_unknown(frame, frames)
       == ((old self).has_unknown(frame, frames)
-        or (stands_for_unknown(section) and may_have_run(section, frame, frames)))
+        or (stands_for_unknown(section) and frames.may_have_run(section, frame)))
   }
 
   if section.is_complete {
@@ -100,15 +100,6 @@ spec fn Samples.has_unknown(self, frame: Int, frames: Frames) -> Bool {
   @frames_with_unknown.holds(frame) and not frames.is_empty(frame)
 }
 
-spec fn may_have_run(section: Section, frame: Int, frames: Frames) -> Bool {
-  (section.unseen + section.own).any(span => frames.ticks_in(frame, span) > 0)
-}
-
-// A job is charged the ticks of whatever is hidden in it.
-spec fn stands_for(section: Section, path: PathId) -> Bool {
-  section.path == path or (section.hidden else []).any(hidden => hidden.path == path)
-}
-
 spec fn stands_for_unknown(section: Section) -> Bool {
   not section.has_known_path or (section.hidden else []).any(hidden => not hidden.has_known_path)
 }
@@ -138,7 +129,7 @@ fn Samples.leave_out(edit self, section: Section, touched: Ranges) {
   claim every cell: Cell {
     @is_in_range(cell)
       == ((old self).is_in_range(cell)
-        or (touched.holds(cell.frame) and stands_for(section, cell.path)))
+        or (touched.holds(cell.frame) and section.stands_for(cell.path)))
   }
 
   paths = [section.path] + (section.hidden else []).map(hidden => hidden.path)
@@ -230,7 +221,7 @@ spec fn Samples.is_verdict(
   rules: Rules,
 ) -> Bool {
   if not 0 <= frame < frames.all.size - 1 { return verdict == :unfinished }
-  has_loss = frames.all[frame].has_loss
+  has_loss = frames.all[frame].has_loss()
   is_compared = not has_loss and (rules.keep_unknown or not @has_unknown(frame, frames))
   length = frames.all[frame + 1].start - frames.all[frame].start
   match verdict {
@@ -277,11 +268,11 @@ fn Samples.verdicts(self, frames: Frames, rules: Rules) -> List<Verdict> {
 fn Samples.verdict(self, frames: Frames, frame: Int, unknown: FrameSet, rules: Rules) -> Verdict {
   require 0 <= frame < frames.all.size
   proved require unknown.holds(frame) == @frames_with_unknown.holds(frame)
-  claim if frames.all[frame].has_loss { result is not (:slow | :ordinary) }
+  claim if frames.all[frame].has_loss() { result is not (:slow | :ordinary) }
   claim @is_verdict(result, frames, frame, rules)
 
   next = frames.all.get(frame + 1) else return :unfinished
-  if frames.all[frame].has_loss { return :has_loss }
+  if frames.all[frame].has_loss() { return :has_loss }
   has_unknown = unknown.has(frame) and not frames.is_empty(frame)
   if has_unknown and not rules.keep_unknown { return :has_unknown }
   if next.start - frames.all[frame].start > rules.deadline { :slow } else { :ordinary }

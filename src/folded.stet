@@ -34,11 +34,12 @@ pub fn Folded.add(edit self, section: Section) {
   @added = proof_only(@added + [section])
 }
 
-// Adds just the part of the section that falls in the frame with this number, if it has one. A
-// frame that hasn't started when a section closes has none of its ticks.
+// Adds just the part of the section that falls in the frame with this number, if it has one. Call
+// it as the section closes, since a later loss didn't cut it. A frame that hasn't started by then
+// has none of its ticks.
 pub fn Folded.add_in_frame(edit self, section: Section, frames: Frames, number: Int) {
   // The section's line gets its own ticks in that frame, by the same measure as in Samples.add. No
-  // other line changes, and none is started for no ticks.
+  // other total changes, and only a mark is started for no ticks.
   claim every at, frame in frames.all {
     frame.number != number or every line: Line {
       gain = if line.holds(section) {
@@ -48,7 +49,8 @@ pub fn Folded.add_in_frame(edit self, section: Section, frames: Frames, number: 
       }
 
       (@ticks.get(line) else 0) == ((old @ticks).get(line) else 0) + gain
-        and @ticks.has(line) == ((old @ticks).has(line) or gain > 0)
+        and @ticks.has(line)
+          == ((old @ticks).has(line) or gain > 0 or line.marks(section, frames, at))
     }
   }
 
@@ -61,6 +63,7 @@ pub fn Folded.add_in_frame(edit self, section: Section, frames: Frames, number: 
     0
   })
 
+  if not section.is_complete { @mark(section, frames, frame) }
   if ticks == 0 { return }
 
   @ticks.get_or_insert(Line { path: section.path, is_complete: section.is_complete }, 0) += ticks
@@ -68,6 +71,45 @@ pub fn Folded.add_in_frame(edit self, section: Section, frames: Frames, number: 
   prove ticks == section.own.sum(span => frames.ticks_in(frame, span))
   prove length(own) == ticks
   @added = proof_only(@added + [Section { ..section, own }])
+}
+
+// The section is incomplete, and it or one that's hidden in it has this line's path. It may have
+// run in the frame, by the same measure as in Samples.add, or a line was lost there since it began.
+spec fn Line.marks(self, section: Section, frames: Frames, frame: Int) -> Bool {
+  last_lost = frames.all.get(frame)?.last_lost else 0
+  not @is_complete
+    and not section.is_complete
+    and ((section.stands_for(@path) and frames.may_have_run(section, frame))
+      or (section.path == @path and section.number <= last_lost)
+      or (section.hidden else []).any(
+        hidden => hidden.path == @path and hidden.number <= last_lost
+      ))
+}
+
+// Starts the lines of an incomplete section, and of those that are hidden in it, if they were cut
+// in the frame or may have run there.
+fn Folded.mark(edit self, section: Section, frames: Frames, at: Int) {
+  require not section.is_complete and 0 <= at < frames.all.size
+  claim every line: Line {
+    (@ticks.get(line) else 0) == ((old @ticks).get(line) else 0)
+      and @ticks.has(line) == ((old @ticks).has(line) or line.marks(section, frames, at))
+  }
+
+  frame = frames.all[at]
+  may_have_run = section.own.any(span => frames.clip(at, span) is not none)
+    or section.unseen.any(span => frames.clip(at, span) is not none)
+  if may_have_run or frame.has_cut(section.number) {
+    @add(Section {
+      number: section.number,
+      job: section.job,
+      path: section.path,
+      is_complete: false,
+    })
+  }
+
+  for hidden in section.hidden else [] {
+    if may_have_run or frame.has_cut(hidden.number) { @add(hidden.reopened_in(section.job)) }
+  }
 }
 
 pub fn Folded.text(self, paths: CallPaths) -> Text {

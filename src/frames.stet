@@ -1,10 +1,20 @@
 // Where each frame starts. A frame lasts until the next one starts, so the last has no length.
 import ./frame_sets { Range, Ranges }
 import ./records { Number, Tick }
-import ./sections { Span }
+import ./sections { Section, Span }
 
 // A frame is known by the number of the line that starts it.
-pub data Frame { number: Number, start: Tick, has_loss: Bool = false }
+pub data Frame {
+  number: Number,
+  start: Tick,
+  last_lost: Int = 0,  // the number of the last line that was lost in it, or 0 if none was
+}
+
+pub fn Frame.has_loss(self) -> Bool { @last_lost > 0 }
+
+// Whether a loss in this frame cut the section with this number, which has to have been open up to
+// the latest loss.
+pub fn Frame.has_cut(self, section: Number) -> Bool { section <= @last_lost }
 
 // The part of a span that falls in one frame.
 pub data Share { frame: Int, ticks: Int }
@@ -21,7 +31,7 @@ pub fn Frames.new() -> Frames { Frames {} }
 
 pub fn Frames.start(edit self, number: Number, now: Tick) {
   require if @all.last() is some(latest) { latest.start <= now and latest.number < number }
-  claim @all == old @all + [Frame { number, start: now, has_loss: false }]
+  claim @all == old @all + [Frame { number, start: now, last_lost: 0 }]
 
   // So a section can be split as soon as it closes, without waiting for the later frames.
   claim every span: Span {
@@ -33,18 +43,18 @@ pub fn Frames.start(edit self, number: Number, now: Tick) {
   @all.push(Frame { number, start: now })
 }
 
-pub fn Frames.mark_loss(edit self) {
-  claim @is_after_loss(old self)
+pub fn Frames.mark_loss(edit self, last_lost: Number) {
+  claim @is_after_loss(old self, last_lost)
 
-  if not @all.is_empty() { @all[@all.size - 1].has_loss = true }
+  if not @all.is_empty() { @all[@all.size - 1].last_lost = last_lost }
 }
 
 // The latest frame is marked, and nothing else has changed.
-pub spec fn Frames.is_after_loss(self, earlier: Frames) -> Bool {
+pub spec fn Frames.is_after_loss(self, earlier: Frames, last_lost: Int) -> Bool {
   @all.size == earlier.all.size and every i, frame in earlier.all {
     @all[i].number == frame.number
       and @all[i].start == frame.start
-      and @all[i].has_loss == (frame.has_loss or i == @all.size - 1)
+      and @all[i].last_lost == if i == @all.size - 1 { last_lost } else { frame.last_lost }
   }
 }
 
@@ -149,4 +159,8 @@ pub spec fn Frames.ticks_in(self, frame: Int, span: Span) -> Int {
   if not 0 <= frame < @all.size { return 0 }
   end = if frame + 1 < @all.size { min(@all[frame + 1].start, span.to) } else { span.to }
   max(end - max(@all[frame].start, span.from), 0)
+}
+
+pub spec fn Frames.may_have_run(self, section: Section, frame: Int) -> Bool {
+  (section.unseen + section.own).any(span => @ticks_in(frame, span) > 0)
 }

@@ -31,10 +31,10 @@ test "a span is clipped to a frame, and the latest frame has no end" {
 
 test "a loss belongs to the latest frame, if one has started" {
   var frames = Frames()
-  frames.mark_loss()
+  frames.mark_loss(1)
   frames.start(2, 0)
   frames.start(3, 5)
-  frames.mark_loss()
+  frames.mark_loss(4)
   frames.start(5, 9)
-  expect frames.all.map(frame => frame.has_loss) == [false, true, false]
+  expect frames.all.map(frame => frame.last_lost) == [0, 4, 0]
 }

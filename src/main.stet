@@ -74,8 +74,11 @@ fn run_fold(options: Fold) -> Text {
     none => folded.add(section)
   })
 
-  if options.frame is some(number) and replay.frames.find(number) is none {
-    fail MissingFrame { number }
+  if options.frame is some(number) {
+    frame = replay.frames.find(number) else fail MissingFrame { number }
+    if replay.frames.all[frame].has_loss() {
+      io.print_error("framefold: frame {number} has lost lines, and may include later frames")
+    }
   }
 
   folded.text(replay.paths)

@@ -141,11 +141,14 @@ pub fn Replay.apply(edit self, record: Record, edit closed: List<Section>) {
         if (old @frames).all.get(i) is some(was) {
           frame.number == was.number
             and frame.start == was.start
-            and frame.has_loss
-              == (was.has_loss
-                or (i == old @frames.all.size - 1 and record.number > old @last_number + 1))
+            and frame.last_lost
+              == if i == old @frames.all.size - 1 and record.number > old @last_number + 1 {
+                record.number - 1
+              } else {
+                was.last_lost
+              }
         } else {
-          frame.number == record.number and frame.start == record.tick and not frame.has_loss
+          frame.number == record.number and frame.start == record.tick and not frame.has_loss()
         }
       }
   }
@@ -320,7 +323,7 @@ fn recover_named(
 fn Replay.cross_gap(edit self, next: Record, edit closed: List<Section>) {
   require next.number - 1 > @last_number
   claim @threads.is_empty() and @paused.is_empty() and @unbroken_since == next.tick
-  claim @frames.is_after_loss(old @frames)
+  claim @frames.is_after_loss(old @frames, next.number - 1)
   claim @last_number == next.number - 1 and @losses.last_lost() == @last_number
   claim (old closed).is_prefix_of(closed)
     and contents_of(closed[old closed.size..]) == (old self).open_contents()
@@ -329,7 +332,7 @@ fn Replay.cross_gap(edit self, next: Record, edit closed: List<Section>) {
   cut = @cut_open_sections()
   first_lost = @last_number + 1
   @losses.add_gap(first_lost, next.number - 1, next.tick)
-  @frames.mark_loss()
+  @frames.mark_loss(next.number - 1)
   @unbroken_since = next.tick
   @last_number = next.number - 1
   for section in cut { @losses.add_cut(section, first_lost, next.tick) }

@@ -49,6 +49,11 @@ pub fn Section.own_ticks(self) -> i128 {
 // When it, or a section that's hidden in it, may have been the innermost.
 pub fn Section.possible_spans(self) -> List<Span> { @unseen + @own }
 
+// A job is charged the ticks of whatever is hidden in it.
+pub spec fn Section.stands_for(self, path: PathId) -> Bool {
+  @path == path or (@hidden else []).any(hidden => hidden.path == path)
+}
+
 pub fn Hidden.reopened_in(self, job: Number) -> Section {
   Section { number: @number, job, path: @path, is_complete: false, has_known_path: @has_known_path }
 }
