@@ -733,6 +733,50 @@ test "without both kinds of frame, hitches writes what compare does" with scenar
   })
 }
 
+test "a last frame that's already over the deadline is named" with scenarios {
+  input = "1 0 m frame\n2 10 m frame\n3 10 m begin - hang\n4 9000 m end 3\n"
+  stdout = """
+    Compared 0 slow frames with 1 ordinary frame.
+    Left out frame 2, which was already 8980 over when the trace ended.
+
+    None of the compared frames missed the deadline.
+
+    """
+  expect_explained("--deadline 10", input, stdout)
+  expect_compared("--deadline 10", input, stdout)
+}
+
+test "that frame ends the summary, and isn't compared" with scenarios {
+  input = """
+    1 0 m frame
+    2 10 m frame
+    3 10 m begin - gc
+    4 30 m end 3
+    5 30 m frame
+    7 40 m frame
+    8 40 m begin - save
+    9 51 m begin 8 write
+    """
+  stdout = """
+    Compared 1 slow frame with 1 ordinary frame.
+    Left out 1 frame with lost lines.
+    Left out frame 7, which was already 1 over when the trace ended.
+
+    growth  slow  ordinary  path (mean own ticks per frame)
+     +20.0  20.0       0.0  gc
+
+    """
+  expect_compared("--deadline 10", input, stdout, "framefold: the trace has lost 1 line\n")
+}
+
+test "a last frame isn't named if it's just on time, or lost lines" with scenarios {
+  input = "1 0 m frame\n2 10 m frame\n" + each("3 20 m begin - a\n", "4 9000 m begin - a\n")
+  with_tool(() => {
+    expect run_command("{each("hitches", "compare")} --deadline 10", input: input).stdout
+      .starts_with("Compared 0 slow frames with 1 ordinary frame.\n\n")
+  })
+}
+
 test "hitches fails as compare does" with scenarios {
   (options, exit_code) = each(("--deadline 1", 1), ("--deadline 1 x", 2))
   with_tool(() => {
