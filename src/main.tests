@@ -1,5 +1,6 @@
 // These tests run the real main on a simulated machine.
 import server/scenarios { CommandResult, run_command, start_command }
+import ./game
 
 const nested =
   "1 0 main begin - update\n2 2 main begin 1 physics\n3 9 main end 2\n4 10 main end 1\n"
@@ -774,6 +775,36 @@ test "a last frame isn't named if it's just on time, or lost lines" with scenari
   with_tool(() => {
     expect run_command("{each("hitches", "compare")} --deadline 10", input: input).stdout
       .starts_with("Compared 0 slow frames with 1 ordinary frame.\n\n")
+  })
+}
+
+test "wherever a game stops, the summary accounts for each frame that's known to be slow" (
+  seed: u32,
+) with scenarios {
+  played = game.play(seed, 60, each(0, 4), stops_anywhere: true)
+  deadline = 1 + seed % 8
+  starts = played.lines.filter(line => line.is_frame and not line.is_lost)
+  var slow = 0, notes = List<Text>()
+  for at, start in starts {
+    end = starts.get(at + 1) else played.lines[played.lines.size - 1]
+    over = end.tick - start.tick - deadline
+    if over <= 0 or played.has_lost_any(start.number, end.number) { continue }
+    if at < starts.size - 1 {
+      slow += 1
+    } else {
+      notes.push(
+        "Left out frame {start.number}, which was already {over} over when the trace ended."
+      )
+    }
+  }
+
+  command = "{each("hitches", "compare")} --deadline {deadline} --keep-unknown"
+  with_tool(() => {
+    stdout = run_command(command, input: played.trace()).stdout
+    summary = stdout.cut_text("\n\n").0.lines()
+    expect summary[0].starts_with("Compared {slow} slow")
+    expect summary[1..].filter(line => not line.ends_with("lost lines.")).map(line => Text(line))
+      == notes
   })
 }
 
