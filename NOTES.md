@@ -38,6 +38,7 @@ None.
 - A section that's open when the trace ends runs until the last line's tick, unless its job is paused.
 - A section that spans frames counts in each for the ticks that fall there. Ticks before the first frame line and after the last are folded, but not compared.
 - A frame with lost lines is left out of the comparison whole, and not just its cut sections.
+- A last frame that's already over the deadline is named whatever ran in it, and with any `--thread`. One that lost lines is neither named nor counted among the frames with lost lines.
 - In a mean, a frame where the path didn't run counts as 0. A frame where an incomplete section ran, or may have run, doesn't count for that section's path. If that path is unknown, the whole frame is left out. Only a section's own ticks matter here, so a frame of no ticks is never left out for one.
 - A cut section may have run whenever its job did, until a line shows what's open in the job. A job may have run at any time from the loss until it shows again, except that one which shows by resuming has been paused since the latest loss.
 - Means are rounded to a tenth of a tick before they're compared. Equal growths are ordered by path, and so are the paths that weren't compared.

@@ -29,6 +29,10 @@ Names are written as the profiler gave them. A flame graph tool that accepts two
 
 A frame is slow if it takes more ticks than `--deadline`.
 
+The last frame has no end, so it's never compared or counted. If it lost no lines and is already slow at the trace's last line, as after a hang, `compare` and `hitches` end their summary with:
+
+    Left out frame 2, which was already 8980 over when the trace ended.
+
 A frame in which an incomplete section may have run doesn't count toward its path's mean. A path that's left with no slow frame, or no ordinary one, can't be compared and is listed last. It may still be the cause of a hitch, as with a main loop that's open when the capture stops:
 
     Compared 1 slow frame with 1 ordinary frame.
@@ -157,6 +161,7 @@ Proved of `fold`:
 Proved of `compare` and `hitches`:
 
 - A frame is compared just if it has ended, lost no lines and, without `--keep-unknown`, wasn't found to have an unknown path. It's then slow just if it's longer than the deadline.
+- The last frame is found to be over just if it lost no lines and is longer than the deadline, and by that much. That the commands measure it up to the trace's last line, and report it, is only tested.
 - A complete section adds to its path, in each frame, just its own ticks there, less any that `--thread` leaves out. No other tick from the first frame on is dropped.
 - An incomplete section adds no ticks. A frame in which it may have run, on any thread, doesn't count for its path, or for the paths that may be open inside it.
 - A path's mean is its ticks in the frames that count for it, divided by their number, to the nearest tenth.

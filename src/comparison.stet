@@ -23,6 +23,23 @@ pub fn has_both_kinds(verdicts: [Verdict]) -> Bool {
   verdicts.has(:slow) and verdicts.has(:ordinary)
 }
 
+// The last frame has no end, so it's never compared. But it may be known to be slow already.
+pub data Overdue { number: Number, overrun: Int }
+
+// `end` is the tick of the trace's last line. A frame that lost lines may really be several.
+pub fn overdue_frame(frames: Frames, end: Tick, deadline: Int) -> Overdue? {
+  claim (result is not none)
+    == (frames.all.last() is some(last) and last.last_lost <= 0 and end > last.start + deadline)
+  claim if result is some(overdue) and frames.all.last() is some(last) {
+    overdue.number == last.number and last.start + deadline + overdue.overrun == end
+  }
+
+  frame = try frames.all.last()
+  length = end - frame.start
+  if frame.has_loss() or length <= deadline { return none }
+  Overdue { number: frame.number, overrun: length - deadline }
+}
+
 pub data Comparison {
   verdicts: List<Verdict>,
   ranking: List<Row>,

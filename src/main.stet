@@ -2,7 +2,7 @@
 import cli
 import io
 import system
-import ./comparison { Limits, Rules, Samples }
+import ./comparison { Limits, Rules, Samples, overdue_frame }
 import ./folded { Folded }
 import ./frames { Frames }
 import ./replay { Replay }
@@ -93,14 +93,16 @@ fn read_samples(file: cli.FileOrDash?, thread: Text?) -> (Samples, Replay) {
 fn run_compare(options: Compare) -> Text {
   (samples, replay) = read_samples(options.file, options.thread)
   rules = Rules { deadline: options.deadline, keep_unknown: options.keep_unknown }
-  report.text(samples.compare(replay.frames, replay.paths, rules), options.top)
+  overdue = overdue_frame(replay.frames, replay.now, rules.deadline)
+  report.text(samples.compare(replay.frames, replay.paths, rules), overdue, options.top)
 }
 
 fn run_hitches(options: Hitches) -> Text {
   (samples, replay) = read_samples(options.file, options.thread)
   rules = Rules { deadline: options.deadline, keep_unknown: options.keep_unknown }
   limits = Limits { frames: options.top, paths: options.paths }
-  report.hitches_text(samples.explain(replay.frames, replay.paths, rules, limits))
+  overdue = overdue_frame(replay.frames, replay.now, rules.deadline)
+  report.hitches_text(samples.explain(replay.frames, replay.paths, rules, limits), overdue)
 }
 
 fn run(command: Command) -> Text {

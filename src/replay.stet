@@ -24,8 +24,8 @@ pub type Replay {
   threads: Map<Text, Thread> = Map(),
   paused: Map<Number, List<Section>> = Map(),  // each job's open sections, outermost first
   last_number: Int = 0,
-  now: Tick = 0,
-  unbroken_since: Tick = 0,  // no line has been lost since this tick
+  pub readonly now: Tick = 0,  // the tick of the latest line
+  unbroken_since: Tick = 0,    // no line has been lost since this tick
 }
   // Only a thread charges a section, and no section of a paused job is on a thread.
   claim every _, thread in @threads {

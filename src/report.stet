@@ -1,17 +1,19 @@
 // Writes a comparison, or an explanation of the slow frames, for a person to read.
 import unicode
-import ./comparison { Cause, Comparison, Excerpt, Hitch, Hitches, Row, Verdict, has_both_kinds }
+import ./comparison {
+  Cause, Comparison, Excerpt, Hitch, Hitches, Overdue, Row, Verdict, has_both_kinds,
+}
 
-pub fn text(comparison: Comparison, top: Int) -> Text {
-  summary(comparison.verdicts)
+pub fn text(comparison: Comparison, overdue: Overdue?, top: Int) -> Text {
+  summary(comparison.verdicts, overdue)
     + "\n"
     + findings(comparison, top)
     + not_compared_list(comparison.not_compared, top)
 }
 
-pub fn hitches_text(hitches: Hitches) -> Text {
+pub fn hitches_text(hitches: Hitches, overdue: Overdue?) -> Text {
   Hitches { verdicts, causes, without_cause, longest } = hitches
-  var text = summary(verdicts) + "\n"
+  var text = summary(verdicts, overdue) + "\n"
   if not has_both_kinds(verdicts) { return text + why_no_contrast(verdicts) }
 
   text.add(causes_table(causes) + without_cause_line(without_cause))
@@ -43,7 +45,7 @@ fn findings(comparison: Comparison, top: Int) -> Text {
   }
 }
 
-fn summary(verdicts: [Verdict]) -> Text {
+fn summary(verdicts: [Verdict], overdue: Overdue?) -> Text {
   var text = "Compared {count_frames(verdicts, :slow, "slow frame")}"
     + " with {count_frames(verdicts, :ordinary, "ordinary frame")}.\n"
   if verdicts.has(:has_loss) {
@@ -53,6 +55,11 @@ fn summary(verdicts: [Verdict]) -> Text {
   if verdicts.has(:has_unknown) {
     frames = count_frames(verdicts, :has_unknown, "frame")
     text.add("Left out {frames} with unknown callers (see --keep-unknown).\n")
+  }
+
+  if overdue is some(frame) {
+    text.add("Left out frame {frame.number}, which was already {frame.overrun} over")
+    text.add(" when the trace ended.\n")
   }
 
   text

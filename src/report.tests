@@ -8,7 +8,7 @@ test "the table shows the top rows, and says what was left out" {
     ],
   }
 
-  expect text(comparison, 2) == """
+  expect text(comparison, none, 2) == """
     Compared 1 slow frame with 2 ordinary frames.
     Left out 1 frame with lost lines.
     Left out 1 frame with unknown callers (see --keep-unknown).
@@ -19,11 +19,12 @@ test "the table shows the top rows, and says what was left out" {
     and 1 more (see --top)
 
     """
-  expect text(comparison, each(3, 4)).ends_with("  audio\n")
+  expect text(comparison, none, each(3, 4)).ends_with("  audio\n")
 }
 
 fn conclusion(verdicts: [Verdict]) -> Text {
-  text(Comparison { verdicts, ranking: [] }, 1).lines().last() else panic("a report has lines")
+  text(Comparison { verdicts, ranking: [] }, none, 1).lines().last()
+    else panic("a report has lines")
 }
 
 test "a report with no rows says why" {
@@ -40,7 +41,7 @@ test "the paths that weren't compared come last, and --top cuts them apart from 
     not_compared: ["audio;mix", "load level", "net"],
   }
 
-  expect text(comparison, 2) == """
+  expect text(comparison, none, 2) == """
     Compared 1 slow frame with 1 ordinary frame.
 
     growth  slow  ordinary  path (mean own ticks per frame)
@@ -52,7 +53,7 @@ test "the paths that weren't compared come last, and --top cuts them apart from 
     and 1 more (see --top)
 
     """
-  expect text(comparison, each(3, 4)).ends_with("  load level\n  net\n")
+  expect text(comparison, none, each(3, 4)).ends_with("  load level\n  net\n")
 }
 
 test "a path that wasn't compared is spelled as the ranking would spell it" {
@@ -63,7 +64,7 @@ test "a path that wasn't compared is spelled as the ranking would spell it" {
     not_compared: [path],
   }
 
-  lines = text(comparison, 1).lines()
+  lines = text(comparison, none, 1).lines()
   expect lines[6] == "  a\u{fffd}b\u{fffd}c d" and lines[3].ends_with(lines[6])
 }
 
@@ -83,8 +84,9 @@ test "hitches spells paths as compare does, and has commas only in counts of fra
     longest: Excerpt { shown: [hitch], total: 2300 },
   }
 
-  expect hitches_text(hitches) == """
+  expect hitches_text(hitches, Overdue { number: 9000, overrun: 8000 }) == """
     Compared 2,300 slow frames with 1 ordinary frame.
+    Left out frame 9000, which was already 8000 over when the trace ended.
 
     frames  over  worst  cause
       1100  5000   1000  a\u{fffd}b\u{fffd}c d
