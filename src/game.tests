@@ -117,6 +117,11 @@ pub fn Game.is_complete(self, number: Int) -> Bool {
   @sections[number].end_line is some(end) and not @has_lost_any(number, end)
 }
 
+// It never ended, and no line was lost since it began.
+pub fn Game.is_left_open(self, number: Int) -> Bool {
+  @sections[number].end_line is none and not @has_lost_any(number, @lines.size)
+}
+
 // The call path, as far as the lines that were kept can show it.
 pub fn Game.path(self, number: Int) -> Text {
   if @has_lost_any(number, number) { return "[unknown]" }

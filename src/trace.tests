@@ -132,24 +132,35 @@ fn plain_frames(played: Game, seen: [Seen], rules: Rules) -> List<PlainFrame> {
 
 // The ticks are the game's. Which cut sections may have run is the program's word, and
 // comparison.tests checks that against the game.
-data PlainPath { text: Text, own_ticks: List<Int>, cut: List<Seen> }
+data PlainPath {
+  text: Text,
+  own_ticks: List<Int>,
+  open_ticks: List<Int>,  // of the sections that never ended, and had no line lost since they began
+  cut: List<Seen>,
+}
 
 fn plain_paths(played: Game, seen: [Seen], thread: Text?) -> List<PlainPath> {
-  var by_path = Map<Text, List<Int>>()
+  cut = seen.filter(section => not section.is_complete and not played.is_left_open(section.number))
+  var by_path = Map<Text, PlainPath>()
   for number, _ in played.sections {
-    edit ticks = by_path.get_or_insert(played.path(number), [])
-    if played.is_complete(number) { ticks.append(played.own_ticks_on(number, thread)) }
+    text = played.path(number)
+    edit path = by_path.get_or_insert_by(text, () => PlainPath {
+      text,
+      own_ticks: [],
+      open_ticks: [],
+      cut: cut.filter(section => section.possible_paths.has(text)),
+    })
+
+    if played.is_complete(number) { path.own_ticks.append(played.own_ticks_on(number, thread)) }
+    if played.is_left_open(number) { path.open_ticks.append(played.own_ticks_on(number, thread)) }
   }
 
-  by_path.keys().sorted().map(text => PlainPath {
-    text,
-    own_ticks: by_path[text],
-    cut: seen.filter(section => not section.is_complete and section.possible_paths.has(text)),
-  })
+  by_path.values().sorted_by(path => path.text[..])
 }
 
 fn PlainPath.counts(self, frame: PlainFrame) -> Bool {
   not @cut.any(section => may_have_run(frame, section))
+    and not @open_ticks.any(tick => frame.from <= tick < frame.to)
 }
 
 fn PlainPath.ticks_in(self, frame: PlainFrame) -> Int {
@@ -260,14 +271,31 @@ test "the slow frames are explained as a plain version explains them" (
   expect outcome.hitches.longest == excerpt(cut, limits.frames)
 }
 
-test "--thread changes neither the compared frames nor the paths that aren't compared" (seed: u32) {
+test "--thread compares the same frames, and no fewer paths" (seed: u32) {
   played = game.play(seed, 150, each(0, 2, 5))
   whole = read_game(played)
   part = read_game(played, thread: "thread-0")
   expect part.comparison.verdicts == whole.comparison.verdicts
-  expect part.comparison.not_compared == whole.comparison.not_compared
-  expect part.hitches.longest.shown.map(hitch => (hitch.frame, hitch.not_compared))
-    == whole.hitches.longest.shown.map(hitch => (hitch.frame, hitch.not_compared))
+  expect part.comparison.not_compared.all(path => whole.comparison.not_compared.has(path))
+  expect part.hitches.longest.shown.map(hitch => hitch.frame)
+    == whole.hitches.longest.shown.map(hitch => hitch.frame)
+}
+
+test "a path isn't compared in a frame where it ran incomplete on the thread" (seed: u32) {
+  played = game.play(seed, 150, each(0, 2, 5))
+  rules = Rules { deadline: 4, keep_unknown: true }
+  hitches = read_game(played, rules, Limits { frames: 150, paths: 150 }, "thread-0").hitches
+  for number, _ in played.sections {
+    if played.is_complete(number) { continue }
+    for tick in played.own_ticks_on(number, "thread-0") {
+      hitch = hitches.longest.shown.first_where(
+        shown => shown.frame.start <= tick < shown.frame.start + shown.frame.length
+      ) else continue
+      if played.has_sign_of(number, tick) {
+        expect hitch.not_compared.shown.has(played.path(number))
+      }
+    }
+  }
 }
 
 // Folds the frame as the command does, with just the frames that have started as each section
