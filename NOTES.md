@@ -8,7 +8,7 @@ None.
 2. A paused job is charged nothing until it resumes, and keeps its call path on any thread. No job is charged twice for one tick, even after a loss.
 3. A section that was cut by lost lines is marked incomplete. One that isn't marked has its true time.
 4. Time is never put under a guessed caller.
-5. An incomplete section never counts in the comparison, even as 0 ticks in a frame where the trace shows that it may have run. Nor does it count toward a growth or a cause in `hitches`.
+5. An incomplete section never counts in the comparison, even as 0 ticks in a frame where the trace shows that it may have run on a thread that's being measured. Nor does it count toward a growth or a cause in `hitches`.
 6. A path is ranked only if it took longer in slow frames, and the one that grew most comes first.
 7. When `compare` contrasts slow frames with ordinary ones, every path either has a mean in both, or is listed as not compared (or counted in that list's "and K more"). No path is both ranked and listed.
 8. When `hitches` has slow frames and ordinary ones, every compared slow frame is counted exactly once, under one cause or as having none, whatever `--top` and `--paths` are.
@@ -21,7 +21,8 @@ None.
 - The line format is the one in README.md. One series of numbers covers all threads, so a loss cuts every section that's open at the time, even in a paused job.
 - A job isn't a child of the section that it interrupts. It has its own call path, and the interrupted section isn't running meanwhile.
 - Paths leave out the thread, so without `--thread` a path's ticks are added up over all threads, and may exceed a frame's length.
-- With `--thread`, only own ticks spent on that thread count, under their whole path. It doesn't affect which frames are compared, which count for a path, or which paths aren't compared.
+- With `--thread`, only own ticks spent on that thread count, under their whole path. It doesn't affect which frames are compared, so a frame in which an unknown path ran on another thread is still left out.
+- With `--thread`, a section that a loss cut keeps out every frame that it may have run in, even one before the loss, where it was seen on another thread.
 - `--thread` has to match a line's THREAD exactly, and a `frame` line will do. If none does, the exit code is 2, but a bad line is reported first.
 - Folded lines are sorted by path, and a section that took no ticks still has a line.
 - For `--frame`, a loss cuts the sections that are open then or that a later line shows to have been, such as one whose begin line it lost. It cuts those that may still be open inside them too.
@@ -39,7 +40,7 @@ None.
 - A section that spans frames counts in each for the ticks that fall there. Ticks before the first frame line and after the last are folded, but not compared.
 - A frame with lost lines is left out of the comparison whole, and not just its cut sections.
 - A last frame that's already over the deadline is named whatever ran in it, and with any `--thread`. One that lost lines is neither named nor counted among the frames with lost lines.
-- In a mean, a frame where the path didn't run counts as 0. A frame where an incomplete section ran, or may have run, doesn't count for that section's path. If that path is unknown, the whole frame is left out. Only a section's own ticks matter here, so a frame of no ticks is never left out for one.
+- In a mean, a frame where the path didn't run counts as 0. A frame where an incomplete section ran, or may have run, on a measured thread doesn't count for that section's path. If that path is unknown, the whole frame is left out. Only a section's own ticks matter here, so a frame of no ticks is never left out for one.
 - A cut section may have run whenever its job did, until a line shows what's open in the job. A job may have run at any time from the loss until it shows again, except that one which shows by resuming has been paused since the latest loss.
 - Means are rounded to a tenth of a tick before they're compared. Equal growths are ordered by path, and so are the paths that weren't compared.
 - With no slow frames or no ordinary ones, `compare` says so, lists no paths and exits with 0. `hitches` writes the same.

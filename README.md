@@ -101,7 +101,7 @@ The whole trace is still checked. If it's valid but no `frame` line has the numb
 
 A background job that merely runs through a long frame grows with it, and can outrank what held the frame up. If the frames wait for one thread, give it to `hitches` or `compare`, as in `--thread main`. Above, that leaves just `update;physics`.
 
-Only own ticks spent on that thread then count, so a job that moved counts for just the part that it ran there. The same frames are compared, and the same paths aren't, since a cut job may have run on any thread. If no line of the trace has the thread, the exit code is 2.
+Only own ticks spent on that thread then count, so a job that moved counts for just the part that it ran there. The same frames are compared. A section that's open when the trace ends, with no line lost since it began, keeps a frame out of its path's mean only if it took own ticks there on that thread. One that a loss cut may have run on any thread. If no line of the trace has the thread, the exit code is 2.
 
 ## The trace
 
@@ -163,7 +163,7 @@ Proved of `compare` and `hitches`:
 - A frame is compared just if it has ended, lost no lines and, without `--keep-unknown`, wasn't found to have an unknown path. It's then slow just if it's longer than the deadline.
 - The last frame is found to be over just if it lost no lines and is longer than the deadline, and by that much. That the commands measure it up to the trace's last line, and report it, is only tested.
 - A complete section adds to its path, in each frame, just its own ticks there, less any that `--thread` leaves out. No other tick from the first frame on is dropped.
-- An incomplete section adds no ticks. A frame in which it may have run, on any thread, doesn't count for its path, or for the paths that may be open inside it.
+- An incomplete section adds no ticks. A frame doesn't count for its path, or for the paths that may be open inside it, just if it may have run there. That's on any thread if a line was lost since it began, and otherwise on one that's measured.
 - A path's mean is its ticks in the frames that count for it, divided by their number, to the nearest tenth.
 - `compare` ranks just the paths whose mean grew, with the largest growth first.
 - If there are both slow frames and ordinary ones, the paths that `compare` lists as not compared are just those that lack a slow mean or an ordinary one. So none of them is ranked. Otherwise it lists none.

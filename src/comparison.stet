@@ -58,6 +58,7 @@ pub type Samples {
 
 pub fn Samples.new() -> Samples { Samples {} }
 
+// Call it as the section closes, since a later loss didn't cut it.
 pub fn Samples.add(edit self, section: Section, frames: Frames) {
   // An incomplete section adds to no total.
   claim if not section.is_complete { identical(@complete, old @complete) }
@@ -73,13 +74,14 @@ pub fn Samples.add(edit self, section: Section, frames: Frames) {
       }
   }
 
-  // A frame stops counting for a path just if an incomplete section with it may have run there.
+  // A frame stops counting for a path just if an incomplete section with it may have run there, on
+  // a watched thread.
   claim every cell: Cell {
     @is_left_out(cell, frames)
       == ((old self).is_left_out(cell, frames)
         or (not section.is_complete
           and section.stands_for(cell.path)
-          and frames.may_have_run(section, cell.frame)))
+          and may_have_run_watched(section, cell.frame, frames)))
   }
 
   claim every frame: Int {
@@ -96,10 +98,19 @@ pub fn Samples.add(edit self, section: Section, frames: Frames) {
 
   is_known =
     section.has_known_path and (section.hidden else []).all(hidden => hidden.has_known_path)
-  if section.is_complete and is_known { return }
-  touched = frames.touched_by(section.possible_spans())
-  if not is_known { @frames_with_unknown.add_all(touched) }
-  if not section.is_complete { @leave_out(section, touched) }
+  if not is_known {
+    @frames_with_unknown.add_all(frames.touched_by(section.possible_spans()))
+  }
+
+  if section.is_complete { return }
+
+  spans = if frames.has_cut(section.number) {
+    section.possible_spans()
+  } else {
+    section.own.filter(span => span.is_watched)
+  }
+
+  @leave_out(section, frames.touched_by(spans))
 }
 
 spec fn Samples.ticks(self, cell: Cell) -> Int { @complete.get(cell) else 0 }
@@ -115,6 +126,12 @@ spec fn Samples.is_left_out(self, cell: Cell, frames: Frames) -> Bool {
 
 spec fn Samples.has_unknown(self, frame: Int, frames: Frames) -> Bool {
   @frames_with_unknown.holds(frame) and not frames.is_empty(frame)
+}
+
+// A section that has had a line lost since it began may have run on any thread.
+spec fn may_have_run_watched(section: Section, frame: Int, frames: Frames) -> Bool {
+  if section.number <= frames.last_lost { return frames.may_have_run(section, frame) }
+  section.own.any(span => span.is_watched and frames.ticks_in(frame, span) > 0)
 }
 
 spec fn stands_for_unknown(section: Section) -> Bool {

@@ -1,4 +1,5 @@
-// Where each frame starts. A frame lasts until the next one starts, so the last has no length.
+// Where each frame starts, and where lines were lost. A frame lasts until the next one starts, so
+// the last has no length.
 import ./frame_sets { Range, Ranges }
 import ./records { Number, Tick }
 import ./sections { Section, Span }
@@ -19,7 +20,10 @@ pub fn Frame.has_cut(self, section: Number) -> Bool { section <= @last_lost }
 // The part of a span that falls in one frame.
 pub data Share { frame: Int, ticks: Int }
 
-pub type Frames { pub readonly all: List<Frame> = [] }
+pub type Frames {
+  pub readonly all: List<Frame> = [],
+  pub readonly last_lost: Int = 0,  // as in a frame, but it may be before the first
+}
   claim every i in 0..@all.size {
     every j in i..@all.size { @all[i].start <= @all[j].start }
   }
@@ -46,17 +50,21 @@ pub fn Frames.start(edit self, number: Number, now: Tick) {
 pub fn Frames.mark_loss(edit self, last_lost: Number) {
   claim @is_after_loss(old self, last_lost)
 
+  @last_lost = last_lost
   if not @all.is_empty() { @all[@all.size - 1].last_lost = last_lost }
 }
 
-// The latest frame is marked, and nothing else has changed.
+// The loss is noted, the latest frame is marked, and nothing else has changed.
 pub spec fn Frames.is_after_loss(self, earlier: Frames, last_lost: Int) -> Bool {
-  @all.size == earlier.all.size and every i, frame in earlier.all {
+  @last_lost == last_lost and @all.size == earlier.all.size and every i, frame in earlier.all {
     @all[i].number == frame.number
       and @all[i].start == frame.start
       and @all[i].last_lost == if i == @all.size - 1 { last_lost } else { frame.last_lost }
   }
 }
+
+// Whether any loss cut the section with this number, which has to have been open up to the latest.
+pub fn Frames.has_cut(self, section: Number) -> Bool { section <= @last_lost }
 
 // The place among the frames of the one that's started by the line with this number.
 pub fn Frames.find(self, number: Int) -> Int? {

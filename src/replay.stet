@@ -45,7 +45,7 @@ pub type Replay {
     every section in sections { may_be_open(section, @losses, @last_number) }
   }
   claim every job: Number { job <= @last_number or not @losses.holds(job) }
-  claim @losses.last_lost() <= @last_number
+  claim @losses.last_lost() <= @last_number and @frames.last_lost == @losses.last_lost()
   // So a tick is marked as watched just if it was spent on the thread that was asked about.
   claim every name, thread in @threads {
     thread.is_watched == (@watched is none or @watched == name)
