@@ -4,9 +4,20 @@ import tasks
 import ./comparison { Limits, Rules, Samples }
 import ./trace { Reader }
 
-type Loss = nothing | one_line | begin_lines
+type Loss =
+  | nothing
+  | one_line     // before the first round
+  | many_lines   // one in every fourth round
+  | begin_lines  // those of the jobs' calls, which end after the last round
 
-data Waiting { jobs: Int, depth: Int, rounds: Int }
+data Waiting {
+  jobs: Int,
+  depth: Int,
+  rounds: Int,
+  skips_frames: Bool = false,    // the jobs don't run in the frame after each round
+  has_own_names: Bool = false,   // no two jobs share a path
+  has_run_before: Bool = false,  // each path has a complete section too
+}
 
 type Writer { lines: List<Text> = [], number: Int = 0, tick: Int = 0 }
 
@@ -22,7 +33,7 @@ fn Writer.put(edit self, event: Str) -> Int {
 fn Writer.begin_job(edit self, name: Str, depth: Int, loses_calls: Bool) -> List<Int> {
   var stack: List<Int> = [@put("begin - {name}")]
   for at in 0..depth {
-    stack.push(@put("begin {stack[at]} call"))
+    stack.push(@put("begin {stack[at]} f"))
     if loses_calls { _ = @lines.pop() }
   }
 
@@ -35,8 +46,11 @@ fn Writer.end_job(edit self, stack: [Int]) {
 
 fn Waiting.lines(self, loss: Loss) -> List<Text> {
   var out = Writer {}, stacks = List<List<Int>>()
-  for _ in 0..@jobs {
-    stack = out.begin_job("script", @depth, loss == :begin_lines)
+  _ = out.put("frame")
+  for job in 0..@jobs {
+    name: Text = if @has_own_names { "script {job}" } else { "script" }
+    if @has_run_before { out.end_job(out.begin_job(name, @depth, false)) }
+    stack = out.begin_job(name, @depth, loss == :begin_lines)
     _ = out.put("pause {stack[0]}")
     stacks.push(stack)
   }
@@ -44,11 +58,14 @@ fn Waiting.lines(self, loss: Loss) -> List<Text> {
   if loss == :one_line { out.number += 1 }
   for round in 0..@rounds {
     _ = out.put("frame")
-    if round % 2 == 0 { out.tick += deadline }
+    if round % 3 == 0 { out.tick += deadline }
     for stack in stacks {
       _ = out.put("resume {stack[0]}")
       _ = out.put("pause {stack[0]}")
     }
+
+    if @skips_frames { _ = out.put("frame") }
+    if loss == :many_lines and round % 4 == 0 { out.number += 1 }
   }
 
   if loss == :begin_lines {
@@ -64,7 +81,7 @@ fn Waiting.lines(self, loss: Loss) -> List<Text> {
 const deadline = 1000
 
 // The test fails if comparing and explaining the trace takes more than this many bytes.
-fn expect_fits(lines: [Text], memory: Int) {
+fn expect_fits(lines: [Text], memory: Int, top: Int = 5) {
   has_both_kinds = tasks.isolated(limits: tasks.Limits { memory }, () => {
     var reader = Reader(), samples = Samples()
     for line in lines {
@@ -73,7 +90,7 @@ fn expect_fits(lines: [Text], memory: Int) {
 
     replay = reader.finish((section, frames) => samples.add(section, frames))
     rules = Rules { deadline, keep_unknown: true }
-    _ = samples.explain(replay.frames, replay.paths, rules, Limits { frames: 5, paths: 3 })
+    _ = samples.explain(replay.frames, replay.paths, rules, Limits { frames: top, paths: 3 })
     comparison.has_both_kinds(samples.compare(replay.frames, replay.paths, rules).verdicts)
   })
 
@@ -88,4 +105,25 @@ test "jobs that wait deep in their calls fit in the same memory after one lost l
 test "a job fits in the same memory if it lost the begin lines of its calls" {
   lines = Waiting { jobs: 1, depth: 100, rounds: 4000 }.lines(each(:nothing, :begin_lines))
   expect_fits(lines, 1_500_000)
+}
+
+// A record of each waiting call in each round would take several times the limit.
+test "however jobs wait, and whatever is lost, the memory goes by the trace's length" (
+  size: (u8, u8),
+  skips_frames: Bool,
+  has_own_names: Bool,
+  has_run_before: Bool,
+  shows_every_frame: Bool,
+) {
+  waiting = Waiting {
+    jobs: 1 + size.0 % 3,
+    depth: 100 + size.1 % 50,
+    rounds: 2000,
+    skips_frames,
+    has_own_names,
+    has_run_before,
+  }
+
+  lines = waiting.lines(each(Loss.all))
+  expect_fits(lines, 200 * lines.size, top: if shows_every_frame { lines.size } else { 5 })
 }
