@@ -8,8 +8,9 @@ pub spec fn Range.holds(self, frame: Int) -> Bool { @first <= frame < @end }
 
 spec fn any_holds(ranges: [Range], frame: Int) -> Bool { ranges.any(range => range.holds(frame)) }
 
-// Ranges as they were found, which may overlap and be in any order.
-pub type Ranges { all: List<Range> = [] }
+// Ranges as they were found, which may overlap and be in any order. They're merged from time to
+// time, so adding the same frames again and again takes no more room.
+pub type Ranges { all: List<Range> = [], merged_size: Size = 0 }
 
 pub spec fn Ranges.holds(self, frame: Int) -> Bool { any_holds(@all, frame) }
 
@@ -20,8 +21,12 @@ pub fn Ranges.add(edit self, range: Range) {
     @holds(frame) == ((old self).holds(frame) or range.holds(frame))
   }
 
-  // Many spans in a row fall in the same frame.
-  if @all.last() != range { @all.push(range) }
+  // Many spans in a row fall in the same frame, or in the next.
+  if edit @all.last() is some(last) and last.first <= range.first <= last.end {
+    last.end = max(last.end, range.end)
+  } else {
+    @all.push(range)
+  }
 }
 
 pub fn Ranges.add_all(edit self, other: Ranges) {
@@ -30,6 +35,12 @@ pub fn Ranges.add_all(edit self, other: Ranges) {
   }
 
   for range in other.all { @add(range) }
+
+  // Waiting until they've doubled keeps the time for merging in proportion.
+  if @all.size > 2 * @merged_size {
+    @all = FrameSet.of(self).ranges
+    @merged_size = @all.size
+  }
 }
 
 pub type FrameSet { ranges: List<Range> }
@@ -193,4 +204,15 @@ test "ranges may overlap, nest, be empty and come in any order" {
   set = FrameSet.of(found)
   expect List.filled_by(10, i => i).filter(frame => set.has(frame)) == [1, 2, 3, 4, 7, 8]
   expect set.count(Chosen(List.filled_by(9, frame => frame % 2 == 0))) == 3
+}
+
+test "frames that are added again take no more room, and neighbors share a range" {
+  var apart = Ranges(), neighbors = Ranges(), found = Ranges()
+  for frame in 0..10 {
+    apart.add(Range { first: 2 * frame, end: 2 * frame + 1 })
+    neighbors.add(Range { first: frame, end: frame + 1 })
+  }
+
+  for _ in 0..100 { found.add_all(apart) }
+  expect found.all.size <= 20 and neighbors.all == [Range { first: 0, end: 10 }]
 }
