@@ -4,6 +4,7 @@ part hitches, proofs/comparison
 import ./call_paths { CallPaths, PathId }
 import ./frame_sets { Chosen, FrameSet, Ranges, Sweep }
 import ./frames { Frame, Frames }
+import ./path_frames { PathFrames }
 import ./records { Number, Tick }
 import ./sections { Section, Span }
 
@@ -51,7 +52,7 @@ data Cell { frame: Int, path: PathId }
 // Which frames count isn't known until the trace ends, so this keeps a total for each.
 pub type Samples {
   complete: Map<Cell, i128> = Map(),
-  incomplete: Map<PathId, Ranges> = Map(),
+  incomplete: PathFrames = PathFrames(),
   frames_with_unknown: Ranges = Ranges(),
 }
   claim every _, ticks in @complete { ticks > 0 }
@@ -110,14 +111,13 @@ pub fn Samples.add(edit self, section: Section, frames: Frames) {
     section.own.filter(span => span.is_watched)
   }
 
-  @leave_out(section, frames.touched_by(spans))
+  paths = [section.path] + (section.hidden else []).map(hidden => hidden.path)
+  @incomplete.add(paths, frames.touched_by(spans))
 }
 
 spec fn Samples.ticks(self, cell: Cell) -> Int { @complete.get(cell) else 0 }
 
-spec fn Samples.is_in_range(self, cell: Cell) -> Bool {
-  @incomplete.get(cell.path) is some(ranges) and ranges.holds(cell.frame)
-}
+spec fn Samples.is_in_range(self, cell: Cell) -> Bool { @incomplete.holds(cell.path, cell.frame) }
 
 // Nothing runs in an empty frame, though a range may pass over it.
 spec fn Samples.is_left_out(self, cell: Cell, frames: Frames) -> Bool {
@@ -156,25 +156,6 @@ fn Samples.count(edit self, path: PathId, span: Span, frames: Frames) {
     }
 
     @complete.get_or_insert(Cell { frame: share.frame, path }, 0) += share.ticks
-  }
-}
-
-fn Samples.leave_out(edit self, section: Section, touched: Ranges) {
-  claim every cell: Cell {
-    @is_in_range(cell)
-      == ((old self).is_in_range(cell)
-        or (touched.holds(cell.frame) and section.stands_for(cell.path)))
-  }
-
-  paths = [section.path] + (section.hidden else []).map(hidden => hidden.path)
-  for at, path in paths {
-    invariant every cell: Cell {
-      @is_in_range(cell)
-        == ((old self).is_in_range(cell)
-          or (touched.holds(cell.frame) and paths[..at].has(cell.path)))
-    }
-
-    @incomplete.get_or_insert(path, Ranges()).add_all(touched)
   }
 }
 
@@ -439,7 +420,7 @@ fn Samples.totals(self, frames: Frames, verdicts: [Verdict], kind: Verdict) -> M
     }
 
     edit total = totals.get_or_insert_by(cell.path, () => {
-      left_out = FrameSet.of(@incomplete.get(cell.path) else Ranges())
+      left_out = @incomplete.of_path(cell.path)
       proof leaves_out_ranges(
         self, cell.path, left_out, group.with_ticks.flags, verdicts.size, frames, verdicts, kind,
       )
@@ -470,15 +451,13 @@ fn Samples.without_means(self, frames: Frames, verdicts: [Verdict]) -> List<Path
   if slow.size == 0 or ordinary.size == 0 { return [] }
 
   var found = List<PathId>()
-  for path, ranges in @incomplete {
+  incomplete = @incomplete.paths()
+  for at, path in incomplete {
     invariant every done: PathId {
-      found.has(done)
-        == (@incomplete.has(done)
-          and not _rest.has(done)
-          and not @has_means(done, frames, verdicts))
+      found.has(done) == (incomplete[..at].has(done) and not @has_means(done, frames, verdicts))
     }
 
-    left_out = FrameSet.of(ranges)
+    left_out = @incomplete.of_path(path)
     proof leaves_out_ranges(
       self, path, left_out, slow.with_ticks.flags, verdicts.size, frames, verdicts, :slow,
     )
@@ -490,7 +469,7 @@ fn Samples.without_means(self, frames: Frames, verdicts: [Verdict]) -> List<Path
     }
   }
 
-  prove every path: PathId { @incomplete.has(path) or @has_means(path, frames, verdicts) } by {
+  prove every path: PathId { incomplete.has(path) or @has_means(path, frames, verdicts) } by {
     leaves_out_none(self, path, verdicts.size, frames, verdicts, :slow)
     leaves_out_none(self, path, verdicts.size, frames, verdicts, :ordinary)
   }

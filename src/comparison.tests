@@ -141,8 +141,7 @@ test "an unknown section can't have run before the loss that it began in" {
   expect compare(steady_read + rest).verdicts[3..] == [:ordinary, :has_loss, :unfinished]
 }
 
-fn frames_in(ranges: Ranges, frames: Frames) -> List<Int> {
-  set = FrameSet.of(ranges)
+fn frames_in(set: FrameSet, frames: Frames) -> List<Int> {
   List
     .filled_by(frames.all.size, frame => frame)
     .filter(frame => set.has(frame) and not frames.is_empty(frame))
@@ -169,11 +168,11 @@ test "a frame counts for a path only with the game's true ticks" (seed: u32) {
   }
 
   (samples, replay) = sample(played.trace())
-  left_out = samples.incomplete.entry_list().flat_map(
-    entry => frames_in(entry.value, replay.frames)
-      .map(frame => (frame, replay.paths.text(entry.key)))
+  left_out = samples.incomplete.paths().flat_map(
+    path => frames_in(samples.incomplete.of_path(path), replay.frames)
+      .map(frame => (frame, replay.paths.text(path)))
   )
-  with_unknown = frames_in(samples.frames_with_unknown, replay.frames)
+  with_unknown = frames_in(FrameSet.of(samples.frames_with_unknown), replay.frames)
   counted = Map.of_pairs(
     samples.complete.map((cell, ticks) => ((cell.frame, replay.paths.text(cell.path)), ticks))
   )

@@ -16,6 +16,8 @@ pub spec fn Ranges.holds(self, frame: Int) -> Bool { any_holds(@all, frame) }
 
 pub fn Ranges.new() -> Ranges { Ranges {} }
 
+pub fn Ranges.is_empty(self) -> Bool { @all.is_empty() }
+
 pub fn Ranges.add(edit self, range: Range) {
   claim every frame: Int {
     @holds(frame) == ((old self).holds(frame) or range.holds(frame))

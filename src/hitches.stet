@@ -187,7 +187,7 @@ fn Samples.baselines(
       }
     }
 
-    left_out = FrameSet.of(@incomplete.get(path) else Ranges())
+    left_out = @incomplete.of_path(path)
     baselines[path] = Baseline { path: paths.text(path), mean, left_out }
   }
 
@@ -385,8 +385,8 @@ fn Samples.not_compared_in(
   ordinary = Group(frames, verdicts, :ordinary)
 
   var found = List<NotCompared>()
-  for path, ranges in @incomplete {
-    left_out = FrameSet.of(ranges)
+  for path in @incomplete.paths() {
+    left_out = @incomplete.of_path(path)
     if ordinary.count_without(left_out) == 0 {
       found.push(NotCompared { path: paths.text(path), frames: FrameSet.all(verdicts.size) })
     } else if left_out.count(chosen) > 0 {

@@ -112,7 +112,7 @@ proof fn leaves_out_none(
   kind: Verdict,
 ) {
   require 0 <= end <= verdicts.size <= Int.max_value()
-  claim samples.incomplete.has(path)
+  claim (any frame in 0..end { samples.incomplete.holds(path, frame) })
     or cells_of(path, end).count(cell => samples.counts(cell, frames, verdicts, kind))
       == verdicts[..end].count(verdict => verdict == kind)
 
