@@ -2,7 +2,7 @@
 part hitches, proofs/comparison
 
 import ./call_paths { CallPaths, PathId }
-import ./frame_sets { Chosen, FrameSet, Ranges, Sweep }
+import ./frame_sets { Chosen, FrameSet, Ranges }
 import ./frames { Frame, Frames }
 import ./path_frames { PathFrames }
 import ./records { Number, Tick }

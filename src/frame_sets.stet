@@ -143,43 +143,52 @@ proof fn counts_all(set: FrameSet, chosen: Chosen, first: Int, end: Int) {
   if first < end { counts_all(set, chosen, first, end - 1) }
 }
 
-// Where one of a set's ranges starts or ends.
-data Edge { frame: Int, is_start: Bool, set: Int }
+// The sets that hold a frame: the first few, by their positions, and how many there are in all.
+pub data Holders { first: List<Int> = [], count: Int = 0 }
 
-// Goes through the frames in order, and keeps track of which of many sets hold the current one.
-// That takes time for each range, where asking each set about each frame could take minutes.
-pub type Sweep {
-  pub readonly holders: SortedSet<Int> = SortedSet(),  // each by its position among the sets
-  frame: Int = 0,
-  ahead: List<Edge>,
-}
+// Returns the holders of each chosen frame, in order. It asks for one set at a time, as together
+// they could take gigabytes. It takes time for each range, where asking each set about each frame
+// could take minutes.
+pub fn Chosen.holders(
+  self,
+  set_count: Int,
+  limit: Int,
+  set_at: fn(Int) -> FrameSet,
+) -> List<Holders> {
+  size = @before[@flags.size]
+  var holders = List.filled(size, Holders {})
+  var with_room = SortedSet.of(List.filled_by(size, at => at))
+  var count_changes = List.filled(size + 1, 0)
+  for set in 0..set_count {
+    for range in set_at(set).ranges {
+      (first, end) = (@before[range.first], @before[range.end])
+      if first == end { continue }
 
-pub fn Sweep.new(sets: [FrameSet]) -> Sweep {
-  var edges = List<Edge>()
-  for at, set in sets {
-    for range in set.ranges {
-      if range.first == range.end { continue }
-      edges.push(Edge { frame: range.first, is_start: true, set: at })
-      edges.push(Edge { frame: range.end, is_start: false, set: at })
+      count_changes[first] += 1
+      count_changes[end] -= 1
+      for at in with_room.iter().at_least(first).less_than(end).map(at => at) {
+        if holders[at].first.size < limit {
+          holders[at].first.push(set)
+        } else {
+          _ = with_room.remove(at)
+        }
+      }
     }
   }
 
-  // The next edge is last. A range ends before one that touches it starts.
-  edges.sort_by(edge => (-edge.frame, not edge.is_start))
-  Sweep { ahead: edges }
-}
-
-pub fn Sweep.move_to(edit self, frame: Int) {
-  require frame >= @frame
-
-  @frame = frame
-  while @ahead.last() is some(edge) and edge.frame <= frame {
-    _ = if edge.is_start { @holders.add(edge.set) } else { @holders.remove(edge.set) }
-    _ = @ahead.pop()
+  var count = 0
+  for at, edit each in holders {
+    count += count_changes[at]
+    each.count = count
   }
+
+  holders
 }
 
-test "a sweep finds the sets that hold each frame" (ends: List<List<(u8, u8)>>, frames: List<u8>) {
+test "the sets that hold each chosen frame are found" (
+  ends: List<List<(u8, u8)>>,
+  frames: List<u8>,
+) {
   sets = ends.map(pairs => {
     var found = Ranges()
     for (first, size) in pairs {
@@ -189,12 +198,14 @@ test "a sweep finds the sets that hold each frame" (ends: List<List<(u8, u8)>>, 
     FrameSet.of(found)
   })
 
-  var sweep = Sweep(sets)
-  for frame in frames.map(number => Int(number % 20)).sorted() {
-    sweep.move_to(frame)
-    expect sweep.holders.keys()
-      == List.filled_by(sets.size, at => at).filter(at => sets[at].has(frame))
-  }
+  limit = each(1, 2, sets.size)
+  flags = List.filled_by(20, frame => frames.any(number => number % 20 == frame))
+  expected = List.filled_by(20, frame => frame).filter(frame => flags[frame]).map(frame => {
+    holding = List.filled_by(sets.size, at => at).filter(at => sets[at].has(frame))
+    Holders { first: copy holding.first_items(limit), count: holding.size }
+  })
+
+  expect Chosen(flags).holders(sets.size, limit, at => sets[at]) == expected
 }
 
 test "ranges may overlap, nest, be empty and come in any order" {

@@ -63,8 +63,7 @@ pub fn Samples.explain(
 
   shown = slow.first_items(limits.frames)
   ran = @paths_that_ran(shown)
-  not_compared =
-    list_by_frame(@not_compared_in(shown, frames, verdicts, paths), shown, limits.paths)
+  not_compared = @not_compared_in(shown, frames, verdicts, paths, limits.paths)
   hitches = shown.map(frame => Hitch {
     frame,
     grown: @grown_in(frame.index, ran[frame.index], verdicts, baselines, limits.paths),
@@ -368,17 +367,18 @@ fn Growth.row(self) -> Row {
   Row { path: @path, slow: @ordinary + @amount, ordinary: @ordinary }
 }
 
-// A path, and the slow frames in which it isn't compared. The set may hold other frames too.
-data NotCompared { path: Text, frames: FrameSet }
+// A path that isn't compared in some slow frames, or in any if it has no ordinary mean.
+data NotCompared { path: PathId, text: Text, has_mean: Bool }
 
-// The paths that aren't compared in one of these frames or more, in order.
+// The paths that aren't compared in each of these frames, in order, by the frame's index.
 fn Samples.not_compared_in(
   self,
   shown: [SlowFrame],
   frames: Frames,
   verdicts: [Verdict],
   paths: CallPaths,
-) -> List<NotCompared> {
+  limit: Int,
+) -> Map<Int, Excerpt<Text>> {
   var flags = List.filled(verdicts.size, false)
   for frame in shown { flags[frame.index] = true }
   chosen = Chosen(flags)
@@ -387,29 +387,27 @@ fn Samples.not_compared_in(
   var found = List<NotCompared>()
   for path in @incomplete.paths() {
     left_out = @incomplete.of_path(path)
-    if ordinary.count_without(left_out) == 0 {
-      found.push(NotCompared { path: paths.text(path), frames: FrameSet.all(verdicts.size) })
-    } else if left_out.count(chosen) > 0 {
-      found.push(NotCompared { path: paths.text(path), frames: left_out })
+    has_mean = ordinary.count_without(left_out) > 0
+    if not has_mean or left_out.count(chosen) > 0 {
+      found.push(NotCompared { path, text: paths.text(path), has_mean })
     }
   }
 
-  found.sort_by(each => each.path[..])
-  found
-}
-
-// Each frame's own list of those paths, by the frame's index.
-fn list_by_frame(found: [NotCompared], shown: [SlowFrame], limit: Int) -> Map<Int, Excerpt<Text>> {
-  var sweep = Sweep(found.map(each => each.frames)), lists = Map<Int, Excerpt<Text>>()
-  for index in shown.map(frame => frame.index).sorted() {
-    sweep.move_to(index)
-    var listed = List<Text>()
-    for at in sweep.holders.iter() {
-      if listed.size == limit { break }
-      listed.push(found[at].path)
+  found.sort_by(each => each.text[..])
+  holders = chosen.holders(found.size, limit, at => {
+    if found[at].has_mean {
+      @incomplete.of_path(found[at].path)
+    } else {
+      FrameSet.all(verdicts.size)
     }
+  })
 
-    lists[index] = Excerpt { shown: listed, total: sweep.holders.size() }
+  var lists = Map<Int, Excerpt<Text>>()
+  for at, index in shown.map(frame => frame.index).sorted() {
+    lists[index] = Excerpt {
+      shown: holders[at].first.map(set => found[set].text),
+      total: holders[at].count,
+    }
   }
 
   lists
