@@ -2,7 +2,7 @@
 part hitches, proofs/comparison
 
 import ./call_paths { CallPaths, PathId }
-import ./frame_sets { Chosen, FrameSet, Ranges }
+import ./frame_sets { Chosen, FrameSet, Range, Ranges }
 import ./frames { Frame, Frames }
 import ./path_frames { PathFrames }
 import ./records { Number, Tick }
@@ -305,7 +305,16 @@ fn Group.new(frames: Frames, verdicts: [Verdict], kind: Verdict) -> Group {
 // An empty frame is never left out.
 fn Group.count_without(self, left_out: FrameSet) -> Int { @size - left_out.count(@with_ticks) }
 
+// `left_out` only answers for the frames in which the path has ticks, so that its size goes by
+// those.
 data Total { ticks: i128 = 0, frames: Int, left_out: FrameSet }
+
+spec fn Samples.is_left_out_set(self, left_out: FrameSet, path: PathId) -> Bool {
+  every frame: Int {
+    cell = Cell { frame, path }
+    not @complete.has(cell) or left_out.holds(frame) == @is_in_range(cell)
+  }
+}
 
 // A frame in which a path didn't run counts as 0. One in which it may have run incomplete doesn't
 // count.
@@ -395,8 +404,10 @@ fn Samples.totals(self, frames: Frames, verdicts: [Verdict], kind: Verdict) -> M
   claim every path: PathId { result.has(path) == @has_run(path) }
   claim every path, total in result { total.ticks == @tick_count(path, frames, verdicts, kind) }
   claim every path, total in result { total.frames == @frame_count(path, frames, verdicts, kind) }
+  claim every path, total in result { @is_left_out_set(total.left_out, path) }
 
   group = Group(frames, verdicts, kind)
+  with_ticks = @frames_with_ticks()
   var totals = Map<PathId, Total>()
   spec var added: [Cell] = []
   for cell, ticks in @complete {
@@ -409,12 +420,7 @@ fn Samples.totals(self, frames: Frames, verdicts: [Verdict], kind: Verdict) -> M
       total.frames == @frame_count(path, frames, verdicts, kind)
     }
 
-    invariant every path, total in totals {
-      every frame: Int {
-        total.left_out.holds(frame) == @is_in_range(Cell { frame, path })
-      }
-    }
-
+    invariant every path, total in totals { @is_left_out_set(total.left_out, path) }
     invariant every path: PathId {
       (totals.get(path)?.ticks else 0) == @ticks_among(added, path, frames, verdicts, kind)
     }
@@ -424,7 +430,10 @@ fn Samples.totals(self, frames: Frames, verdicts: [Verdict], kind: Verdict) -> M
       proof leaves_out_ranges(
         self, cell.path, left_out, group.with_ticks.flags, verdicts.size, frames, verdicts, kind,
       )
-      Total { frames: group.count_without(left_out), left_out }
+      Total {
+        frames: group.count_without(left_out),
+        left_out: left_out.narrowed_to(FrameSet.of(with_ticks.get(cell.path) else Ranges())),
+      }
     })
 
     is_left_out = total.left_out.has(cell.frame) and not frames.is_empty(cell.frame)
@@ -435,6 +444,26 @@ fn Samples.totals(self, frames: Frames, verdicts: [Verdict], kind: Verdict) -> M
 
   proof has_all_ticks(self, added, frames, verdicts, kind)
   totals
+}
+
+// For each path that has frames left out, those in which its complete sections have ticks.
+fn Samples.frames_with_ticks(self) -> Map<PathId, Ranges> {
+  claim every cell, _ in @complete {
+    if result.get(cell.path) is some(ranges) {
+      ranges.holds(cell.frame)
+    } else {
+      not @is_in_range(cell)
+    }
+  }
+
+  var found = Map.of(@incomplete.paths(), path => (path, Ranges()))
+  for cell, _ in @complete {
+    if edit found.get(cell.path) is some(ranges) {
+      ranges.add(Range { first: cell.frame, end: cell.frame + 1 })
+    }
+  }
+
+  found
 }
 
 // The paths that have no slow frame left, or no ordinary one, though there are frames of each kind.

@@ -86,6 +86,22 @@ pub fn FrameSet.has(self, frame: Int) -> Bool {
   range.first <= frame
 }
 
+// Keeps only the ranges that are needed to answer for the wanted frames.
+pub fn FrameSet.narrowed_to(self, wanted: FrameSet) -> FrameSet {
+  claim every frame: Int {
+    not wanted.holds(frame) or result.holds(frame) == @holds(frame)
+  }
+
+  FrameSet { ranges: @ranges.filter(range => wanted.meets(range)) }
+}
+
+fn FrameSet.meets(self, range: Range) -> Bool {
+  claim every frame: Int { result or not (@holds(frame) and range.holds(frame)) }
+
+  next = @ranges.get(@ranges.partition_point(each => each.end <= range.first)) else return false
+  next.first < range.end
+}
+
 // A choice of frames, with how many were chosen before each.
 pub type Chosen { pub readonly flags: List<Bool>, before: List<Int> }
   claim @before.size == @flags.size + 1

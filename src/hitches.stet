@@ -143,7 +143,7 @@ spec fn is_measured(frame: SlowFrame, frames: Frames, deadline: Int) -> Bool {
     and frame.length == deadline + frame.overrun
 }
 
-// What a path's ticks in a slow frame are measured against.
+// What a path's ticks in a slow frame are measured against. `left_out` is as in a Total.
 data Baseline { path: Text, mean: i128, left_out: FrameSet }
 
 spec fn Samples.has_baselines(
@@ -156,9 +156,8 @@ spec fn Samples.has_baselines(
     baselines.has(path) == (@has_run(path) and @frame_count(path, frames, verdicts, :ordinary) > 0)
   }
     and every path, baseline in baselines {
-      baseline.mean == @mean(path, frames, verdicts, :ordinary) and every frame: Int {
-        baseline.left_out.holds(frame) == @is_in_range(Cell { frame, path })
-      }
+      baseline.mean == @mean(path, frames, verdicts, :ordinary)
+        and @is_left_out_set(baseline.left_out, path)
     }
 }
 
@@ -173,21 +172,21 @@ fn Samples.baselines(
   claim every path, baseline in result { baseline.path == paths.text(path) }
 
   var baselines = Map<PathId, Baseline>()
-  means = @means(frames, verdicts, :ordinary)
-  for path, mean in means {
+  totals = @totals(frames, verdicts, :ordinary)
+  for path, total in totals {
     invariant every done: PathId {
-      baselines.has(done) == (means.has(done) and not _rest.has(done))
+      baselines.has(done)
+        == (totals.get(done) is some(was) and was.frames > 0 and not _rest.has(done))
     }
 
-    invariant every done, baseline in baselines { baseline.mean == means.get(done) }
     invariant every done, baseline in baselines {
-      every frame: Int {
-        baseline.left_out.holds(frame) == @is_in_range(Cell { frame, path: done })
-      }
+      baseline.mean == @mean(done, frames, verdicts, :ordinary)
+        and @is_left_out_set(baseline.left_out, done)
     }
 
-    left_out = @incomplete.of_path(path)
-    baselines[path] = Baseline { path: paths.text(path), mean, left_out }
+    if total.frames <= 0 { continue }
+    mean = mean_in_tenths(total.ticks, total.frames)
+    baselines[path] = Baseline { path: paths.text(path), mean, left_out: total.left_out }
   }
 
   baselines
@@ -340,6 +339,7 @@ fn Samples.grown_in(
         and row.ordinary == baseline.mean
         and row.slow > row.ordinary
         and verdicts.get(frame) == :slow
+        and @complete.has(Cell { frame, path })
         and not baseline.left_out.holds(frame)
     }
   }
@@ -351,6 +351,7 @@ fn Samples.grown_in(
         growth.path == baseline.path
           and growth.ordinary == baseline.mean
           and growth.amount == @ticks(Cell { frame, path: done }) * 10 - baseline.mean
+          and @complete.has(Cell { frame, path: done })
           and not baseline.left_out.holds(frame)
       }
     }
