@@ -54,7 +54,8 @@ for jobs in "alike resume" "unknown resume" "nested end" "named pause"; do
   write_trace $jobs
   timeout 30 "$PROGRAM" fold --frame "$(awk '$4 == "frame" { print $1; exit }' trace)" trace > out \
     || { echo "fold, $jobs: exit code $?"; exit 1; }
-  echo "update 20" | diff - out
+  { cut_paths $jobs | sed 's/$/;[incomplete]/' | LC_ALL=C sort | sed 's/$/ 0/'; echo "update 20"; } \
+    | diff - out
 
   timeout 30 "$PROGRAM" compare --deadline 10 --keep-unknown trace > out \
     || { echo "$jobs: exit code $?"; exit 1; }
