@@ -136,6 +136,26 @@ test "a frame is left out if a job that ran in it turns out to hold an unknown s
   expect compare(steady_read + rest).verdicts[3..] == [:has_unknown, :ordinary, :unfinished]
 }
 
+test "each unknown section in a job leaves out the frames since the one before it ended" {
+  rest = """
+    16 40 t frame
+    17 40 t resume 12
+    18 45 t end 15
+    19 45 t pause 12
+    20 50 t frame
+    21 50 t resume 12
+    22 55 t pause 12
+    23 60 t frame
+    24 70 t frame
+    25 70 t resume 12
+    26 70 t end 14
+    27 75 t end 12
+    28 80 t frame
+    """
+  expect compare(steady_read + rest).verdicts[3..]
+    == [:has_unknown, :has_unknown, :ordinary, :ordinary, :unfinished]
+}
+
 test "an unknown section can't have run before the loss that it began in" {
   rest = "15 40 t frame\n16 50 t frame\n20 60 t frame\n21 60 t resume 12\n22 61 t end 18"
   expect compare(steady_read + rest).verdicts[3..] == [:ordinary, :has_loss, :unfinished]

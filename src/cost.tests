@@ -127,3 +127,12 @@ test "however jobs wait, and whatever is lost, the memory goes by the trace's le
   lines = waiting.lines(each(Loss.all))
   expect_fits(lines, 200 * lines.size, top: if shows_every_frame { lines.size } else { 5 })
 }
+
+test "a job's spans are passed on once, however many unknown sections turn up in it" {
+  var reader = Reader(), unseen = 0
+  for line in Waiting { jobs: 1, depth: 50, rounds: 100 }.lines(:begin_lines) {
+    reader.add_line(line, (section, _) => { unseen += section.unseen.size })
+  }
+
+  expect 100 <= unseen <= 200
+}

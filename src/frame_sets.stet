@@ -39,7 +39,7 @@ pub fn Ranges.add_all(edit self, other: Ranges) {
   for range in other.all { @add(range) }
 
   // Waiting until they've doubled keeps the time for merging in proportion.
-  if @all.size > 2 * @merged_size {
+  if @all.size > 2 * max(@merged_size, other.all.size) {
     @all = FrameSet.of(self).ranges
     @merged_size = @all.size
   }

@@ -55,7 +55,15 @@ pub fn Losses.add_cut(edit self, section: Section, first_lost: Number, unseen_si
 
   Section { number, job, path, has_known_path, .. } = section
   if number == job {
-    emptied = Section { ..section, own: [], unseen: [], is_complete: false, hidden: [] }
+    emptied = Section {
+      ..section,
+      own: [],
+      unseen: [],
+      spans_given: 0,
+      is_complete: false,
+      hidden: [],
+    }
+
     @cut[job] = CutJob { job: emptied, unseen_since }
     if section.hidden is none { @hides_from[job] = first_lost }
   }

@@ -36,7 +36,12 @@ pub data Section {
   hidden: List<Hidden>? = none,
 
   // When it may have been running after a loss, though no line showed it. These aren't charged.
+  // An unknown section leaves out the spans that an earlier one in its job has, as they share a
+  // path.
   unseen: List<Span> = [],
+
+  // How many of its own spans it has given to unknown sections that turned up inside it.
+  spans_given: Size = 0,
 }
 
 // Totals are i128s because those of several threads can add up to more than an Int holds.
@@ -48,6 +53,16 @@ pub fn Section.own_ticks(self) -> i128 {
 
 // When it, or a section that's hidden in it, may have been the innermost.
 pub fn Section.possible_spans(self) -> List<Span> { @unseen + @own }
+
+// When an unknown section that turns up inside it may have run, less what an earlier one was given.
+// Many may turn up in a row, and each would otherwise repeat all of a long wait.
+pub fn Section.give_spans_to_unknown(edit self) -> List<Span> {
+  claim self == Section { ..old self, spans_given: @spans_given }
+
+  spans = if @spans_given > 0 { copy @own[@spans_given..] } else { @possible_spans() }
+  @spans_given = @own.size
+  spans
+}
 
 // A job is charged the ticks of whatever is hidden in it.
 pub spec fn Section.stands_for(self, path: PathId) -> Bool {

@@ -132,7 +132,12 @@ pub fn Thread.uncover(edit self, number: Number) -> Bool {
   unknown = hidden[..last + 1].find_last_where(section => not section.has_known_caller)
   first = unknown else 0
   var found = hidden[first..last + 1].map(section => section.reopened_in(job.job))
-  found[last - first].unseen = job.possible_spans()
+  found[last - first].unseen = if unknown == last {
+    job.give_spans_to_unknown()
+  } else {
+    job.possible_spans()
+  }
+
   job.hidden = if unknown is none { none } else { copy hidden[..first] }
   @open.append(found)
   true
@@ -143,9 +148,16 @@ pub fn Thread.uncover(edit self, number: Number) -> Bool {
 pub fn Thread.put_on_top(edit self, take section: Section) {
   proved require section.job == section.number and not @holds(section.job)
 
-  if @open.last() is some(running) {
+  if edit @open.last() is some(running) {
     section.job = running.job
-    section.unseen = running.possible_spans()
+
+    // What's hidden in it has other paths, which need all of the spans.
+    hides_nothing = (section.hidden else []).is_empty()
+    section.unseen = if hides_nothing {
+      running.give_spans_to_unknown()
+    } else {
+      running.possible_spans()
+    }
   }
 
   @open.push(section)
