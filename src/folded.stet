@@ -6,7 +6,17 @@ import ./sections { Section, length }
 
 data Line { path: PathId, is_complete: Bool }
 
-pub type Folded { ticks: Map<Line, i128> = Map(), added: ProofOnly<List<Section>> = proof_only([]) }
+pub type Folded {
+  ticks: Map<Line, i128> = Map(),
+  added: ProofOnly<List<Section>> = proof_only([]),
+
+  // By path. Each loss marks all that a job hides again, and this is much quicker to ask than
+  // `ticks`.
+  is_marked: List<Bool> = [],
+}
+  claim every path: PathId {
+    @is_marked.get(Int(path)) != true or @ticks.has(Line { path, is_complete: false })
+  }
   // Every section has a line, and its own ticks are counted there once, and nowhere else.
   claim every line: Line {
     @ticks.has(line) == @added.any(section => line.holds(section))
@@ -98,18 +108,25 @@ fn Folded.mark(edit self, section: Section, frames: Frames, at: Int) {
   frame = frames.all[at]
   may_have_run = section.own.any(span => frames.clip(at, span) is not none)
     or section.unseen.any(span => frames.clip(at, span) is not none)
-  if may_have_run or frame.has_cut(section.number) {
-    @add(Section {
-      number: section.number,
-      job: section.job,
-      path: section.path,
-      is_complete: false,
-    })
+  if may_have_run or frame.has_cut(section.number) { @start_mark(section, section.path) }
+  for hidden in section.hidden else [] {
+    if may_have_run or frame.has_cut(hidden.number) { @start_mark(section, hidden.path) }
+  }
+}
+
+// The path is the section's, or that of one which is hidden in it.
+fn Folded.start_mark(edit self, section: Section, path: PathId) {
+  claim every line: Line {
+    (@ticks.get(line) else 0) == ((old @ticks).get(line) else 0)
+      and @ticks.has(line)
+        == ((old @ticks).has(line) or (line.path == path and not line.is_complete))
   }
 
-  for hidden in section.hidden else [] {
-    if may_have_run or frame.has_cut(hidden.number) { @add(hidden.reopened_in(section.job)) }
-  }
+  if @is_marked.get(Int(path)) == true { return }
+
+  @add(Section { number: section.number, job: section.job, path, is_complete: false })
+  @is_marked.grow_to(Int(path) + 1, false)
+  @is_marked[Int(path)] = true
 }
 
 pub fn Folded.text(self, paths: CallPaths) -> Text {
