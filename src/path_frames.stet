@@ -20,7 +20,11 @@ spec fn PathFrames.is_in(self, path: PathId, group: Int) -> Bool {
 }
 
 pub spec fn PathFrames.holds(self, path: PathId, frame: Int) -> Bool {
-  any group, ranges in @groups { @is_in(path, group) and ranges.holds(frame) }
+  @groups_with.get(path) is some(groups) and groups.any(group => @group_holds(group, frame))
+}
+
+spec fn PathFrames.group_holds(self, group: Int, frame: Int) -> Bool {
+  @groups.get(group) is some(ranges) and ranges.holds(frame)
 }
 
 pub fn PathFrames.new() -> PathFrames { PathFrames {} }
@@ -42,12 +46,28 @@ pub fn PathFrames.add(edit self, paths: [PathId], frames: Ranges) {
 
 // Finds the group that just these paths share, or starts one with no frames.
 fn PathFrames.group(edit self, paths: List<PathId>) -> Int {
+  claim 0 <= result < @groups.size
+  claim every path: PathId { paths.has(path) == @is_in(path, result) }
+  claim every path: PathId {
+    every frame: Int { @holds(path, frame) == (old self).holds(path, frame) }
+  }
+
   if @group_of.get(paths) is some(known) { return known }
 
   group = @groups.size
   @groups.push(Ranges())
   @group_of[paths] = group
-  for path in paths { @groups_with.get_or_insert(path, []).push(group) }
+  for at, path in paths {
+    invariant every each: PathId {
+      every other: Int {
+        @is_in(each, other)
+          == ((old self).is_in(each, other) or (other == group and paths[..at].has(each)))
+      }
+    }
+
+    @groups_with.get_or_insert(path, []).push(group)
+  }
+
   group
 }
 
@@ -65,6 +85,14 @@ pub fn PathFrames.of_path(self, path: PathId) -> FrameSet {
   claim every frame: Int { result.holds(frame) == @holds(path, frame) }
 
   var found = Ranges()
-  for group in @groups_with.get(path) else [] { found.add_all(@groups[group]) }
+  groups = @groups_with.get(path) else return FrameSet.of(found)
+  for at, group in groups {
+    invariant every frame: Int {
+      found.holds(frame) == groups[..at].any(done => @group_holds(done, frame))
+    }
+
+    found.add_all(@groups[group])
+  }
+
   FrameSet.of(found)
 }
