@@ -971,6 +971,17 @@ test "a bad line gives exit code 1 and no output" with scenarios {
   })
 }
 
+test "a comment needn't be UTF-8, but any other line has to be" with scenarios {
+  latin_name = concat(["Ren", [u8(0xe9)], "\n"])
+  comment = concat(["# ", latin_name])
+  with_tool(() => {
+    expect run_command("fold", input: concat([comment, "1 0 m begin - a\n2 5 m end 1\n"]))
+      == CommandResult { stdout: "a 5\n" }
+    expect run_command("fold", input: concat([comment, "1 0 m begin - ", latin_name]))
+      == CommandResult { exit_code: 1, stderr: "framefold: line 2: the line isn't UTF-8\n" }
+  })
+}
+
 test "a missing file or a wrong command gives exit code 2" with scenarios {
   with_tool(() => {
     expect run_command("fold x")
