@@ -982,6 +982,21 @@ test "a comment needn't be UTF-8, but any other line has to be" with scenarios {
   })
 }
 
+test "a comment changes nothing but a later line's position, whatever it holds" (
+  bytes: List<u8>,
+  position: u8,
+) with scenarios {
+  comment = concat([each("#", " \t#"), bytes.filter(byte => byte != '\n'), "\n"])
+  lines = nested.lines().map(line => "{line}\n")
+  at = position % (lines.size + 1)
+  input = concat([lines[..at].join(""), comment, lines[at..].join("")])
+  with_tool(() => {
+    expect run_command("fold", input: input) == run_command("fold nested")
+    expect run_command("fold", input: concat([input, "5 11 main begin -"]))
+      == CommandResult { exit_code: 1, stderr: "framefold: line 6: expected the section's name\n" }
+  })
+}
+
 test "a missing file or a wrong command gives exit code 2" with scenarios {
   with_tool(() => {
     expect run_command("fold x")
