@@ -48,7 +48,7 @@ None.
 - A path isn't compared in a frame that doesn't count for it. If no ordinary frame counts for it, it's listed as not compared in every slow frame, even one that it didn't run in.
 - Causes are ordered by their number of frames, then the sum of their overruns, then path, and are never cut. Of slow frames that are equally long, the earlier comes first, and is its cause's worst.
 - A count of frames in a sentence has commas, as in "No single cause in 1,200 slow frames". Ticks, frame numbers, tables and "and K more" have none.
-- The first bad line stops the run with no output, even if it's a last line that was cut short. Its message gives its position in the file, and not its NUMBER.
+- The first bad line stops the run with no output, even if it's a last line that was cut short. Its message gives its position in the file, counting comments and blank lines, and not its NUMBER.
 - `fold` writes names as the profiler gave them. `compare` and `hitches` replace the characters that aren't safe to print, in tables and lists alike.
 - Very deep nesting may be costly in time and memory. README.md has the figures.
 - A trace can't use the names `[incomplete]` and `[unknown]`.

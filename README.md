@@ -105,7 +105,7 @@ Only own ticks spent on that thread then count, so a job that moved counts for j
 
 ## The trace
 
-Each line is `NUMBER TICK THREAD EVENT`. The profiler numbers the lines of all threads in one series from 1, counting those that it drops, and ticks never go back. Blank lines, and those that start with `#`, are skipped.
+Each line is `NUMBER TICK THREAD EVENT`. The profiler numbers the lines of all threads in one series from 1, counting those that it drops, and ticks never go back. Blank lines are skipped, and so are those that start with `#`, whatever bytes they hold. Any other line that isn't UTF-8 is refused.
 
 | Event | Meaning |
 |-|-|

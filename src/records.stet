@@ -32,11 +32,12 @@ pub const unknown_name = "[unknown]"
 
 const blanks = ascii_set(" \t")
 
-// Returns none for a blank line or a comment.
+// Returns none for a blank line or a comment, which may hold any bytes.
 pub fn parse(line: [u8]) -> Record? {
-  text = line.trim().utf8() else fail Malformed.not_utf8
-  if text.is_empty() or text.starts_with("#") { return none }
+  bytes = line.trim()
+  if bytes.is_empty() or bytes.starts_with("#") { return none }
 
+  text = bytes.utf8() else fail Malformed.not_utf8
   (number_word, after_number) = first_word(text)
   (tick_word, after_tick) = first_word(after_number)
   (thread, event_text) = first_word(after_tick)
