@@ -236,7 +236,7 @@ spec fn Samples.is_verdict(
   rules: Rules,
 ) -> Bool {
   if not 0 <= frame < frames.all.size - 1 { return verdict == :unfinished }
-  has_loss = frames.all[frame].has_loss()
+  has_loss = frames.all[frame].last_lost > 0
   is_compared = not has_loss and (rules.keep_unknown or not @has_unknown(frame, frames))
   length = frames.all[frame + 1].start - frames.all[frame].start
   match verdict {
@@ -283,7 +283,7 @@ fn Samples.verdicts(self, frames: Frames, rules: Rules) -> List<Verdict> {
 fn Samples.verdict(self, frames: Frames, frame: Int, unknown: FrameSet, rules: Rules) -> Verdict {
   require 0 <= frame < frames.all.size
   proved require unknown.holds(frame) == @frames_with_unknown.holds(frame)
-  claim if frames.all[frame].has_loss() { result is not (:slow | :ordinary) }
+  claim if frames.all[frame].last_lost > 0 { result is not (:slow | :ordinary) }
   claim @is_verdict(result, frames, frame, rules)
 
   next = frames.all.get(frame + 1) else return :unfinished

@@ -148,7 +148,7 @@ pub fn Replay.apply(edit self, record: Record, edit closed: List<Section>) {
                 was.last_lost
               }
         } else {
-          frame.number == record.number and frame.start == record.tick and not frame.has_loss()
+          frame.number == record.number and frame.start == record.tick and frame.last_lost == 0
         }
       }
   }
