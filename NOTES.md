@@ -40,7 +40,7 @@ None.
 - A section that spans frames counts in each for the ticks that fall there. Ticks before the first frame line and after the last are folded, but not compared.
 - A frame with lost lines is left out of the comparison whole, and not just its cut sections.
 - A last frame that's already over the deadline is named whatever ran in it, and with any `--thread`. One that lost lines is neither named nor counted among the frames with lost lines.
-- In a mean, a frame where the path didn't run counts as 0. A frame where an incomplete section ran, or may have run, on a measured thread doesn't count for that section's path. If that path is unknown, the whole frame is left out. Only a section's own ticks matter here, so a frame of no ticks is never left out for one.
+- In a mean, a frame where the path didn't run counts as 0. A frame where an incomplete section ran, or may have run, on a measured thread doesn't count for that section's path. If that path is unknown, the whole frame is left out, whatever the thread. Only a section's own ticks matter here, so a frame of no ticks is never left out for one.
 - A cut section may have run whenever its job did, until a line shows what's open in the job. A job may have run at any time from the loss until it shows again, except that one which shows by resuming has been paused since the latest loss.
 - Means are rounded to a tenth of a tick before they're compared. Equal growths are ordered by path, and so are the paths that weren't compared.
 - With no slow frames or no ordinary ones, `compare` says so, lists no paths and exits with 0. `hitches` writes the same.
@@ -50,5 +50,6 @@ None.
 - A count of frames in a sentence has commas, as in "No single cause in 1,200 slow frames". Ticks, frame numbers, tables and "and K more" have none.
 - The first bad line stops the run with no output, even if it's a last line that was cut short. Its message gives its position in the file, counting comments and blank lines, and not its NUMBER.
 - `fold` writes names as the profiler gave them. `compare` and `hitches` replace the characters that aren't safe to print, in tables and lists alike.
-- Very deep nesting may be costly in time and memory. README.md has the figures.
+- `compare` and `hitches` take about as much memory after a loss as they would without it.
+- Very deep nesting may be costly in time and memory, and so may many losses of begin lines in one job. README.md has the figures.
 - A trace can't use the names `[incomplete]` and `[unknown]`.

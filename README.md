@@ -155,7 +155,7 @@ Proved of `fold`:
 
 - Without `--frame`, the totals hold every section's own ticks once.
 - With `--frame`, a section adds just its own ticks in that frame. No tick falls in two frames.
-- A section with no ticks there starts a line just if it's incomplete, and either may have run there or began before a loss there. The same goes for those that may be open inside it.
+- A section with no ticks there starts a line just if it's incomplete, and either may have run there or had begun by the end of a loss there. The same goes for those that may be open inside it.
 - Each total is listed once, with `[incomplete]` added to just those of incomplete sections.
 
 Proved of `compare` and `hitches`:
@@ -181,10 +181,13 @@ Only tested:
 - In `hitches`, which frames are shown, the order of each table, which frame is a cause's worst, that no path which grew is missing, and each frame's list of paths that weren't compared. A plain version checks these on the games, with and without `--thread`.
 - That over a whole trace `fold --frame` gives a path the ticks that `hitches` shows, and that the frames add up to the whole fold, less what came before the first. The games check both, and compare every frame with a plain version.
 - That a frame marks every section that the trace shows to have been cut in it, and that a section which ended before a loss isn't marked for it. The games check both.
+- That a loss doesn't multiply the memory of `compare` and `hitches`, on generated traces of waiting jobs.
 - Parsing, the options, and passing each closed section to the totals.
 - That a path is spelled rightly and appears just once in a list, and the order of the folded lines, of ties and of the paths that weren't compared.
 - All printing: the numbers, the layout, and cutting a list at `--top` or `--paths`.
 
 Checked at run time, with a panic if a bug breaks them: a thread's clock and the frames' starts never go back, the frames' numbers rise, and no total overflows.
 
-On one machine, a trace of 30 million lines (1.2 GB) took 3 s and 13 MB to fold, and 6 s and 700 MB to compare. `--frame` makes a fold some 10 to 20% slower, and takes no more memory. `compare` keeps a total for each path in each frame that it ran in. `hitches` costs about the same, and some 100 bytes more for each slow frame. Very deep nesting is costly. The commands spell out every path, which takes 2 GB at a depth of 20,000. Each loss takes time in proportion to the sections that are open, so 100,000 losses take 5 s at a depth of 1,000.
+On one machine, a trace of 30 million lines (1.2 GB) took 3 s and 13 MB to fold, and 6 s and 700 MB to compare. `--frame` makes a fold some 10 to 20% slower, or up to twice as slow if it has thousands of losses in deep jobs, and takes no more memory. `compare` keeps a total for each path in each frame that it ran in. `hitches` costs about the same, and some 100 bytes more for each slow frame. Very deep nesting is costly. The commands spell out every path, which takes 2 GB at a depth of 20,000. Each loss takes time in proportion to the sections that are open, so 100,000 losses take 5 s at a depth of 1,000.
+
+A loss adds little memory. With 100 jobs that wait 30 calls deep and run in each of 50,000 frames, all three commands take about 190 MB, or 230 MB after a loss. It can add up if one job loses begin lines in many separate losses, each inside the last and with differently named calls. With 100 of those, and a job that then ran in every other one of 400,000 frames, `compare` took 470 MB.

@@ -305,8 +305,7 @@ fn Group.new(frames: Frames, verdicts: [Verdict], kind: Verdict) -> Group {
 // An empty frame is never left out.
 fn Group.count_without(self, left_out: FrameSet) -> Int { @size - left_out.count(@with_ticks) }
 
-// `left_out` only answers for the frames in which the path has ticks, so that its size goes by
-// those.
+// To stay small, `left_out` only answers for the frames in which the path has ticks.
 data Total { ticks: i128 = 0, frames: Int, left_out: FrameSet }
 
 spec fn Samples.is_left_out_set(self, left_out: FrameSet, path: PathId) -> Bool {

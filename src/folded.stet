@@ -10,8 +10,7 @@ pub type Folded {
   ticks: Map<Line, i128> = Map(),
   added: ProofOnly<List<Section>> = proof_only([]),
 
-  // By path. Each loss marks all that a job hides again, and this is much quicker to ask than
-  // `ticks`.
+  // By path. Each loss marks all that a job hides again, and this is quicker to ask than `ticks`.
   is_marked: List<Bool> = [],
 }
   claim every path: PathId {
