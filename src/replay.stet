@@ -350,6 +350,10 @@ pub fn Replay.cut_open_sections(edit self) -> List<Section> {
 
   var open = List<Section>()
   for _, edit thread in @threads { open.append(thread.end_all(@now)) }
+
+  // Without this step, the proof below needs a long search.
+  prove contents_of(open)
+    == (old @threads).entry_list().flat_map(entry => entry.value.contents_at(@now))
   for _, sections in @paused { open.extend(sections) }
   @threads = Map()
   @paused = Map()
