@@ -1,14 +1,10 @@
 import ./game
 import ./replay { Replay }
-import ./trace { Reader }
+import ./trace { read_all }
 
 fn sample(lines: Str) -> (Samples, Replay) {
-  var reader = Reader(), samples = Samples()
-  for line in lines.lines() {
-    reader.add_line(line, (section, frames) => samples.add(section, frames))
-  }
-
-  replay = reader.finish((section, frames) => samples.add(section, frames))
+  var samples = Samples()
+  replay = read_all(lines, (section, frames) => samples.add(section, frames))
   (samples, replay)
 }
 
@@ -172,7 +168,7 @@ data TrueCell { complete: Int = 0, has_cut_ticks: Bool = false }
 
 test "a frame counts for a path only with the game's true ticks" (seed: u32) {
   played = game.play(seed, 150, each(2, 6))
-  starts = played.lines.filter(line => line.is_frame and not line.is_lost)
+  starts = played.frame_starts()
   var truth = Map<(Int, Text), TrueCell>()
   for number, _ in played.sections {
     for tick in played.own_ticks(number) {

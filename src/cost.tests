@@ -2,7 +2,7 @@
 // calls, and do nothing but resume and pause through many frames.
 import tasks
 import ./comparison { Limits, Rules, Samples }
-import ./trace { Reader }
+import ./trace { read_all }
 
 type Loss =
   | nothing
@@ -82,13 +82,10 @@ const deadline = 1000
 
 // The test fails if comparing and explaining the trace takes more than this many bytes.
 fn expect_fits(lines: [Text], memory: Int, top: Int = 5) {
+  trace = lines.join("\n")
   has_both_kinds = tasks.isolated(limits: tasks.Limits { memory }, () => {
-    var reader = Reader(), samples = Samples()
-    for line in lines {
-      reader.add_line(line, (section, frames) => samples.add(section, frames))
-    }
-
-    replay = reader.finish((section, frames) => samples.add(section, frames))
+    var samples = Samples()
+    replay = read_all(trace, (section, frames) => samples.add(section, frames))
     rules = Rules { deadline, keep_unknown: true }
     _ = samples.explain(replay.frames, replay.paths, rules, Limits { frames: top, paths: 3 })
     comparison.has_both_kinds(samples.compare(replay.frames, replay.paths, rules).verdicts)
@@ -129,10 +126,8 @@ test "however jobs wait, and whatever is lost, the memory goes by the trace's le
 }
 
 test "a job's spans are passed on once, however many unknown sections turn up in it" {
-  var reader = Reader(), unseen = 0
-  for line in Waiting { jobs: 1, depth: 50, rounds: 100 }.lines(:begin_lines) {
-    reader.add_line(line, (section, _) => { unseen += section.unseen.size })
-  }
-
+  lines = Waiting { jobs: 1, depth: 50, rounds: 100 }.lines(:begin_lines)
+  var unseen = 0
+  _ = read_all(lines.join("\n"), (section, _) => { unseen += section.unseen.size })
   expect 100 <= unseen <= 200
 }

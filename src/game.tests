@@ -109,6 +109,11 @@ pub fn Game.trace(self) -> Text {
   @lines.filter(line => not line.is_lost).map(line => line.text).join("\n")
 }
 
+// The frame lines that were kept. One that was lost starts no frame.
+pub fn Game.frame_starts(self) -> List<TrueLine> {
+  @lines.filter(line => line.is_frame and not line.is_lost)
+}
+
 pub fn Game.has_lost_any(self, first: Int, last: Int) -> Bool {
   @lines[first - 1..last].any(line => line.is_lost)
 }

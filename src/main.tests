@@ -783,7 +783,7 @@ test "wherever a game stops, the summary accounts for each frame that's known to
 ) with scenarios {
   played = game.play(seed, 60, each(0, 4), stops_anywhere: true)
   deadline = 1 + seed % 8
-  starts = played.lines.filter(line => line.is_frame and not line.is_lost)
+  starts = played.frame_starts()
   var slow = 0, notes = List<Text>()
   for at, start in starts {
     end = starts.get(at + 1) else played.lines[played.lines.size - 1]

@@ -1,14 +1,10 @@
 import ./folded { Folded }
-import ./trace { Reader }
+import ./trace { read_all }
 
 // Folds a trace. A bar stands for a line break, both in the trace and in the output.
 fn fold(lines: Str) -> Text {
-  var reader = Reader(), folded = Folded()
-  for line in lines.replace("|", "\n").lines() {
-    reader.add_line(line, (section, _) => folded.add(section))
-  }
-
-  replay = reader.finish((section, _) => folded.add(section))
+  var folded = Folded()
+  replay = read_all(lines.replace("|", "\n"), (section, _) => folded.add(section))
   folded.text(replay.paths).lines().join(" | ")
 }
 

@@ -6,6 +6,13 @@ import ./game { Game }
 import ./harm
 import ./sections { Span }
 
+// Reads a whole trace as the commands do.
+pub fn read_all(trace: [u8], thread: Text? = none, on_section: fn(Section, Frames)) -> Replay {
+  var reader = Reader(thread)
+  for line in trace.split('\n') { reader.add_line(line, on_section) }
+  reader.finish(on_section)
+}
+
 type Steps = Int where 0 <= it <= 150
 
 // A section as the program reported it, with its own ticks listed one by one.
@@ -33,15 +40,8 @@ fn read_game(
   limits: Limits = usual_limits,
   thread: Text? = none,
 ) -> Outcome {
-  var reader = Reader(thread), closed = List<Section>(), folded = Folded(), samples = Samples()
-  for line in played.trace().lines() {
-    reader.add_line(line, (section, frames) => {
-      closed.push(section)
-      samples.add(section, frames)
-    })
-  }
-
-  replay = reader.finish((section, frames) => {
+  var closed = List<Section>(), folded = Folded(), samples = Samples()
+  replay = read_all(played.trace(), thread, (section, frames) => {
     closed.push(section)
     samples.add(section, frames)
   })
@@ -110,7 +110,7 @@ fn may_have_run(frame: PlainFrame, section: Seen) -> Bool {
 }
 
 fn plain_frames(played: Game, seen: [Seen], rules: Rules) -> List<PlainFrame> {
-  starts = played.lines.filter(line => line.is_frame and not line.is_lost)
+  starts = played.frame_starts()
   List.filled_by(starts.size - 1, i => {
     var frame = PlainFrame {
       number: starts[i].number,
@@ -301,12 +301,9 @@ test "a path isn't compared in a frame where it ran incomplete on the thread" (s
 // Folds the frame as the command does, with just the frames that have started as each section
 // closes.
 fn fold_frame(played: Game, number: Int) -> Text {
-  var reader = Reader(), folded = Folded()
-  for line in played.trace().lines() {
-    reader.add_line(line, (section, frames) => folded.add_in_frame(section, frames, number))
-  }
-
-  replay = reader.finish((section, frames) => folded.add_in_frame(section, frames, number))
+  var folded = Folded()
+  replay =
+    read_all(played.trace(), (section, frames) => folded.add_in_frame(section, frames, number))
   folded.text(replay.paths)
 }
 
@@ -332,7 +329,7 @@ fn plain_charges(played: Game) -> List<(Text, Int)> {
 test "a frame is folded as a plain version folds it" (seed: u32, steps: Steps) {
   played = game.play(seed, steps, each(0, 2, 10))
   charges = plain_charges(played)
-  starts = played.lines.filter(line => line.is_frame and not line.is_lost)
+  starts = played.frame_starts()
   for at, start in starts {
     end = starts.get(at + 1)?.tick else Int.max_value()
     var totals = Map<Text, Int>()
@@ -357,7 +354,7 @@ test "a frame marks the paths that were cut in it or may have run incomplete, an
     (number, played.own_ticks(number).filter(tick => played.has_sign_of(number, tick)))
   })
 
-  starts = played.lines.filter(line => line.is_frame and not line.is_lost)
+  starts = played.frame_starts()
   for at, start in starts {
     end = starts.get(at + 1) else played.lines[played.lines.size - 1]
     lost = played.lines[start.number..end.number].filter(line => line.is_lost)
@@ -408,7 +405,7 @@ fn ticks_by_label(folded: Str) -> Map<Text, Int> {
 
 test "the frames add up to the whole fold, less what came before the first" (seed: u32) {
   played = game.play(seed, 150, each(0, 2, 10))
-  starts = played.lines.filter(line => line.is_frame and not line.is_lost)
+  starts = played.frame_starts()
   var left = ticks_by_label(read_game(played).folded)
   for start in starts {
     for label, ticks in ticks_by_label(fold_frame(played, start.number)) { left[label] -= ticks }
@@ -433,15 +430,8 @@ test "a path has the ticks in a folded frame that hitches shows" (seed: u32, kee
 }
 
 fn expect_harmless(lines: [[u8]]) {
-  var reader = Reader(), closed = List<Section>(), samples = Samples()
-  for line in lines {
-    reader.add_line(line, (section, frames) => {
-      closed.push(section)
-      samples.add(section, frames)
-    })
-  }
-
-  replay = reader.finish((section, frames) => {
+  var closed = List<Section>(), samples = Samples()
+  replay = read_all(lines.join("\n"), (section, frames) => {
     closed.push(section)
     samples.add(section, frames)
   })
