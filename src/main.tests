@@ -13,6 +13,23 @@ fn with_tool(scene: fn()) {
   scenarios.run(main, autostart: false, files: [("nested", nested)], scene)
 }
 
+// The command has to exit with 0, and write just this.
+fn expect_output(command: Str, input: Str, stdout: Str, stderr: Str = "") {
+  with_tool(() => {
+    expect run_command(command, input: input) == CommandResult { stdout, stderr }
+  })
+}
+
+// What each command writes to standard error if the trace has lost this many lines.
+fn loss_note(lines: Int) -> Text {
+  "framefold: the trace has lost {lines} {if lines == 1 { "line" } else { "lines" }}\n"
+}
+
+// What `fold --frame` writes there if some of them were lost in its frame.
+fn frame_loss_notes(lines: Int, frame: Int) -> Text {
+  loss_note(lines) + "framefold: frame {frame} has lost lines, and may include later frames\n"
+}
+
 test "fold reads a file or standard input" with scenarios {
   with_tool(() => {
     folded = CommandResult { stdout: "update 3\nupdate;physics 7\n" }
@@ -24,20 +41,13 @@ test "fold reads a file or standard input" with scenarios {
 }
 
 test "lost lines are reported, and aren't an error" with scenarios {
-  with_tool(() => {
-    expect run_command("fold", input: "1 0 main begin - update\n4 10 main end 1\n")
-      == CommandResult {
-        stdout: "update;[incomplete] 0\n",
-        stderr: "framefold: the trace has lost 2 lines\n",
-      }
-
-    expect run_command("fold", input: "2 0 main frame\n5 1 main frame\n10 2 main frame\n")
-      == CommandResult { stderr: "framefold: the trace has lost 7 lines\n" }
-  })
+  cut_update = "1 0 main begin - update\n4 10 main end 1\n"
+  expect_output("fold", cut_update, "update;[incomplete] 0\n", loss_note(2))
+  expect_output("fold", "2 0 main frame\n5 1 main frame\n10 2 main frame\n", "", loss_note(7))
 }
 
 test "the sample trace" with scenarios {
-  stderr = "framefold: the trace has lost 3 lines\n"
+  stderr = loss_note(3)
   folded = """
     stream level 15
     stream level;decompress 100
@@ -90,12 +100,6 @@ test "the sample trace" with scenarios {
   })
 }
 
-fn expect_folded(frame: Int, input: Str, stdout: Str, stderr: Str = "") {
-  with_tool(() => {
-    expect run_command("fold --frame {frame}", input: input) == CommandResult { stdout, stderr }
-  })
-}
-
 const gc_hitch = """
   1 0 main frame
   2 0 main begin - update
@@ -145,18 +149,22 @@ const long_load = """
 
 test "a section that spans frames counts for its part in each, under its whole path"
     with scenarios {
-  expect_folded(2, long_load, "game 3\ngame;load level 2\ngame;load level;read file 10\n")
-  expect_folded(5, long_load, "game;load level;read file 25\n")
+  expect_output(
+    "fold --frame 2",
+    long_load,
+    "game 3\ngame;load level 2\ngame;load level;read file 10\n",
+  )
+  expect_output("fold --frame 5", long_load, "game;load level;read file 25\n")
 }
 
 test "the last frame lasts until the trace's last line" with scenarios {
-  expect_folded(9, long_load, "game 4\ngame;save 7\n")
+  expect_output("fold --frame 9", long_load, "game 4\ngame;save 7\n")
 }
 
 test "a section that never ends is marked in each frame that it ran in" with scenarios {
   input = "1 0 main begin - game\n2 5 main frame\n3 20 main frame\n4 26 w begin - save\n"
-  expect_folded(2, input, "game;[incomplete] 15\n")
-  expect_folded(3, input, "game;[incomplete] 6\n")
+  expect_output("fold --frame 2", input, "game;[incomplete] 15\n")
+  expect_output("fold --frame 3", input, "game;[incomplete] 6\n")
 }
 
 test "a frame runs on over lost lines, which start no frame and get no ticks" with scenarios {
@@ -176,33 +184,31 @@ test "a frame runs on over lost lines, which start no frame and get no ticks" wi
     update;physics;[incomplete] 0
 
     """
-  lost = "framefold: the trace has lost 2 lines\n"
+  expect_output("fold --frame 1", input, stdout, frame_loss_notes(2, 1))
   with_tool(() => {
-    expect run_command("fold --frame 1", input: input)
-      == CommandResult { stdout, stderr: loss_notes("2 lines", 1) }
     expect run_command("fold --frame 4", input: input) == CommandResult {
       exit_code: 2,
-      stderr: lost + "framefold: no frame line of the trace has the number 4\n",
+      stderr: loss_note(2) + "framefold: no frame line of the trace has the number 4\n",
     }
   })
 }
 
-fn loss_notes(lines: Str, frame: Int) -> Text {
-  "framefold: the trace has lost {lines}\n"
-    + "framefold: frame {frame} has lost lines, and may include later frames\n"
-}
-
 test "a section that a loss cut is marked in that frame, even with no ticks" with scenarios {
   input = "1 0 m frame\n2 0 m begin - physics\n3 5 m end 2\n4 5 m begin - physics\n6 90 m frame\n"
-  expect_folded(1, input, "physics 5\nphysics;[incomplete] 0\n", loss_notes("1 line", 1))
+  expect_output(
+    "fold --frame 1",
+    input,
+    "physics 5\nphysics;[incomplete] 0\n",
+    frame_loss_notes(1, 1),
+  )
 
   stdout = "update;[incomplete] 20\nupdate;animate 30\nupdate;physics;[incomplete] 0\n"
-  expect_folded(20, hitch.utf8_lossy(), stdout, loss_notes("3 lines", 20))
+  expect_output("fold --frame 20", hitch.utf8_lossy(), stdout, frame_loss_notes(3, 20))
 }
 
 test "a cut section is marked in a frame that it may have run in unseen" with scenarios {
   input = "1 0 w begin - load\n3 0 m frame\n4 10 m frame\n5 100 m frame\n7 110 w end 1\n"
-  expect_folded(4, input, "load;[incomplete] 0\n", "framefold: the trace has lost 2 lines\n")
+  expect_output("fold --frame 4", input, "load;[incomplete] 0\n", loss_note(2))
 }
 
 test "a section that's cut in another frame isn't marked where it only waited" with scenarios {
@@ -216,10 +222,14 @@ test "a section that's cut in another frame isn't marked where it only waited" w
     7 15 m frame
     9 30 m frame
     """
-  lost = "framefold: the trace has lost 1 line\n"
-  expect_folded(4, input, "game;draw 10\n", lost)
-  expect_folded(7, input, "game;[incomplete] 0\nsave;[incomplete] 0\n", loss_notes("1 line", 7))
-  expect_folded(9, input, "", lost)
+  expect_output("fold --frame 4", input, "game;draw 10\n", loss_note(1))
+  expect_output(
+    "fold --frame 7",
+    input,
+    "game;[incomplete] 0\nsave;[incomplete] 0\n",
+    frame_loss_notes(1, 7),
+  )
+  expect_output("fold --frame 9", input, "", loss_note(1))
 }
 
 test "a frame's ticks are added up over all threads" with scenarios {
@@ -239,7 +249,7 @@ test "a frame's ticks are added up over all threads" with scenarios {
     13 35 w2 end 2
     14 40 main frame
     """
-  expect_folded(4, input, "mix 24\nstream;decompress 12\n")
+  expect_output("fold --frame 4", input, "mix 24\nstream;decompress 12\n")
 }
 
 test "a frame in which nothing ran has no lines" with scenarios {
@@ -253,7 +263,7 @@ test "a frame in which nothing ran has no lines" with scenarios {
     7 25 w2 end 2
     8 30 main frame
     """
-  expect_folded(each(4, 8), input, "")
+  expect_output("fold --frame {each(4, 8)}", input, "")
 }
 
 test "a number that no frame line has gives exit code 2" with scenarios {
@@ -292,12 +302,6 @@ test "compare takes its options" with scenarios {
   })
 }
 
-fn expect_compared(options: Str, input: Str, stdout: Str, stderr: Str = "") {
-  with_tool(() => {
-    expect run_command("compare {options}", input: input) == CommandResult { stdout, stderr }
-  })
-}
-
 const open_loop = """
   1 0 main begin - loop
   2 0 main frame
@@ -319,7 +323,7 @@ test "a main loop that's open at the trace's end is listed as not compared" with
       loop
 
     """
-  expect_compared("--deadline 16", open_loop, stdout)
+  expect_output("compare --deadline 16", open_loop, stdout)
 }
 
 test "a path that never had a complete section is listed after the ranking" with scenarios {
@@ -344,7 +348,7 @@ test "a path that never had a complete section is listed after the ranking" with
       load level
 
     """
-  expect_compared("--deadline 16", input, stdout)
+  expect_output("compare --deadline 16", input, stdout)
 }
 
 test "a path that a loss cut in every ordinary frame is listed" with scenarios {
@@ -368,7 +372,7 @@ test "a path that a loss cut in every ordinary frame is listed" with scenarios {
       stream
 
     """
-  expect_compared("--deadline 16", input, stdout, "framefold: the trace has lost 2 lines\n")
+  expect_output("compare --deadline 16", input, stdout, loss_note(2))
 }
 
 test "--top cuts the ranking and the list, which is in order of path" with scenarios {
@@ -401,7 +405,7 @@ test "--top cuts the ranking and the list, which is in order of path" with scena
     and 1 more (see --top)
 
     """
-  expect_compared("--deadline 16 --top 2", input, stdout)
+  expect_output("compare --deadline 16 --top 2", input, stdout)
 }
 
 test "a path that keeps a frame of each kind is ranked, and not listed" with scenarios {
@@ -423,7 +427,7 @@ test "a path that keeps a frame of each kind is ranked, and not listed" with sce
      +26.0  30.0       4.0  stream
 
     """
-  expect_compared("--deadline 16", input, stdout)
+  expect_output("compare --deadline 16", input, stdout)
 }
 
 test "an incomplete job that's paused in every frame isn't listed" with scenarios {
@@ -440,17 +444,17 @@ test "an incomplete job that's paused in every frame isn't listed" with scenario
     No path grew in the slow frames.
 
     """
-  expect_compared("--deadline 16", input, stdout)
+  expect_output("compare --deadline 16", input, stdout)
 }
 
 test "no path is listed unless both kinds of frame were compared" with scenarios {
-  expect_compared("--deadline 100", open_loop, """
+  expect_output("compare --deadline 100", open_loop, """
     Compared 0 slow frames with 2 ordinary frames.
 
     None of the compared frames missed the deadline.
 
     """)
-  expect_compared("--deadline 9", open_loop, """
+  expect_output("compare --deadline 9", open_loop, """
     Compared 2 slow frames with 0 ordinary frames.
 
     All of the compared frames missed the deadline, so there's nothing to contrast them with.
@@ -479,13 +483,7 @@ test "a section that's hidden in a cut job is listed along with it" with scenari
       stream;read
 
     """
-  expect_compared("--deadline 16", input, stdout, "framefold: the trace has lost 2 lines\n")
-}
-
-fn expect_explained(options: Str, input: Str, stdout: Str, stderr: Str = "") {
-  with_tool(() => {
-    expect run_command("hitches {options}", input: input) == CommandResult { stdout, stderr }
-  })
+  expect_output("compare --deadline 16", input, stdout, loss_note(2))
 }
 
 test "a frequent cause comes before one long load" with scenarios {
@@ -534,7 +532,7 @@ test "a frequent cause comes before one long load" with scenarios {
      +12.0     12       0.0  tick;gc
 
     """
-  expect_explained("--deadline 16", input, stdout)
+  expect_output("hitches --deadline 16", input, stdout)
 }
 
 test "a cause has to grow by at least half of the overrun" with scenarios {
@@ -572,7 +570,7 @@ test "a cause has to grow by at least half of the overrun" with scenarios {
     No compared path grew.
 
     """
-  expect_explained("--deadline 16", input, stdout)
+  expect_output("hitches --deadline 16", input, stdout)
 }
 
 test "--top and --paths cut the frames and their paths, but not the causes" with scenarios {
@@ -618,7 +616,7 @@ test "--top and --paths cut the frames and their paths, but not the causes" with
     and 3 more (see --top)
 
     """
-  expect_explained("--deadline 16 --top 2 --paths 1", input, stdout)
+  expect_output("hitches --deadline 16 --top 2 --paths 1", input, stdout)
 }
 
 test "a path with no ordinary mean isn't compared in a slow frame" with scenarios {
@@ -646,7 +644,7 @@ test "a path with no ordinary mean isn't compared in a slow frame" with scenario
     and 1 more (see --paths)
 
     """
-  expect_explained("--deadline 16 --paths 1", input, stdout)
+  expect_output("hitches --deadline 16 --paths 1", input, stdout)
 }
 
 test "a cut section is no cause, though its path is one in another frame" with scenarios {
@@ -681,7 +679,7 @@ test "a cut section is no cause, though its path is one in another frame" with s
      +26.0     30       4.0  stream
 
     """
-  expect_explained("--deadline 16", input, stdout, "framefold: the trace has lost 2 lines\n")
+  expect_output("hitches --deadline 16", input, stdout, loss_note(2))
 }
 
 test "hitches takes its options" with scenarios {
@@ -722,7 +720,7 @@ test "a growth may be larger than any tick" with scenarios {
     +18446744073709551614.0  18446744073709551614       0.0  wait
 
     """
-  expect_explained("--deadline 1", input, stdout)
+  expect_output("hitches --deadline 1", input, stdout)
 }
 
 test "without both kinds of frame, hitches writes what compare does" with scenarios {
@@ -743,8 +741,8 @@ test "a last frame that's already over the deadline is named" with scenarios {
     None of the compared frames missed the deadline.
 
     """
-  expect_explained("--deadline 10", input, stdout)
-  expect_compared("--deadline 10", input, stdout)
+  expect_output("hitches --deadline 10", input, stdout)
+  expect_output("compare --deadline 10", input, stdout)
 }
 
 test "that frame ends the summary, and isn't compared" with scenarios {
@@ -767,7 +765,7 @@ test "that frame ends the summary, and isn't compared" with scenarios {
      +20.0  20.0       0.0  gc
 
     """
-  expect_compared("--deadline 10", input, stdout, "framefold: the trace has lost 1 line\n")
+  expect_output("compare --deadline 10", input, stdout, loss_note(1))
 }
 
 test "a last frame isn't named if it's just on time, or lost lines" with scenarios {
@@ -849,7 +847,7 @@ test "a job that moved counts for just the part that it ran on the thread" with 
       +1.0      1       0.0  stream
 
     """
-  expect_explained("--deadline 16 --thread main", moving_job, stdout)
+  expect_output("hitches --deadline 16 --thread main", moving_job, stdout)
 }
 
 test "compare takes --thread too" with scenarios {
@@ -860,7 +858,7 @@ test "compare takes --thread too" with scenarios {
      +20.0  30.0      10.0  stream;unzip
 
     """
-  expect_compared("--deadline 16 --thread w", moving_job, stdout)
+  expect_output("compare --deadline 16 --thread w", moving_job, stdout)
 }
 
 test "an open section on another thread doesn't hide a cause" with scenarios {
@@ -885,7 +883,7 @@ test "an open section on another thread doesn't hide a cause" with scenarios {
      +85.0     90       5.0  wait
 
     """
-  expect_explained("--deadline 10 --thread m", input, stdout)
+  expect_output("hitches --deadline 10 --thread m", input, stdout)
 }
 
 test "an open section keeps out just the frames in which it ran on the thread" with scenarios {
@@ -919,7 +917,7 @@ test "an open section keeps out just the frames in which it ran on the thread" w
      +26.0     30       4.0  job
 
     """
-  expect_explained("--deadline 10 --thread m", input, stdout)
+  expect_output("hitches --deadline 10 --thread m", input, stdout)
 }
 
 test "a section on another thread still hides its path if a loss cut it" with scenarios {
@@ -956,12 +954,7 @@ test "a frame line shows a thread, even if lines are lost after it" with scenari
     There are no whole frames to compare.
 
     """
-  expect_explained(
-    "--deadline 16 --thread timer",
-    input,
-    stdout,
-    "framefold: the trace has lost 1 line\n",
-  )
+  expect_output("hitches --deadline 16 --thread timer", input, stdout, loss_note(1))
 }
 
 test "a bad line gives exit code 1 and no output" with scenarios {
