@@ -1,6 +1,6 @@
-// These tests run the real main on a simulated machine.
+// These tests run the real main on a simulated machine. They cover input, errors and the sample
+// trace. The files in commands/ use the same helpers to test each command and option.
 import server/scenarios { CommandResult, run_command, start_command }
-import ./game
 
 const nested =
   "1 0 main begin - update\n2 2 main begin 1 physics\n3 9 main end 2\n4 10 main end 1\n"
@@ -91,222 +91,6 @@ test "the sample trace" with scenarios {
     expect run_command("hitches --deadline 160 --thread main", input: hitch).stdout
       == explained.trim_suffix(" +70.0     80      10.0  stream level;decompress\n")
   })
-}
-
-test "a last frame that's already over the deadline is named" with scenarios {
-  input = "1 0 m frame\n2 10 m frame\n3 10 m begin - hang\n4 9000 m end 3\n"
-  stdout = """
-    Compared 0 slow frames with 1 ordinary frame.
-    Left out frame 2, which was already 8980 over when the trace ended.
-
-    None of the compared frames missed the deadline.
-
-    """
-  expect_output("hitches --deadline 10", input, stdout)
-  expect_output("compare --deadline 10", input, stdout)
-}
-
-test "that frame ends the summary, and isn't compared" with scenarios {
-  input = """
-    1 0 m frame
-    2 10 m frame
-    3 10 m begin - gc
-    4 30 m end 3
-    5 30 m frame
-    7 40 m frame
-    8 40 m begin - save
-    9 51 m begin 8 write
-    """
-  stdout = """
-    Compared 1 slow frame with 1 ordinary frame.
-    Left out 1 frame with lost lines.
-    Left out frame 7, which was already 1 over when the trace ended.
-
-    growth  slow  ordinary  path (mean own ticks per frame)
-     +20.0  20.0       0.0  gc
-
-    """
-  expect_output("compare --deadline 10", input, stdout, loss_note(1))
-}
-
-test "a last frame isn't named if it's just on time, or lost lines" with scenarios {
-  input = "1 0 m frame\n2 10 m frame\n" + each("3 20 m begin - a\n", "4 9000 m begin - a\n")
-  with_tool(() => {
-    expect run_command("{each("hitches", "compare")} --deadline 10", input: input).stdout
-      .starts_with("Compared 0 slow frames with 1 ordinary frame.\n\n")
-  })
-}
-
-test "wherever a game stops, the summary accounts for each frame that's known to be slow" (
-  seed: u32,
-) with scenarios {
-  played = game.play(seed, 60, each(0, 4), stops_anywhere: true)
-  deadline = 1 + seed % 8
-  starts = played.frame_starts()
-  var slow = 0, notes = List<Text>()
-  for at, start in starts {
-    end = starts.get(at + 1) else played.lines[played.lines.size - 1]
-    over = end.tick - start.tick - deadline
-    if over <= 0 or played.has_lost_any(start.number, end.number) { continue }
-    if at < starts.size - 1 {
-      slow += 1
-    } else {
-      notes.push(
-        "Left out frame {start.number}, which was already {over} over when the trace ended."
-      )
-    }
-  }
-
-  command = "{each("hitches", "compare")} --deadline {deadline} --keep-unknown"
-  with_tool(() => {
-    stdout = run_command(command, input: played.trace()).stdout
-    summary = stdout.cut_text("\n\n").0.lines()
-    expect summary[0].starts_with("Compared {slow} slow")
-    expect summary[1..].filter(line => not line.ends_with("lost lines.")).map(line => Text(line))
-      == notes
-  })
-}
-
-const moving_job = """
-  1 0 main frame
-  2 0 w begin - stream
-  3 0 w begin 2 unzip
-  4 0 main begin - tick
-  5 8 main end 4
-  6 10 main frame
-  7 10 main begin - tick
-  8 18 main begin 7 gc
-  9 38 main end 8
-  10 38 main end 7
-  11 40 w pause 2
-  12 42 main resume 2
-  13 47 main end 3
-  14 48 main end 2
-  15 50 main frame
-  """
-
-test "a job that moved counts for just the part that it ran on the thread" with scenarios {
-  stdout = """
-    Compared 1 slow frame with 1 ordinary frame.
-
-    frames  over  worst  cause
-         1    24      6  tick;gc
-
-    Frame 6 at tick 10 took 40 ticks, 24 over.
-    growth  ticks  ordinary  path
-     +20.0     20       0.0  tick;gc
-      +5.0      5       0.0  stream;unzip
-      +1.0      1       0.0  stream
-
-    """
-  expect_output("hitches --deadline 16 --thread main", moving_job, stdout)
-}
-
-test "compare takes --thread too" with scenarios {
-  stdout = """
-    Compared 1 slow frame with 1 ordinary frame.
-
-    growth  slow  ordinary  path (mean own ticks per frame)
-     +20.0  30.0      10.0  stream;unzip
-
-    """
-  expect_output("compare --deadline 16 --thread w", moving_job, stdout)
-}
-
-test "an open section on another thread doesn't hide a cause" with scenarios {
-  input = """
-    1 0 m frame
-    2 0 w begin - wait
-    3 0 m begin - wait
-    4 5 m end 3
-    5 10 m frame
-    6 10 m begin - wait
-    7 100 m end 6
-    8 100 m frame
-    """
-  stdout = """
-    Compared 1 slow frame with 1 ordinary frame.
-
-    frames  over  worst  cause
-         1    80      5  wait
-
-    Frame 5 at tick 10 took 90 ticks, 80 over.
-    growth  ticks  ordinary  path
-     +85.0     90       5.0  wait
-
-    """
-  expect_output("hitches --deadline 10 --thread m", input, stdout)
-}
-
-test "an open section keeps out just the frames in which it ran on the thread" with scenarios {
-  input = """
-    1 0 m frame
-    2 0 w begin - job
-    3 0 m begin - job
-    4 4 m end 3
-    5 10 m frame
-    6 10 m begin - job
-    7 40 m end 6
-    8 40 m frame
-    9 45 w pause 2
-    10 45 m resume 2
-    11 90 m frame
-    """
-  stdout = """
-    Compared 2 slow frames with 1 ordinary frame.
-
-    frames  over  worst  cause
-         1    20      5  job
-    No single cause in 1 slow frame.
-
-    Frame 8 at tick 40 took 50 ticks, 40 over.
-    No compared path grew.
-    Not compared:
-      job
-
-    Frame 5 at tick 10 took 30 ticks, 20 over.
-    growth  ticks  ordinary  path
-     +26.0     30       4.0  job
-
-    """
-  expect_output("hitches --deadline 10 --thread m", input, stdout)
-}
-
-test "a section on another thread still hides its path if a loss cut it" with scenarios {
-  frames = "5 0 m frame\n6 10 m frame\n7 10 m begin - wait\n8 100 m end 7\n9 100 m frame\n"
-  (input, ending) = each(
-    ("2 0 m frame\n3 0 m frame\n4 0 w begin - wait\n{frames}", "0.0  wait\n"),
-    ("1 0 w begin - wait\n3 0 w pause 1\n4 0 w resume 1\n{frames}", "Not compared:\n  wait\n"),
-    ("3 0 m frame\n4 0 w begin - wait\n{frames}11 100 m frame", "Not compared:\n  wait\n"),
-  )
-  with_tool(() => {
-    expect run_command("hitches --deadline 10 --thread m", input: input).stdout.ends_with(ending)
-  })
-}
-
-test "a thread that no line has gives exit code 2, unless a line is bad" with scenarios {
-  command = "{each("hitches", "compare")} --deadline 16 --thread Main"
-  input = each("1 0 main frame\n2 10 main frame\n3 50 main frame\n", "# 1 0 Main frame\n", "")
-  with_tool(() => {
-    expect run_command(command, input: input) == CommandResult {
-      exit_code: 2,
-      stderr: "framefold: no line of the trace has the thread Main\n",
-    }
-
-    expect run_command(command, input: input + "nonsense").exit_code == 1
-  })
-}
-
-test "a frame line shows a thread, even if lines are lost after it" with scenarios {
-  input = "1 0 timer frame\n3 10 main frame\n"
-  stdout = """
-    Compared 0 slow frames with 0 ordinary frames.
-    Left out 1 frame with lost lines.
-
-    There are no whole frames to compare.
-
-    """
-  expect_output("hitches --deadline 16 --thread timer", input, stdout, loss_note(1))
 }
 
 test "a bad line gives exit code 1 and no output" with scenarios {
