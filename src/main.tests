@@ -33,10 +33,11 @@ test "fold reads a file or standard input" with scenarios {
   })
 }
 
-test "lost lines are reported, and aren't an error" with scenarios {
-  cut_update = "1 0 main begin - update\n4 10 main end 1\n"
-  expect_output("fold", cut_update, "update;[incomplete] 0\n", loss_note(2))
-  expect_output("fold", "2 0 main frame\n5 1 main frame\n10 2 main frame\n", "", loss_note(7))
+test "a trace may have CR LF, tabs, comments and names with spaces" with scenarios {
+  input = "# level 3\r\n\r\n1 0 main begin - load level\r\n"
+    + "2\t4\tmain\tbegin 1 Map<K, V>::find #2 \r\n"
+    + "  # still loading\r\n3 9 main end 2\r\n4 12 main end 1"
+  expect_output("fold -", input, "load level 7\nload level;Map<K, V>::find #2 5\n")
 }
 
 test "the sample trace" with scenarios {
@@ -97,6 +98,26 @@ test "a bad line gives exit code 1 and no output" with scenarios {
   with_tool(() => {
     expect run_command("fold", input: nested + "\n5 11 main begin -\n")
       == CommandResult { exit_code: 1, stderr: "framefold: line 6: expected the section's name\n" }
+  })
+}
+
+test "a bad line is reported by its position, counting comments and blank lines" with scenarios {
+  input = "# level 3\n\n1 0 main begin - update\n2 4 main begin 1 ai;plan\n3 9 main end 2\n"
+  with_tool(() => {
+    expect run_command("fold", input: input) == CommandResult {
+      exit_code: 1,
+      stderr: "framefold: line 4: a name can't hold a semicolon or a control character\n",
+    }
+  })
+}
+
+test "a loss doesn't excuse the end of a section in a paused job" with scenarios {
+  input = "1 0 w begin - stream\n2 1 w begin 1 read\n4 10 w pause 1\n5 30 w end 2\n"
+  with_tool(() => {
+    expect run_command("fold", input: input) == CommandResult {
+      exit_code: 1,
+      stderr: "framefold: line 4: the section that ends isn't the innermost one on this thread\n",
+    }
   })
 }
 

@@ -202,3 +202,51 @@ test "no path is listed unless both kinds of frame were compared" with scenarios
 
     """)
 }
+
+test "frames that ran an unknown caller are left out, and counted" with scenarios {
+  input = """
+    2 0 main frame
+    3 0 main begin 1 draw
+    4 8 main end 3
+    5 10 main frame
+    6 10 main begin 1 draw
+    7 38 main end 6
+    8 40 main frame
+    """
+  stdout = """
+    Compared 0 slow frames with 0 ordinary frames.
+    Left out 2 frames with unknown callers (see --keep-unknown).
+
+    There are no whole frames to compare.
+
+    """
+  expect_output("compare --deadline 16", input, stdout, loss_note(1))
+}
+
+test "means are rounded before they are subtracted, and equal growths go by path" with scenarios {
+  input = """
+    1 0 main frame
+    2 0 main begin - net
+    3 1 main end 2
+    4 10 main frame
+    5 10 main begin - ai
+    6 11 main end 5
+    7 20 main frame
+    8 30 main frame
+    9 46 main frame
+    10 46 main begin - net
+    11 56 main end 10
+    12 56 main begin - ai
+    13 66 main end 12
+    14 66 main frame
+    """
+  stdout = """
+    Compared 1 slow frame with 4 ordinary frames.
+
+    growth  slow  ordinary  path (mean own ticks per frame)
+      +9.7  10.0       0.3  ai
+      +9.7  10.0       0.3  net
+
+    """
+  expect_output("compare --deadline 16", input, stdout)
+}

@@ -257,3 +257,29 @@ test "a cut section is no cause, though its path is one in another frame" with s
     """
   expect_output("hitches --deadline 16", input, stdout, loss_note(2))
 }
+
+test "with --keep-unknown, a path under an unknown caller may be the cause" with scenarios {
+  input = """
+    2 0 main frame
+    3 0 main begin 1 draw
+    4 8 main end 3
+    5 10 main frame
+    6 10 main begin 1 draw
+    7 38 main end 6
+    8 40 main frame
+    """
+  stdout = """
+    Compared 1 slow frame with 1 ordinary frame.
+
+    frames  over  worst  cause
+         1    14      5  [unknown];draw
+
+    Frame 5 at tick 10 took 30 ticks, 14 over.
+    growth  ticks  ordinary  path
+     +20.0     28       8.0  [unknown];draw
+    Not compared:
+      [unknown]
+
+    """
+  expect_output("hitches --deadline 16 --keep-unknown", input, stdout, loss_note(1))
+}
