@@ -1,4 +1,4 @@
-import ./game
+import ./games/game
 import ./replay { Replay }
 import ./trace { read_all }
 

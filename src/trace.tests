@@ -1,10 +1,8 @@
 // Compares the program with the truth about generated games.
-import random
-import ./comparison { Cause, Excerpt, Hitch, Limits, Row, Rules, Samples, SlowFrame, Verdict }
+import ./comparison { Cause, Excerpt, Hitch, Limits, Row, Rules, SlowFrame, Verdict }
 import ./folded { Folded }
-import ./game { Game }
-import ./harm
-import ./sections { Span }
+import ./games/game { Game }
+import ./games/outcome { Seen, read_game }
 
 // Reads a whole trace as the commands do.
 pub fn read_all(trace: [u8], thread: Text? = none, on_section: fn(Section, Frames)) -> Replay {
@@ -14,56 +12,6 @@ pub fn read_all(trace: [u8], thread: Text? = none, on_section: fn(Section, Frame
 }
 
 type Steps = Int where 0 <= it <= 150
-
-// A section as the program reported it, with its own ticks listed one by one.
-data Seen {
-  number: Int,
-  path: Text,
-  is_complete: Bool,
-  own: List<Int>,
-  possible_paths: List<Text>,  // its own, and those that are hidden in it
-  possible_spans: List<Span>,
-}
-
-data Outcome {
-  seen: List<Seen>,
-  folded: Text,
-  comparison: comparison.Comparison,
-  hitches: comparison.Hitches,
-}
-
-const usual_limits = Limits { frames: 5, paths: 3 }
-
-fn read_game(
-  played: Game,
-  rules: Rules = Rules { deadline: 10 },
-  limits: Limits = usual_limits,
-  thread: Text? = none,
-) -> Outcome {
-  var closed = List<Section>(), folded = Folded(), samples = Samples()
-  replay = read_all(played.trace(), thread, (section, frames) => {
-    closed.push(section)
-    samples.add(section, frames)
-  })
-
-  for section in closed { folded.add(section) }
-  seen = closed.map(section => Seen {
-    number: section.number,
-    path: replay.paths.text(section.path),
-    is_complete: section.is_complete,
-    own: section.own.flat_map(span => List.filled_by(span.to - span.from, i => span.from + i)),
-    possible_paths: [replay.paths.text(section.path)]
-      + (section.hidden else []).map(hidden => replay.paths.text(hidden.path)),
-    possible_spans: section.own + section.unseen,
-  })
-
-  Outcome {
-    seen,
-    folded: folded.text(replay.paths),
-    comparison: samples.compare(replay.frames, replay.paths, rules),
-    hitches: samples.explain(replay.frames, replay.paths, rules, limits),
-  }
-}
 
 test "with no loss, each folded line has its running time less its children's" (
   seed: u32,
@@ -79,28 +27,6 @@ test "with no loss, each folded line has its running time less its children's" (
 
   expect read_game(played).folded
     == totals.keys().sorted().map(path => "{path} {totals[path]}\n").join("")
-}
-
-test "whatever is lost, a section is either exact or marked" (seed: u32) {
-  played = game.play(seed, 150, each(1, 5, 20))
-  seen = read_game(played).seen
-  for section in seen {
-    running = played.sections[section.number].running
-    expect section.path == played.path(section.number)
-    expect section.is_complete == played.is_complete(section.number)
-    expect section.own.all(tick => running.has(tick))
-    if section.is_complete {
-      expect (section.own + played.children_ticks(section.number)).sorted() == running
-    }
-  }
-
-  for number, _ in played.sections {
-    parts = seen.filter(section => section.number == number)
-    ticks = parts.flat_map(part => part.own)
-    expect Set.of(ticks).size == ticks.size
-    if played.is_complete(number) { expect parts.size == 1 }
-    if not played.has_lost_any(number, number) { expect parts.size >= 1 }
-  }
 }
 
 data PlainFrame { number: Int, from: Int, to: Int, verdict: Verdict }
@@ -427,60 +353,4 @@ test "a path has the ticks in a folded frame that hitches shows" (seed: u32, kee
       expect folded[row.path] * 10 == row.slow and not folded.has("{row.path};[incomplete]")
     }
   }
-}
-
-fn expect_harmless(lines: [[u8]]) {
-  var closed = List<Section>(), samples = Samples()
-  replay = read_all(lines.join("\n"), (section, frames) => {
-    closed.push(section)
-    samples.add(section, frames)
-  })
-
-  _ = samples.compare(replay.frames, replay.paths, Rules { deadline: 10 })
-  _ = samples.explain(replay.frames, replay.paths, Rules { deadline: 10 }, usual_limits)
-  harm.expect_no_harm(lines.filter_map(line => records.parse(line)), closed)
-}
-
-test "a damaged trace is refused, or read without harm" (seed: u32, changes: List<(u16, u8)>) {
-  var bytes = game.play(seed, 60, 10).trace().into_bytes()
-  for (position, digit) in changes {
-    // Changing a digit keeps a line well formed, so the damage reaches the replay.
-    at = Int(position) % bytes.size
-    bytes[at] = if bytes[at].is_digit() { '0' + digit % 10 } else { digit }
-  }
-
-  // The lines before a bad one are a trace too.
-  lines = bytes.split('\n').list()
-  expect_harmless(lines) catch BadLine(bad) { expect_harmless(lines[..bad.line_number - 1]) }
-}
-
-// Tries lines at random, with no game behind them, and keeps each that the program accepts.
-fn accepted_lines(seed: Int) -> List<Text> {
-  var rng = random.new(seed), reader = Reader(), lines = List<Text>(), last_number = 0
-  for tick in 0..200 {
-    number = last_number + if rng.below(8) == 0 { 2 } else { 1 }
-    named = max(number - 1 - rng.below(10), 1)
-    event = match rng.below(20) {
-      0 => "frame"
-      1 => "begin - a"
-      2..=8 => "begin {named} b"
-      9..=12 => "end {named}"
-      13..=16 => "pause {named}"
-      else => "resume {named}"
-    }
-
-    line = "{number} {tick} thread-{rng.below(2)} {event}"
-    var attempt = copy reader
-    attempt.add_line(line, (_, _) => {}) catch BadLine(_) { continue }
-    reader = attempt
-    last_number = number
-    lines.push(line)
-  }
-
-  lines
-}
-
-test "no run of lines that's accepted does harm" (seed: u32) {
-  lines = accepted_lines(seed)
-  expect_harmless(lines.map(line => line.bytes))
 }

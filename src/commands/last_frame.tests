@@ -1,6 +1,6 @@
 // What `compare` and `hitches` say about a last frame that's already over the deadline.
 import server/scenarios { run_command }
-import ../game
+import ../games/game
 import ../main { expect_output, loss_note, with_tool }
 
 test "a last frame that's already over the deadline is named" with scenarios {

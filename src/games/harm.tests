@@ -1,7 +1,7 @@
 // What must never happen in a trace that's accepted, even one that no game could have written.
 // It goes by the trace's lines alone, and not by what the replay believed about jobs and callers.
-import ./records { Record }
-import ./sections { Section, Span }
+import ../records { Record }
+import ../sections { Section, Span }
 
 // A stretch of ticks that was charged, with the section and its callers, outermost first.
 data Charge { stack: List<Int>, span: Span }
