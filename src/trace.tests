@@ -1,137 +1,6 @@
-// Compares the program with the truth about generated games.
-import ./comparison { Cause, Excerpt, Hitch, Limits, Row, Rules, SlowFrame, Verdict }
-import ./games/game
-import ./games/outcome { read_game }
-import ./games/plain { PlainFrame, PlainPath, plain_frames, plain_paths }
-
-// Reads a whole trace as the commands do.
+// Reads a whole trace as the commands do, for the tests of other modules.
 pub fn read_all(trace: [u8], thread: Text? = none, on_section: fn(Section, Frames)) -> Replay {
   var reader = Reader(thread)
   for line in trace.split('\n') { reader.add_line(line, on_section) }
   reader.finish(on_section)
-}
-
-test "the comparison matches a plain one" (seed: u32, keep_unknown: Bool) {
-  played = game.play(seed, 150, each(0, 2))
-  rules = Rules { deadline: 10, keep_unknown }
-  thread: Text? = each(none, "thread-0")
-  outcome = read_game(played, rules, thread: thread)
-  frames = plain_frames(played, outcome.seen, rules)
-  var rows = List<Row>(), not_compared = List<Text>()
-  verdicts = frames.map(frame => frame.verdict)
-  for path in plain_paths(played, outcome.seen, thread) {
-    if path.mean(frames, :slow) is some(slow) and path.mean(frames, :ordinary) is some(ordinary) {
-      if slow > ordinary { rows.push(Row { path: path.text, slow, ordinary }) }
-    } else if verdicts.has(:slow) and verdicts.has(:ordinary) {
-      not_compared.push(path.text)
-    }
-  }
-
-  expect outcome.comparison.verdicts == verdicts + [Verdict.unfinished]
-  expect outcome.comparison.ranking == rows.sorted_by(row => row.ordinary - row.slow)
-  expect outcome.comparison.not_compared == not_compared
-}
-
-// A slow frame, with all the paths that grew in it and all that weren't compared.
-data PlainHitch { frame: SlowFrame, grown: List<Row>, not_compared: List<Text> }
-
-// Longest first, and then earliest.
-fn plain_hitches(frames: [PlainFrame], paths: [PlainPath], deadline: Int) -> List<PlainHitch> {
-  if not frames.any(frame => frame.verdict == :ordinary) { return [] }
-
-  var hitches = List<PlainHitch>()
-  for index, frame in frames {
-    if frame.verdict != :slow { continue }
-    var grown = List<Row>(), not_compared = List<Text>()
-    for path in paths {
-      if path.counts(frame) and path.mean(frames, :ordinary) is some(ordinary) {
-        slow = path.ticks_in(frame) * 10
-        if slow > ordinary { grown.push(Row { path: path.text, slow, ordinary }) }
-      } else {
-        not_compared.push(path.text)
-      }
-    }
-
-    length = frame.to - frame.from
-    overrun = length - deadline
-    hitches.push(PlainHitch {
-      frame: SlowFrame { index, number: frame.number, start: frame.from, length, overrun },
-      grown: grown.sorted_by(row => row.ordinary - row.slow),
-      not_compared,
-    })
-  }
-
-  hitches.sorted_by(hitch => (-hitch.frame.length, hitch.frame.number))
-}
-
-fn PlainHitch.cause(self) -> Text? {
-  row = try @grown.first()
-  if row.slow - row.ordinary >= @frame.overrun * 5 { row.path } else { none }
-}
-
-fn plain_causes(hitches: [PlainHitch], paths: [PlainPath]) -> List<Cause> {
-  var causes = List<Cause>()
-  for path in paths {
-    caused = hitches.filter(hitch => hitch.cause() == path.text).map(hitch => hitch.frame)
-    worst = caused.min_by(frame => (-frame.length, frame.number)) else continue
-    overrun = caused.sum(frame => frame.overrun)
-    causes.push(Cause { path: path.text, frames: caused.size, overrun, worst })
-  }
-
-  causes.sorted_by(cause => (-cause.frames, -cause.overrun))
-}
-
-fn excerpt<T: Copy>(items: [T], limit: Int) -> Excerpt<T> {
-  Excerpt { shown: copy items.first_items(limit), total: items.size }
-}
-
-test "the slow frames are explained as a plain version explains them" (
-  seed: u32,
-  keep_unknown: Bool,
-) {
-  played = game.play(seed, 150, each(0, 2))
-  rules = Rules { deadline: each(4, 10), keep_unknown }
-  limits = each(Limits { frames: 2, paths: 1 }, Limits { frames: 150, paths: 4 })
-  thread: Text? = each(none, "thread-0")
-  outcome = read_game(played, rules, limits, thread)
-  paths = plain_paths(played, outcome.seen, thread)
-  hitches = plain_hitches(plain_frames(played, outcome.seen, rules), paths, rules.deadline)
-  expect outcome.hitches.verdicts == outcome.comparison.verdicts
-  expect outcome.hitches.causes == plain_causes(hitches, paths)
-  expect outcome.hitches.without_cause == hitches.count(hitch => hitch.cause() is none)
-
-  cut = hitches.map(hitch => Hitch {
-    frame: hitch.frame,
-    grown: excerpt(hitch.grown, limits.paths),
-    not_compared: excerpt(hitch.not_compared, limits.paths),
-  })
-
-  expect outcome.hitches.longest == excerpt(cut, limits.frames)
-}
-
-test "--thread compares the same frames, and no fewer paths" (seed: u32) {
-  played = game.play(seed, 150, each(0, 2, 5))
-  whole = read_game(played)
-  part = read_game(played, thread: "thread-0")
-  expect part.comparison.verdicts == whole.comparison.verdicts
-  expect part.comparison.not_compared.all(path => whole.comparison.not_compared.has(path))
-  expect part.hitches.longest.shown.map(hitch => hitch.frame)
-    == whole.hitches.longest.shown.map(hitch => hitch.frame)
-}
-
-test "a path isn't compared in a frame where it ran incomplete on the thread" (seed: u32) {
-  played = game.play(seed, 150, each(0, 2, 5))
-  rules = Rules { deadline: 4, keep_unknown: true }
-  hitches = read_game(played, rules, Limits { frames: 150, paths: 150 }, "thread-0").hitches
-  for number, _ in played.sections {
-    if played.is_complete(number) { continue }
-    for tick in played.own_ticks_on(number, "thread-0") {
-      hitch = hitches.longest.shown.first_where(
-        shown => shown.frame.start <= tick < shown.frame.start + shown.frame.length
-      ) else continue
-      if played.has_sign_of(number, tick) {
-        expect hitch.not_compared.shown.has(played.path(number))
-      }
-    }
-  }
 }

@@ -1,0 +1,36 @@
+// Checks `compare` against a plain version.
+import ../comparison { Row, Rules, Verdict }
+import ./game
+import ./outcome { read_game }
+import ./plain { plain_frames, plain_paths }
+
+test "the comparison matches a plain one" (seed: u32, keep_unknown: Bool) {
+  played = game.play(seed, 150, each(0, 2))
+  rules = Rules { deadline: 10, keep_unknown }
+  thread: Text? = each(none, "thread-0")
+  outcome = read_game(played, rules, thread: thread)
+  frames = plain_frames(played, outcome.seen, rules)
+  var rows = List<Row>(), not_compared = List<Text>()
+  verdicts = frames.map(frame => frame.verdict)
+  for path in plain_paths(played, outcome.seen, thread) {
+    if path.mean(frames, :slow) is some(slow) and path.mean(frames, :ordinary) is some(ordinary) {
+      if slow > ordinary { rows.push(Row { path: path.text, slow, ordinary }) }
+    } else if verdicts.has(:slow) and verdicts.has(:ordinary) {
+      not_compared.push(path.text)
+    }
+  }
+
+  expect outcome.comparison.verdicts == verdicts + [Verdict.unfinished]
+  expect outcome.comparison.ranking == rows.sorted_by(row => row.ordinary - row.slow)
+  expect outcome.comparison.not_compared == not_compared
+}
+
+test "--thread compares the same frames, and no fewer paths" (seed: u32) {
+  played = game.play(seed, 150, each(0, 2, 5))
+  whole = read_game(played)
+  part = read_game(played, thread: "thread-0")
+  expect part.comparison.verdicts == whole.comparison.verdicts
+  expect part.comparison.not_compared.all(path => whole.comparison.not_compared.has(path))
+  expect part.hitches.longest.shown.map(hitch => hitch.frame)
+    == whole.hitches.longest.shown.map(hitch => hitch.frame)
+}
