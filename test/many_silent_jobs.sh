@@ -1,7 +1,7 @@
 #!/bin/sh
-# Many cut jobs wait through many frames. The built program, $PROGRAM, folds, compares or explains
-# them in under a second, but would need minutes if it did any work for each job, or each path, in
-# each frame.
+# Many cut jobs write no line through many frames. The built program, $PROGRAM, folds, compares or
+# explains them in under a second, but would need minutes if it did any work for each job, or each
+# path, in each frame.
 set -eu
 size=${SIZE:-100000}
 
