@@ -117,11 +117,9 @@ pub fn Samples.add(edit self, section: Section, frames: Frames) {
 
 spec fn Samples.ticks(self, cell: Cell) -> Int { @complete.get(cell) else 0 }
 
-spec fn Samples.is_in_range(self, cell: Cell) -> Bool { @incomplete.holds(cell.path, cell.frame) }
-
 // Nothing runs in an empty frame, though a range may pass over it.
 spec fn Samples.is_left_out(self, cell: Cell, frames: Frames) -> Bool {
-  @is_in_range(cell) and not frames.is_empty(cell.frame)
+  @incomplete.holds(cell.path, cell.frame) and not frames.is_empty(cell.frame)
 }
 
 spec fn Samples.has_unknown(self, frame: Int, frames: Frames) -> Bool {
@@ -283,7 +281,6 @@ fn Samples.verdicts(self, frames: Frames, rules: Rules) -> List<Verdict> {
 fn Samples.verdict(self, frames: Frames, frame: Int, unknown: FrameSet, rules: Rules) -> Verdict {
   require 0 <= frame < frames.all.size
   proved require unknown.holds(frame) == @frames_with_unknown.holds(frame)
-  claim if frames.all[frame].last_lost > 0 { result is not (:slow | :ordinary) }
   claim @is_verdict(result, frames, frame, rules)
 
   next = frames.all.get(frame + 1) else return :unfinished
@@ -294,24 +291,34 @@ fn Samples.verdict(self, frames: Frames, frame: Int, unknown: FrameSet, rules: R
 }
 
 // The slow frames, or the ordinary ones.
-data Group { size: Int, with_ticks: Chosen }
+data FramesOfKind { size: Int, not_empty: Chosen }
 
-fn Group.new(frames: Frames, verdicts: [Verdict], kind: Verdict) -> Group {
-  with_ticks =
+fn FramesOfKind.new(frames: Frames, verdicts: [Verdict], kind: Verdict) -> FramesOfKind {
+  not_empty =
     List.filled_by(verdicts.size, frame => verdicts[frame] == kind and not frames.is_empty(frame))
-  Group { size: verdicts.count(verdict => verdict == kind), with_ticks: Chosen(with_ticks) }
+  FramesOfKind { size: verdicts.count(verdict => verdict == kind), not_empty: Chosen(not_empty) }
 }
 
 // An empty frame is never left out.
-fn Group.count_without(self, left_out: FrameSet) -> Int { @size - left_out.count(@with_ticks) }
+fn FramesOfKind.count_without(self, left_out: FrameSet) -> Int {
+  @size - left_out.count(@not_empty)
+}
 
-// To stay small, `left_out` only answers for the frames in which the path has ticks.
-data Total { ticks: i128 = 0, frames: Int, left_out: FrameSet }
+// A path's ticks in the frames of one kind that count for it, and the number of those frames.
+data Total {
+  ticks: i128 = 0,
+  frames: Int,
 
-spec fn Samples.is_left_out_set(self, left_out: FrameSet, path: PathId) -> Bool {
+  // Which frames don't count, among those in which the path ran complete. To stay small, it may
+  // lack the others.
+  left_out_where_run: FrameSet,
+}
+
+// The set is right about each frame in which the path ran complete.
+spec fn Samples.answers_where_run(self, left_out: FrameSet, path: PathId) -> Bool {
   every frame: Int {
     cell = Cell { frame, path }
-    not @complete.has(cell) or left_out.holds(frame) == @is_in_range(cell)
+    not @complete.has(cell) or left_out.holds(frame) == @incomplete.holds(cell.path, cell.frame)
   }
 }
 
@@ -403,10 +410,10 @@ fn Samples.totals(self, frames: Frames, verdicts: [Verdict], kind: Verdict) -> M
   claim every path: PathId { result.has(path) == @has_run(path) }
   claim every path, total in result { total.ticks == @tick_count(path, frames, verdicts, kind) }
   claim every path, total in result { total.frames == @frame_count(path, frames, verdicts, kind) }
-  claim every path, total in result { @is_left_out_set(total.left_out, path) }
+  claim every path, total in result { @answers_where_run(total.left_out_where_run, path) }
 
-  group = Group(frames, verdicts, kind)
-  with_ticks = @frames_with_ticks()
+  of_kind = FramesOfKind(frames, verdicts, kind)
+  frames_run = @frames_run_by_path()
   var totals = Map<PathId, Total>()
   spec var added: [Cell] = []
   for cell, ticks in @complete {
@@ -419,7 +426,7 @@ fn Samples.totals(self, frames: Frames, verdicts: [Verdict], kind: Verdict) -> M
       total.frames == @frame_count(path, frames, verdicts, kind)
     }
 
-    invariant every path, total in totals { @is_left_out_set(total.left_out, path) }
+    invariant every path, total in totals { @answers_where_run(total.left_out_where_run, path) }
     invariant every path: PathId {
       (totals.get(path)?.ticks else 0) == @ticks_among(added, path, frames, verdicts, kind)
     }
@@ -427,15 +434,17 @@ fn Samples.totals(self, frames: Frames, verdicts: [Verdict], kind: Verdict) -> M
     edit total = totals.get_or_insert_by(cell.path, () => {
       left_out = @incomplete.of_path(cell.path)
       proof leaves_out_ranges(
-        self, cell.path, left_out, group.with_ticks.flags, verdicts.size, frames, verdicts, kind,
+        self, cell.path, left_out, of_kind.not_empty.flags, verdicts.size, frames, verdicts, kind,
       )
       Total {
-        frames: group.count_without(left_out),
-        left_out: left_out.narrowed_to(FrameSet.of(with_ticks.get(cell.path) else Ranges())),
+        frames: of_kind.count_without(left_out),
+        left_out_where_run: left_out.narrowed_to(
+          FrameSet.of(frames_run.get(cell.path) else Ranges())
+        ),
       }
     })
 
-    is_left_out = total.left_out.has(cell.frame) and not frames.is_empty(cell.frame)
+    is_left_out = total.left_out_where_run.has(cell.frame) and not frames.is_empty(cell.frame)
     if verdicts[cell.frame] == kind and not is_left_out { total.ticks += ticks }
     proof adds_ticks(self, added, cell, frames, verdicts, kind)
     spec added += [cell]
@@ -446,12 +455,12 @@ fn Samples.totals(self, frames: Frames, verdicts: [Verdict], kind: Verdict) -> M
 }
 
 // For each path that has frames left out, those in which its complete sections have ticks.
-fn Samples.frames_with_ticks(self) -> Map<PathId, Ranges> {
+fn Samples.frames_run_by_path(self) -> Map<PathId, Ranges> {
   claim every cell, _ in @complete {
     if result.get(cell.path) is some(ranges) {
       ranges.holds(cell.frame)
     } else {
-      not @is_in_range(cell)
+      not @incomplete.holds(cell.path, cell.frame)
     }
   }
 
@@ -474,8 +483,8 @@ fn Samples.without_means(self, frames: Frames, verdicts: [Verdict]) -> List<Path
         and not @has_means(path, frames, verdicts))
   }
 
-  slow = Group(frames, verdicts, :slow)
-  ordinary = Group(frames, verdicts, :ordinary)
+  slow = FramesOfKind(frames, verdicts, :slow)
+  ordinary = FramesOfKind(frames, verdicts, :ordinary)
   if slow.size == 0 or ordinary.size == 0 { return [] }
 
   var found = List<PathId>()
@@ -487,10 +496,10 @@ fn Samples.without_means(self, frames: Frames, verdicts: [Verdict]) -> List<Path
 
     left_out = @incomplete.of_path(path)
     proof leaves_out_ranges(
-      self, path, left_out, slow.with_ticks.flags, verdicts.size, frames, verdicts, :slow,
+      self, path, left_out, slow.not_empty.flags, verdicts.size, frames, verdicts, :slow,
     )
     proof leaves_out_ranges(
-      self, path, left_out, ordinary.with_ticks.flags, verdicts.size, frames, verdicts, :ordinary,
+      self, path, left_out, ordinary.not_empty.flags, verdicts.size, frames, verdicts, :ordinary,
     )
     if slow.count_without(left_out) == 0 or ordinary.count_without(left_out) == 0 {
       found.push(path)

@@ -143,8 +143,8 @@ spec fn is_measured(frame: SlowFrame, frames: Frames, deadline: Int) -> Bool {
     and frame.length == deadline + frame.overrun
 }
 
-// What a path's ticks in a slow frame are measured against. `left_out` is as in a Total.
-data Baseline { path: Text, mean: i128, left_out: FrameSet }
+// What a path's ticks in a slow frame are measured against. The set is as in a Total.
+data Baseline { path: Text, mean: i128, left_out_where_run: FrameSet }
 
 spec fn Samples.has_baselines(
   self,
@@ -157,7 +157,7 @@ spec fn Samples.has_baselines(
   }
     and every path, baseline in baselines {
       baseline.mean == @mean(path, frames, verdicts, :ordinary)
-        and @is_left_out_set(baseline.left_out, path)
+        and @answers_where_run(baseline.left_out_where_run, path)
     }
 }
 
@@ -181,12 +181,16 @@ fn Samples.baselines(
 
     invariant every done, baseline in baselines {
       baseline.mean == @mean(done, frames, verdicts, :ordinary)
-        and @is_left_out_set(baseline.left_out, done)
+        and @answers_where_run(baseline.left_out_where_run, done)
     }
 
     if total.frames <= 0 { continue }
     mean = mean_in_tenths(total.ticks, total.frames)
-    baselines[path] = Baseline { path: paths.text(path), mean, left_out: total.left_out }
+    baselines[path] = Baseline {
+      path: paths.text(path),
+      mean,
+      left_out_where_run: total.left_out_where_run,
+    }
   }
 
   baselines
@@ -206,7 +210,7 @@ fn growth_in(
   if verdicts[cell.frame] is not :slow { return none }
   baseline = try baselines.get(cell.path)
   amount = ticks * 10 - baseline.mean
-  if amount <= 0 or baseline.left_out.has(cell.frame) { return none }
+  if amount <= 0 or baseline.left_out_where_run.has(cell.frame) { return none }
   Growth { path: baseline.path, amount, ordinary: baseline.mean }
 }
 
@@ -340,7 +344,7 @@ fn Samples.grown_in(
         and row.slow > row.ordinary
         and verdicts.get(frame) == :slow
         and @complete.has(Cell { frame, path })
-        and not baseline.left_out.holds(frame)
+        and not baseline.left_out_where_run.holds(frame)
     }
   }
 
@@ -352,7 +356,7 @@ fn Samples.grown_in(
           and growth.ordinary == baseline.mean
           and growth.amount == @ticks(Cell { frame, path: done }) * 10 - baseline.mean
           and @complete.has(Cell { frame, path: done })
-          and not baseline.left_out.holds(frame)
+          and not baseline.left_out_where_run.holds(frame)
       }
     }
 
@@ -383,7 +387,7 @@ fn Samples.not_compared_in(
   var flags = List.filled(verdicts.size, false)
   for frame in shown { flags[frame.index] = true }
   chosen = Chosen(flags)
-  ordinary = Group(frames, verdicts, :ordinary)
+  ordinary = FramesOfKind(frames, verdicts, :ordinary)
 
   var found = List<NotCompared>()
   for path in @incomplete.paths() {

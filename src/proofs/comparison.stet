@@ -82,23 +82,23 @@ proof fn leaves_out_ranges(
   samples: Samples,
   path: PathId,
   left_out: FrameSet,
-  with_ticks: [Bool],
+  not_empty: [Bool],
   end: Int,
   frames: Frames,
   verdicts: [Verdict],
   kind: Verdict,
 ) {
-  require 0 <= end <= verdicts.size <= Int.max_value() and with_ticks.size == verdicts.size
+  require 0 <= end <= verdicts.size <= Int.max_value() and not_empty.size == verdicts.size
   require every frame in 0..end {
-    left_out.holds(frame) == samples.is_in_range(Cell { frame, path })
-      and with_ticks[frame] == (verdicts[frame] == kind and not frames.is_empty(frame))
+    left_out.holds(frame) == samples.incomplete.holds(path, frame)
+      and not_empty[frame] == (verdicts[frame] == kind and not frames.is_empty(frame))
   }
 
   claim cells_of(path, end).count(cell => samples.counts(cell, frames, verdicts, kind))
-    == verdicts[..end].count(verdict => verdict == kind) - left_out.count_before(with_ticks, end)
+    == verdicts[..end].count(verdict => verdict == kind) - left_out.count_before(not_empty, end)
 
   if end > 0 {
-    leaves_out_ranges(samples, path, left_out, with_ticks, end - 1, frames, verdicts, kind)
+    leaves_out_ranges(samples, path, left_out, not_empty, end - 1, frames, verdicts, kind)
   }
 }
 
@@ -153,7 +153,7 @@ proof fn growth_from_baseline(
   claim samples.growth(cell, frames, verdicts)
     == if verdicts.get(cell.frame) == :slow
         and baselines.get(cell.path) is some(baseline)
-        and not baseline.left_out.holds(cell.frame) {
+        and not baseline.left_out_where_run.holds(cell.frame) {
           samples.ticks(cell) * 10 - baseline.mean
         } else {
           0
