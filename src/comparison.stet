@@ -1,48 +1,20 @@
 // Contrasts each path's own ticks in slow frames with its own ticks in ordinary ones.
 part hitches, proofs/comparison
 
-import ./call_paths { CallPaths, PathId }
+import ./call_paths { PathId }
 import ./frame_sets { Chosen, FrameSet, Range, Ranges }
 import ./frames { Frame, Frames }
 import ./path_frames { PathFrames }
 import ./records { Number, Tick }
 import ./sections { Section, Span }
-
-pub data Rules {
-  deadline: Int,
-  keep_unknown: Bool = false,  // compare the frames in which a section with an unknown path ran
-}
+import ./verdicts { Judged, Verdict, has_both_kinds }
 
 // The mean of a path's own ticks in each kind of frame, in tenths of a tick.
 pub data Row { path: Text, slow: i128, ordinary: i128 }
 
 pub fn Row.growth(self) -> i128 { @slow - @ordinary }
 
-pub type Verdict = slow | ordinary | has_loss | has_unknown | unfinished
-
-pub fn has_both_kinds(verdicts: [Verdict]) -> Bool {
-  verdicts.has(:slow) and verdicts.has(:ordinary)
-}
-
-// The last frame has no end, so it's never compared. But it may be known to be slow already.
-pub data Overdue { number: Number, overrun: Int }
-
-// `end` is the tick of the trace's last line. A frame that lost lines may really be several.
-pub fn overdue_frame(frames: Frames, end: Tick, deadline: Int) -> Overdue? {
-  claim (result is not none)
-    == (frames.all.last() is some(last) and last.last_lost <= 0 and end > last.start + deadline)
-  claim if result is some(overdue) and frames.all.last() is some(last) {
-    overdue.number == last.number and last.start + deadline + overdue.overrun == end
-  }
-
-  frame = try frames.all.last()
-  length = end - frame.start
-  if frame.has_loss() or length <= deadline { return none }
-  Overdue { number: frame.number, overrun: length - deadline }
-}
-
 pub data Comparison {
-  verdicts: List<Verdict>,
   ranking: List<Row>,
   not_compared: List<Text> = [],  // the paths that have no slow mean, or no ordinary one
 }
@@ -53,7 +25,7 @@ data Cell { frame: Int, path: PathId }
 pub type Samples {
   complete: Map<Cell, i128> = Map(),
   incomplete: PathFrames = PathFrames(),
-  frames_with_unknown: Ranges = Ranges(),
+  pub readonly frames_with_unknown: Ranges = Ranges(),
 }
   claim every _, ticks in @complete { ticks > 0 }
 
@@ -122,7 +94,7 @@ spec fn Samples.is_left_out(self, cell: Cell, frames: Frames) -> Bool {
   @incomplete.holds(cell.path, cell.frame) and not frames.is_empty(cell.frame)
 }
 
-spec fn Samples.has_unknown(self, frame: Int, frames: Frames) -> Bool {
+pub spec fn Samples.has_unknown(self, frame: Int, frames: Frames) -> Bool {
   @frames_with_unknown.holds(frame) and not frames.is_empty(frame)
 }
 
@@ -157,21 +129,18 @@ fn Samples.count(edit self, path: PathId, span: Span, frames: Frames) {
   }
 }
 
-pub fn Samples.compare(self, frames: Frames, paths: CallPaths, rules: Rules) -> Comparison {
-  claim result.verdicts.size == frames.all.size
-  claim every frame, verdict in result.verdicts { @is_verdict(verdict, frames, frame, rules) }
-
+pub fn compare(judged: Judged) -> Comparison {
   // The ranking has just the paths whose mean grew, with the largest growth first.
   claim every row in result.ranking {
     row.slow > row.ordinary and any path: PathId {
-      @is_row(row, path, frames, result.verdicts) and row.path == paths.text(path)
+      is_row(judged, row, path) and row.path == judged.paths.text(path)
     }
   }
 
   claim every path: PathId {
-    if @has_grown(path, frames, result.verdicts) {
+    if has_grown(judged, path) {
       any row in result.ranking {
-        @is_row(row, path, frames, result.verdicts) and row.path == paths.text(path)
+        is_row(judged, row, path) and row.path == judged.paths.text(path)
       }
     }
   }
@@ -179,9 +148,9 @@ pub fn Samples.compare(self, frames: Frames, paths: CallPaths, rules: Rules) -> 
   claim is_ranked(result.ranking)
 
   // No path is dropped without a word, and none that could be ranked is listed instead.
-  claim if result.verdicts.has(:slow) and result.verdicts.has(:ordinary) {
+  claim if judged.verdicts.has(:slow) and judged.verdicts.has(:ordinary) {
     every path: PathId {
-      @has_means(path, frames, result.verdicts) or result.not_compared.has(paths.text(path))
+      has_means(judged, path) or result.not_compared.has(judged.paths.text(path))
     }
   } else {
     result.not_compared.is_empty()
@@ -189,77 +158,54 @@ pub fn Samples.compare(self, frames: Frames, paths: CallPaths, rules: Rules) -> 
 
   claim every text in result.not_compared {
     any path: PathId {
-      not @has_means(path, frames, result.verdicts) and text == paths.text(path)
+      not has_means(judged, path) and text == judged.paths.text(path)
     }
   }
 
-  verdicts = @verdicts(frames, rules)
-  ordinary_means = @means(frames, verdicts, :ordinary)
-  slow_means = @means(frames, verdicts, :slow)
+  ordinary_means = means_by_path(judged, :ordinary)
+  slow_means = means_by_path(judged, :slow)
   var rows = List<Row>()
   for path, slow in slow_means {
     invariant every done, mean in slow_means {
       if not _rest.has(done) and ordinary_means.get(done) is some(ordinary) {
         any row in rows {
-          row.slow == mean and row.ordinary == ordinary and row.path == paths.text(done)
+          row.slow == mean and row.ordinary == ordinary and row.path == judged.paths.text(done)
         }
       }
     }
 
     invariant every row in rows {
       any done: PathId {
-        @is_row(row, done, frames, verdicts) and row.path == paths.text(done)
+        is_row(judged, row, done) and row.path == judged.paths.text(done)
       }
     }
 
     ordinary = ordinary_means.get(path) else continue
-    rows.push(Row { path: paths.text(path), slow, ordinary })
+    rows.push(Row { path: judged.paths.text(path), slow, ordinary })
   }
 
   prove every path: PathId {
-    if @has_grown(path, frames, verdicts) { slow_means.has(path) and ordinary_means.has(path) }
+    if has_grown(judged, path) { slow_means.has(path) and ordinary_means.has(path) }
   } by {
-    no_ticks_without_a_run(self, path, frames, verdicts, :slow)
+    no_ticks_without_a_run(judged, path, :slow)
   }
 
-  not_compared = @without_means(frames, verdicts).map(path => paths.text(path)).sorted()
-  Comparison { verdicts, ranking: rank(rows), not_compared }
+  not_compared = without_means(judged).map(path => judged.paths.text(path)).sorted()
+  Comparison { ranking: rank(rows), not_compared }
 }
 
-spec fn Samples.is_verdict(
-  self,
-  verdict: Verdict,
-  frames: Frames,
-  frame: Int,
-  rules: Rules,
-) -> Bool {
-  if not 0 <= frame < frames.all.size - 1 { return verdict == :unfinished }
-  has_loss = frames.all[frame].last_lost > 0
-  is_compared = not has_loss and (rules.keep_unknown or not @has_unknown(frame, frames))
-  length = frames.all[frame + 1].start - frames.all[frame].start
-  match verdict {
-    :slow => is_compared and length > rules.deadline
-    :ordinary => is_compared and length <= rules.deadline
-    :has_loss => has_loss
-    :has_unknown => not has_loss and not is_compared
-    :unfinished => false
-  }
+spec fn has_means(judged: Judged, path: PathId) -> Bool {
+  frame_count(judged, path, :slow) > 0 and frame_count(judged, path, :ordinary) > 0
 }
 
-spec fn Samples.has_means(self, path: PathId, frames: Frames, verdicts: [Verdict]) -> Bool {
-  @frame_count(path, frames, verdicts, :slow) > 0
-    and @frame_count(path, frames, verdicts, :ordinary) > 0
+spec fn is_row(judged: Judged, row: Row, path: PathId) -> Bool {
+  has_means(judged, path)
+    and row.slow == mean_of(judged, path, :slow)
+    and row.ordinary == mean_of(judged, path, :ordinary)
 }
 
-spec fn Samples.is_row(self, row: Row, path: PathId, frames: Frames, verdicts: [Verdict]) -> Bool {
-  @has_means(path, frames, verdicts)
-    and row.slow == @mean(path, frames, verdicts, :slow)
-    and row.ordinary == @mean(path, frames, verdicts, :ordinary)
-}
-
-spec fn Samples.has_grown(self, path: PathId, frames: Frames, verdicts: [Verdict]) -> Bool {
-  @has_means(path, frames, verdicts)
-    and @mean(path, frames, verdicts, :slow) > @mean(path, frames, verdicts, :ordinary)
+spec fn has_grown(judged: Judged, path: PathId) -> Bool {
+  has_means(judged, path) and mean_of(judged, path, :slow) > mean_of(judged, path, :ordinary)
 }
 
 spec fn is_ranked(rows: [Row]) -> Bool {
@@ -268,34 +214,15 @@ spec fn is_ranked(rows: [Row]) -> Bool {
   }
 }
 
-fn Samples.verdicts(self, frames: Frames, rules: Rules) -> List<Verdict> {
-  claim result.size == frames.all.size
-  claim every frame, verdict in result { @is_verdict(verdict, frames, frame, rules) }
-
-  unknown = FrameSet.of(@frames_with_unknown)
-  List.filled_by(frames.all.size, frame => @verdict(frames, frame, unknown, rules))
-}
-
-// Ticks under an unknown path are missing from their true one, which would then seem to have
-// changed. So such a frame is left out, like one that lost lines.
-fn Samples.verdict(self, frames: Frames, frame: Int, unknown: FrameSet, rules: Rules) -> Verdict {
-  require 0 <= frame < frames.all.size
-  proved require unknown.holds(frame) == @frames_with_unknown.holds(frame)
-  claim @is_verdict(result, frames, frame, rules)
-
-  next = frames.all.get(frame + 1) else return :unfinished
-  if frames.all[frame].has_loss() { return :has_loss }
-  has_unknown = unknown.has(frame) and not frames.is_empty(frame)
-  if has_unknown and not rules.keep_unknown { return :has_unknown }
-  if next.start - frames.all[frame].start > rules.deadline { :slow } else { :ordinary }
-}
-
 // The slow frames, or the ordinary ones.
 data FramesOfKind { size: Int, not_empty: Chosen }
 
-fn FramesOfKind.new(frames: Frames, verdicts: [Verdict], kind: Verdict) -> FramesOfKind {
-  not_empty =
-    List.filled_by(verdicts.size, frame => verdicts[frame] == kind and not frames.is_empty(frame))
+fn FramesOfKind.new(judged: Judged, kind: Verdict) -> FramesOfKind {
+  verdicts = judged.verdicts
+  not_empty = List.filled_by(
+    verdicts.size,
+    frame => verdicts[frame] == kind and not judged.frames.is_empty(frame),
+  )
   FramesOfKind { size: verdicts.count(verdict => verdict == kind), not_empty: Chosen(not_empty) }
 }
 
@@ -324,14 +251,8 @@ spec fn Samples.answers_where_run(self, left_out: FrameSet, path: PathId) -> Boo
 
 // A frame in which a path didn't run counts as 0. One in which it may have run incomplete doesn't
 // count.
-spec fn Samples.counts(
-  self,
-  cell: Cell,
-  frames: Frames,
-  verdicts: [Verdict],
-  kind: Verdict,
-) -> Bool {
-  verdicts.get(cell.frame) == kind and not @is_left_out(cell, frames)
+spec fn counts(judged: Judged, cell: Cell, kind: Verdict) -> Bool {
+  judged.verdicts.get(cell.frame) == kind and not judged.samples.is_left_out(cell, judged.frames)
 }
 
 spec fn cells_of(path: PathId, frames: Int) -> [Cell] {
@@ -345,38 +266,17 @@ spec fn cells_of(path: PathId, frames: Int) -> [Cell] {
     + if frames - 1 <= Int.max_value() { [Cell { frame: frames - 1, path }] } else { [] }
 }
 
-spec fn Samples.frame_count(
-  self,
-  path: PathId,
-  frames: Frames,
-  verdicts: [Verdict],
-  kind: Verdict,
-) -> Int {
-  cells_of(path, verdicts.size).count(cell => @counts(cell, frames, verdicts, kind))
+spec fn frame_count(judged: Judged, path: PathId, kind: Verdict) -> Int {
+  cells_of(path, judged.verdicts.size).count(cell => counts(judged, cell, kind))
 }
 
-spec fn Samples.tick_count(
-  self,
-  path: PathId,
-  frames: Frames,
-  verdicts: [Verdict],
-  kind: Verdict,
-) -> Int {
-  cells_of(path, verdicts.size)
-    .sum(cell => if @counts(cell, frames, verdicts, kind) { @ticks(cell) } else { 0 })
+spec fn tick_count(judged: Judged, path: PathId, kind: Verdict) -> Int {
+  cells_of(path, judged.verdicts.size)
+    .sum(cell => if counts(judged, cell, kind) { judged.samples.ticks(cell) } else { 0 })
 }
 
-spec fn Samples.mean(
-  self,
-  path: PathId,
-  frames: Frames,
-  verdicts: [Verdict],
-  kind: Verdict,
-) -> Int {
-  nearest_tenth(
-    @tick_count(path, frames, verdicts, kind),
-    @frame_count(path, frames, verdicts, kind),
-  )
+spec fn mean_of(judged: Judged, path: PathId, kind: Verdict) -> Int {
+  nearest_tenth(tick_count(judged, path, kind), frame_count(judged, path, kind))
 }
 
 spec fn nearest_tenth(ticks: Int, frames: Int) -> Int {
@@ -387,15 +287,15 @@ spec fn nearest_tenth(ticks: Int, frames: Int) -> Int {
 }
 
 // A path that has no frames left has no mean.
-fn Samples.means(self, frames: Frames, verdicts: [Verdict], kind: Verdict) -> Map<PathId, i128> {
+fn means_by_path(judged: Judged, kind: Verdict) -> Map<PathId, i128> {
   claim every path: PathId {
-    result.has(path) == (@has_run(path) and @frame_count(path, frames, verdicts, kind) > 0)
+    result.has(path) == (judged.samples.has_run(path) and frame_count(judged, path, kind) > 0)
   }
 
-  claim every path, mean in result { mean == @mean(path, frames, verdicts, kind) }
+  claim every path, mean in result { mean == mean_of(judged, path, kind) }
 
   var means = Map<PathId, i128>()
-  for path, total in @totals(frames, verdicts, kind) {
+  for path, total in totals_by_path(judged, kind) {
     if total.frames > 0 { means[path] = mean_in_tenths(total.ticks, total.frames) }
   }
 
@@ -406,35 +306,38 @@ spec fn Samples.has_run(self, path: PathId) -> Bool {
   any cell, _ in @complete { cell.path == path }
 }
 
-fn Samples.totals(self, frames: Frames, verdicts: [Verdict], kind: Verdict) -> Map<PathId, Total> {
-  claim every path: PathId { result.has(path) == @has_run(path) }
-  claim every path, total in result { total.ticks == @tick_count(path, frames, verdicts, kind) }
-  claim every path, total in result { total.frames == @frame_count(path, frames, verdicts, kind) }
-  claim every path, total in result { @answers_where_run(total.left_out_where_run, path) }
+fn totals_by_path(judged: Judged, kind: Verdict) -> Map<PathId, Total> {
+  claim every path: PathId { result.has(path) == judged.samples.has_run(path) }
+  claim every path, total in result { total.ticks == tick_count(judged, path, kind) }
+  claim every path, total in result { total.frames == frame_count(judged, path, kind) }
+  claim every path, total in result {
+    judged.samples.answers_where_run(total.left_out_where_run, path)
+  }
 
-  of_kind = FramesOfKind(frames, verdicts, kind)
-  frames_run = @frames_run_by_path()
+  of_kind = FramesOfKind(judged, kind)
+  frames_run = judged.samples.frames_run_by_path()
   var totals = Map<PathId, Total>()
   spec var added: [Cell] = []
-  for cell, ticks in @complete {
+  for cell, ticks in judged.samples.complete {
     invariant every each: Cell {
-      added.has(each) == (@complete.has(each) and not _rest.has(each))
+      added.has(each) == (judged.samples.complete.has(each) and not _rest.has(each))
     }
 
     invariant every path: PathId { totals.has(path) == added.any(each => each.path == path) }
+    invariant every path, total in totals { total.frames == frame_count(judged, path, kind) }
+
     invariant every path, total in totals {
-      total.frames == @frame_count(path, frames, verdicts, kind)
+      judged.samples.answers_where_run(total.left_out_where_run, path)
     }
 
-    invariant every path, total in totals { @answers_where_run(total.left_out_where_run, path) }
     invariant every path: PathId {
-      (totals.get(path)?.ticks else 0) == @ticks_among(added, path, frames, verdicts, kind)
+      (totals.get(path)?.ticks else 0) == ticks_among(judged, added, path, kind)
     }
 
     edit total = totals.get_or_insert_by(cell.path, () => {
-      left_out = @incomplete.of_path(cell.path)
+      left_out = judged.samples.incomplete.of_path(cell.path)
       proof leaves_out_ranges(
-        self, cell.path, left_out, of_kind.not_empty.flags, verdicts.size, frames, verdicts, kind,
+        judged, cell.path, left_out, of_kind.not_empty.flags, judged.verdicts.size, kind,
       )
       Total {
         frames: of_kind.count_without(left_out),
@@ -444,13 +347,14 @@ fn Samples.totals(self, frames: Frames, verdicts: [Verdict], kind: Verdict) -> M
       }
     })
 
-    is_left_out = total.left_out_where_run.has(cell.frame) and not frames.is_empty(cell.frame)
-    if verdicts[cell.frame] == kind and not is_left_out { total.ticks += ticks }
-    proof adds_ticks(self, added, cell, frames, verdicts, kind)
+    is_left_out =
+      total.left_out_where_run.has(cell.frame) and not judged.frames.is_empty(cell.frame)
+    if judged.verdicts[cell.frame] == kind and not is_left_out { total.ticks += ticks }
+    proof adds_ticks(judged, added, cell, kind)
     spec added += [cell]
   }
 
-  proof has_all_ticks(self, added, frames, verdicts, kind)
+  proof has_all_ticks(judged, added, kind)
   totals
 }
 
@@ -475,40 +379,40 @@ fn Samples.frames_run_by_path(self) -> Map<PathId, Ranges> {
 }
 
 // The paths that have no slow frame left, or no ordinary one, though there are frames of each kind.
-fn Samples.without_means(self, frames: Frames, verdicts: [Verdict]) -> List<PathId> {
+fn without_means(judged: Judged) -> List<PathId> {
   claim every path: PathId {
     result.has(path)
-      == (verdicts.has(:slow)
-        and verdicts.has(:ordinary)
-        and not @has_means(path, frames, verdicts))
+      == (judged.verdicts.has(:slow)
+        and judged.verdicts.has(:ordinary)
+        and not has_means(judged, path))
   }
 
-  slow = FramesOfKind(frames, verdicts, :slow)
-  ordinary = FramesOfKind(frames, verdicts, :ordinary)
+  slow = FramesOfKind(judged, :slow)
+  ordinary = FramesOfKind(judged, :ordinary)
   if slow.size == 0 or ordinary.size == 0 { return [] }
 
   var found = List<PathId>()
-  incomplete = @incomplete.paths()
+  incomplete = judged.samples.incomplete.paths()
   for at, path in incomplete {
     invariant every done: PathId {
-      found.has(done) == (incomplete[..at].has(done) and not @has_means(done, frames, verdicts))
+      found.has(done) == (incomplete[..at].has(done) and not has_means(judged, done))
     }
 
-    left_out = @incomplete.of_path(path)
+    left_out = judged.samples.incomplete.of_path(path)
     proof leaves_out_ranges(
-      self, path, left_out, slow.not_empty.flags, verdicts.size, frames, verdicts, :slow,
+      judged, path, left_out, slow.not_empty.flags, judged.verdicts.size, :slow,
     )
     proof leaves_out_ranges(
-      self, path, left_out, ordinary.not_empty.flags, verdicts.size, frames, verdicts, :ordinary,
+      judged, path, left_out, ordinary.not_empty.flags, judged.verdicts.size, :ordinary,
     )
     if slow.count_without(left_out) == 0 or ordinary.count_without(left_out) == 0 {
       found.push(path)
     }
   }
 
-  prove every path: PathId { incomplete.has(path) or @has_means(path, frames, verdicts) } by {
-    leaves_out_none(self, path, verdicts.size, frames, verdicts, :slow)
-    leaves_out_none(self, path, verdicts.size, frames, verdicts, :ordinary)
+  prove every path: PathId { incomplete.has(path) or has_means(judged, path) } by {
+    leaves_out_none(judged, path, judged.verdicts.size, :slow)
+    leaves_out_none(judged, path, judged.verdicts.size, :ordinary)
   }
 
   found

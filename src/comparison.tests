@@ -1,20 +1,8 @@
 import ./games/game
-import ./replay { Replay }
-import ./trace { read_all }
-
-fn sample(lines: Str) -> (Samples, Replay) {
-  var samples = Samples()
-  replay = read_all(lines, (section, frames) => samples.add(section, frames))
-  (samples, replay)
-}
-
-fn compare(lines: Str, rules: Rules = Rules { deadline: 10 }) -> Comparison {
-  (samples, replay) = sample(lines)
-  samples.compare(replay.frames, replay.paths, rules)
-}
+import ./verdicts { Rules, judge_trace }
 
 test "a frame is slow only if it's longer than the deadline" {
-  expect compare("1 0 t frame\n2 10 t frame\n3 21 t frame").verdicts
+  expect judge_trace("1 0 t frame\n2 10 t frame\n3 21 t frame").verdicts
     == [:ordinary, :slow, :unfinished]
 }
 
@@ -27,7 +15,7 @@ test "a section counts in each frame that it ran in, and as 0 in the others" {
     5 32 t end 3
     6 40 t frame
     """
-  expect compare(lines).ranking == [Row { path: "load", slow: 120, ordinary: 15 }]
+  expect compare(judge_trace(lines)).ranking == [Row { path: "load", slow: 120, ordinary: 15 }]
 }
 
 test "only paths that grew are ranked, by growth and then by name" {
@@ -53,10 +41,9 @@ test "a frame in which a path ran incomplete doesn't count toward that path's me
     13 200 t end 10
     14 200 t frame
     """
-  expect compare(lines) == Comparison {
-    verdicts: [:ordinary, :slow, :slow, :has_loss, :unfinished],
-    ranking: [Row { path: "load", slow: 60, ordinary: 20 }],
-  }
+  judged = judge_trace(lines)
+  expect judged.verdicts == [:ordinary, :slow, :slow, :has_loss, :unfinished]
+  expect compare(judged) == Comparison { ranking: [Row { path: "load", slow: 60, ordinary: 20 }] }
 }
 
 // `read` takes 8 ticks in a slow frame and in an ordinary one. Then a third run of it begins.
@@ -87,8 +74,9 @@ test "a cut section doesn't count as 0 where its job got its ticks" {
 
     """
   ending = each("", "20 50 t resume 12\n21 51 t end 13\n22 51 t end 12", "23 51 t end 12")
-  expect compare(steady_read + rest + ending)
-    == Comparison { verdicts: [:slow, :ordinary, :has_loss, :ordinary, :unfinished], ranking: [] }
+  judged = judge_trace(steady_read + rest + ending)
+  expect judged.verdicts == [:slow, :ordinary, :has_loss, :ordinary, :unfinished]
+  expect compare(judged) == Comparison { ranking: [] }
 }
 
 test "a cut section doesn't count as 0 where nothing got its ticks" {
@@ -99,13 +87,15 @@ test "a cut section doesn't count as 0 where nothing got its ticks" {
     18 50 t frame
     19 50 t {each("end 13", "pause 12")}
     """
-  expect compare(steady_read + rest)
-    == Comparison { verdicts: [:slow, :ordinary, :has_loss, :ordinary, :unfinished], ranking: [] }
+  judged = judge_trace(steady_read + rest)
+  expect judged.verdicts == [:slow, :ordinary, :has_loss, :ordinary, :unfinished]
+  expect compare(judged) == Comparison { ranking: [] }
 }
 
 test "a cut section leaves its path's mean alone while it's paused, or if it never shows again" {
   rest = "15 40 t frame\n16 50 t frame\n" + each("", "17 50 t resume 12\n18 51 t end 13")
-  expect compare(steady_read + rest).ranking == [Row { path: "job;read", slow: 80, ordinary: 40 }]
+  expect compare(judge_trace(steady_read + rest)).ranking
+    == [Row { path: "job;read", slow: 80, ordinary: 40 }]
 }
 
 test "a cut section doesn't count as 0 between two losses that it could have ended in" {
@@ -115,8 +105,9 @@ test "a cut section doesn't count as 0 between two losses that it could have end
     "18 55 t resume 12\n19 56 t end 12",
     "18 55 t pause 12\n19 56 t resume 12\n20 57 t end 12",
   )
-  expect compare(steady_read + rest)
-    == Comparison { verdicts: [:slow, :ordinary, :has_loss, :ordinary, :unfinished], ranking: [] }
+  judged = judge_trace(steady_read + rest)
+  expect judged.verdicts == [:slow, :ordinary, :has_loss, :ordinary, :unfinished]
+  expect compare(judged) == Comparison { ranking: [] }
 }
 
 test "a frame is left out if a job that ran in it turns out to hold an unknown section" {
@@ -129,7 +120,7 @@ test "a frame is left out if a job that ran in it turns out to hold an unknown s
     21 60 t resume 12
     22 61 t end 14
     """
-  expect compare(steady_read + rest).verdicts[3..] == [:has_unknown, :ordinary, :unfinished]
+  expect judge_trace(steady_read + rest).verdicts[3..] == [:has_unknown, :ordinary, :unfinished]
 }
 
 test "each unknown section in a job leaves out the frames since the one before it ended" {
@@ -148,13 +139,13 @@ test "each unknown section in a job leaves out the frames since the one before i
     27 75 t end 12
     28 80 t frame
     """
-  expect compare(steady_read + rest).verdicts[3..]
+  expect judge_trace(steady_read + rest).verdicts[3..]
     == [:has_unknown, :has_unknown, :ordinary, :ordinary, :unfinished]
 }
 
 test "an unknown section can't have run before the loss that it began in" {
   rest = "15 40 t frame\n16 50 t frame\n20 60 t frame\n21 60 t resume 12\n22 61 t end 18"
-  expect compare(steady_read + rest).verdicts[3..] == [:ordinary, :has_loss, :unfinished]
+  expect judge_trace(steady_read + rest).verdicts[3..] == [:ordinary, :has_loss, :unfinished]
 }
 
 fn frames_in(set: FrameSet, frames: Frames) -> List<Int> {
@@ -183,14 +174,15 @@ test "a frame counts for a path only with the game's true ticks" (seed: u32) {
     }
   }
 
-  (samples, replay) = sample(played.trace())
+  judged = judge_trace(played.trace())
+  samples = judged.samples
   left_out = samples.incomplete.paths().flat_map(
-    path => frames_in(samples.incomplete.of_path(path), replay.frames)
-      .map(frame => (frame, replay.paths.text(path)))
+    path => frames_in(samples.incomplete.of_path(path), judged.frames)
+      .map(frame => (frame, judged.paths.text(path)))
   )
-  with_unknown = frames_in(FrameSet.of(samples.frames_with_unknown), replay.frames)
+  with_unknown = frames_in(FrameSet.of(samples.frames_with_unknown), judged.frames)
   counted = Map.of_pairs(
-    samples.complete.map((cell, ticks) => ((cell.frame, replay.paths.text(cell.path)), ticks))
+    samples.complete.map((cell, ticks) => ((cell.frame, judged.paths.text(cell.path)), ticks))
   )
   for (frame, path), cell in truth {
     expect (counted.get((frame, path)) else 0) == cell.complete
@@ -218,9 +210,10 @@ test "a frame in which an unknown path ran is compared only on request" {
     5 25 t end 4
     6 30 t frame
     """
-  expect compare(lines)
-    == Comparison { verdicts: [:has_unknown, :has_unknown, :unfinished], ranking: [] }
-  expect compare(lines, Rules { deadline: 10, keep_unknown: true }).ranking
+  judged = judge_trace(lines)
+  expect judged.verdicts == [:has_unknown, :has_unknown, :unfinished]
+  expect compare(judged) == Comparison { ranking: [] }
+  expect compare(judge_trace(lines, Rules { deadline: 10, keep_unknown: true })).ranking
     == [Row { path: "[unknown];draw", slow: 150, ordinary: 0 }]
 }
 

@@ -1,8 +1,9 @@
 // A loss mustn't multiply the memory that it takes to compare a trace. Here jobs wait deep in their
 // calls, and do nothing but resume and pause through many frames.
 import tasks
-import ./comparison { Limits, Rules, Samples }
+import ./comparison { Limits, compare, explain }
 import ./trace { read_all }
+import ./verdicts { Rules, judge_trace }
 
 type Loss =
   | nothing
@@ -84,11 +85,10 @@ const deadline = 1000
 fn expect_fits(lines: [Text], memory: Int, top: Int = 5) {
   trace = lines.join("\n")
   has_both_kinds = tasks.isolated(limits: tasks.Limits { memory }, () => {
-    var samples = Samples()
-    replay = read_all(trace, (section, frames) => samples.add(section, frames))
-    rules = Rules { deadline, keep_unknown: true }
-    _ = samples.explain(replay.frames, replay.paths, rules, Limits { frames: top, paths: 3 })
-    comparison.has_both_kinds(samples.compare(replay.frames, replay.paths, rules).verdicts)
+    judged = judge_trace(trace, Rules { deadline, keep_unknown: true })
+    _ = explain(judged, Limits { frames: top, paths: 3 })
+    _ = compare(judged)
+    verdicts.has_both_kinds(judged.verdicts)
   })
 
   expect has_both_kinds

@@ -15,100 +15,77 @@ pub data Excerpt<T> { shown: List<T> = [], total: Int = 0 }
 pub data Hitch { frame: SlowFrame, grown: Excerpt<Row>, not_compared: Excerpt<Text> }
 
 pub data Hitches {
-  verdicts: List<Verdict>,
   causes: List<Cause> = [],
   without_cause: Int = 0,  // how many slow frames have no single cause
   longest: Excerpt<Hitch> = Excerpt {},
 }
 
-pub fn Samples.explain(
-  self,
-  frames: Frames,
-  paths: CallPaths,
-  rules: Rules,
-  limits: Limits,
-) -> Hitches {
-  require rules.deadline > 0
-  claim result.verdicts.size == frames.all.size
-  claim every frame, verdict in result.verdicts { @is_verdict(verdict, frames, frame, rules) }
+pub fn explain(judged: Judged, limits: Limits) -> Hitches {
+  require judged.rules.deadline > 0
 
   // Whatever the limits, the counts add up to the number of slow frames.
-  claim if result.verdicts.has(:slow) and result.verdicts.has(:ordinary) {
+  claim if judged.verdicts.has(:slow) and judged.verdicts.has(:ordinary) {
     result.causes.sum(cause => cause.frames) + result.without_cause
-      == result.verdicts.count(verdict => verdict == :slow)
+      == judged.verdicts.count(verdict => verdict == :slow)
   }
 
   // No path is blamed for a frame, or shown to have grown in it, unless it's compared there.
   claim every cause in result.causes {
     any path: PathId {
-      cause.path == paths.text(path) and @is_cause(path, cause.worst, frames, result.verdicts)
+      cause.path == judged.paths.text(path) and is_cause(judged, path, cause.worst)
     }
   }
 
   claim every hitch in result.longest.shown {
     every row in hitch.grown.shown {
       any path: PathId {
-        row.path == paths.text(path)
-          and @is_growth_row(row, Cell { frame: hitch.frame.index, path }, frames, result.verdicts)
+        row.path == judged.paths.text(path)
+          and is_growth_row(judged, row, Cell { frame: hitch.frame.index, path })
       }
     }
   }
 
-  verdicts = @verdicts(frames, rules)
-  if not has_both_kinds(verdicts) { return Hitches { verdicts } }
+  if not has_both_kinds(judged.verdicts) { return Hitches {} }
 
-  baselines = @baselines(frames, verdicts, paths)
-  slow = slow_frames(frames, verdicts, rules.deadline)
-  (causes, without_cause) = count_causes(slow, @largest_growths(frames, verdicts, baselines))
+  baselines = baselines_by_path(judged)
+  slow = slow_frames(judged.frames, judged.verdicts, judged.rules.deadline)
+  (causes, without_cause) = count_causes(slow, largest_growths(judged, baselines))
 
   shown = slow.first_items(limits.frames)
-  ran = @paths_that_ran(shown)
-  not_compared = @not_compared_in(shown, frames, verdicts, paths, limits.paths)
+  ran = judged.samples.paths_that_ran(shown)
+  not_compared = not_compared_in(judged, shown, limits.paths)
   hitches = shown.map(frame => Hitch {
     frame,
-    grown: @grown_in(frame.index, ran[frame.index], verdicts, baselines, limits.paths),
+    grown: grown_in(judged, frame.index, ran[frame.index], baselines, limits.paths),
     not_compared: not_compared[frame.index],
   })
 
-  Hitches { verdicts, causes, without_cause, longest: Excerpt { shown: hitches, total: slow.size } }
+  Hitches { causes, without_cause, longest: Excerpt { shown: hitches, total: slow.size } }
 }
 
 // The frame is slow and counts for the path, and so does an ordinary one.
-spec fn Samples.is_compared(self, cell: Cell, frames: Frames, verdicts: [Verdict]) -> Bool {
-  @counts(cell, frames, verdicts, :slow)
-    and @frame_count(cell.path, frames, verdicts, :ordinary) > 0
+spec fn is_compared(judged: Judged, cell: Cell) -> Bool {
+  counts(judged, cell, :slow) and frame_count(judged, cell.path, :ordinary) > 0
 }
 
 // In tenths of a tick. It's 0 for a path that isn't compared in the frame, which has no growth.
-spec fn Samples.growth(self, cell: Cell, frames: Frames, verdicts: [Verdict]) -> Int {
-  if not @is_compared(cell, frames, verdicts) { return 0 }
-  @ticks(cell) * 10 - @mean(cell.path, frames, verdicts, :ordinary)
+spec fn growth_of(judged: Judged, cell: Cell) -> Int {
+  if not is_compared(judged, cell) { return 0 }
+  judged.samples.ticks(cell) * 10 - mean_of(judged, cell.path, :ordinary)
 }
 
-spec fn Samples.is_cause(
-  self,
-  path: PathId,
-  frame: SlowFrame,
-  frames: Frames,
-  verdicts: [Verdict],
-) -> Bool {
+spec fn is_cause(judged: Judged, path: PathId, frame: SlowFrame) -> Bool {
   cell = Cell { frame: frame.index, path }
-  growth = @growth(cell, frames, verdicts)
-  @is_compared(cell, frames, verdicts) and growth >= frame.overrun * 5 and every other: PathId {
-    @growth(Cell { frame: frame.index, path: other }, frames, verdicts) <= growth
+  growth = growth_of(judged, cell)
+  is_compared(judged, cell) and growth >= frame.overrun * 5 and every other: PathId {
+    growth_of(judged, Cell { frame: frame.index, path: other }) <= growth
   }
 }
 
-spec fn Samples.is_growth_row(
-  self,
-  row: Row,
-  cell: Cell,
-  frames: Frames,
-  verdicts: [Verdict],
-) -> Bool {
-  @is_compared(cell, frames, verdicts)
-    and row.slow == @ticks(cell) * 10
-    and row.ordinary == @mean(cell.path, frames, verdicts, :ordinary)
+spec fn is_growth_row(judged: Judged, row: Row, cell: Cell) -> Bool {
+  is_compared(judged, cell)
+    and row.slow == judged.samples.ticks(cell) * 10
+    and row.ordinary == mean_of(judged, cell.path, :ordinary)
     and row.slow > row.ordinary
 }
 
@@ -146,33 +123,24 @@ spec fn is_measured(frame: SlowFrame, frames: Frames, deadline: Int) -> Bool {
 // What a path's ticks in a slow frame are measured against. The set is as in a Total.
 data Baseline { path: Text, mean: i128, left_out_where_run: FrameSet }
 
-spec fn Samples.has_baselines(
-  self,
-  baselines: Map<PathId, Baseline>,
-  frames: Frames,
-  verdicts: [Verdict],
-) -> Bool {
+spec fn has_baselines(judged: Judged, baselines: Map<PathId, Baseline>) -> Bool {
   every path: PathId {
-    baselines.has(path) == (@has_run(path) and @frame_count(path, frames, verdicts, :ordinary) > 0)
+    baselines.has(path)
+      == (judged.samples.has_run(path) and frame_count(judged, path, :ordinary) > 0)
   }
     and every path, baseline in baselines {
-      baseline.mean == @mean(path, frames, verdicts, :ordinary)
-        and @answers_where_run(baseline.left_out_where_run, path)
+      baseline.mean == mean_of(judged, path, :ordinary)
+        and judged.samples.answers_where_run(baseline.left_out_where_run, path)
     }
 }
 
 // A path that has no ordinary mean has no baseline.
-fn Samples.baselines(
-  self,
-  frames: Frames,
-  verdicts: [Verdict],
-  paths: CallPaths,
-) -> Map<PathId, Baseline> {
-  claim @has_baselines(result, frames, verdicts)
-  claim every path, baseline in result { baseline.path == paths.text(path) }
+fn baselines_by_path(judged: Judged) -> Map<PathId, Baseline> {
+  claim has_baselines(judged, result)
+  claim every path, baseline in result { baseline.path == judged.paths.text(path) }
 
   var baselines = Map<PathId, Baseline>()
-  totals = @totals(frames, verdicts, :ordinary)
+  totals = totals_by_path(judged, :ordinary)
   for path, total in totals {
     invariant every done: PathId {
       baselines.has(done)
@@ -180,14 +148,14 @@ fn Samples.baselines(
     }
 
     invariant every done, baseline in baselines {
-      baseline.mean == @mean(done, frames, verdicts, :ordinary)
-        and @answers_where_run(baseline.left_out_where_run, done)
+      baseline.mean == mean_of(judged, done, :ordinary)
+        and judged.samples.answers_where_run(baseline.left_out_where_run, done)
     }
 
     if total.frames <= 0 { continue }
     mean = mean_in_tenths(total.ticks, total.frames)
     baselines[path] = Baseline {
-      path: paths.text(path),
+      path: judged.paths.text(path),
       mean,
       left_out_where_run: total.left_out_where_run,
     }
@@ -219,39 +187,39 @@ fn Growth.outranks(self, other: Growth) -> Bool {
 }
 
 // For each slow frame in which a compared path grew, the one that grew most.
-fn Samples.largest_growths(
-  self,
-  frames: Frames,
-  verdicts: [Verdict],
-  baselines: Map<PathId, Baseline>,
-) -> Map<Int, Growth> {
-  proved require @has_baselines(baselines, frames, verdicts)
-  proved require every frame, verdict in verdicts { verdict != :slow or not frames.is_empty(frame) }
+fn largest_growths(judged: Judged, baselines: Map<PathId, Baseline>) -> Map<Int, Growth> {
+  proved require has_baselines(judged, baselines)
+  proved require every frame, verdict in judged.verdicts {
+    verdict != :slow or not judged.frames.is_empty(frame)
+  }
+
   claim every frame, best in result {
     best.amount > 0 and any path, baseline in baselines {
-      best.path == baseline.path and best.amount == @growth(Cell { frame, path }, frames, verdicts)
+      best.path == baseline.path and best.amount == growth_of(judged, Cell { frame, path })
     }
   }
 
   claim every cell: Cell {
-    @growth(cell, frames, verdicts) <= (result.get(cell.frame)?.amount else 0)
+    growth_of(judged, cell) <= (result.get(cell.frame)?.amount else 0)
   }
 
   var largest = Map<Int, Growth>()
-  for cell, ticks in @complete {
+  for cell, ticks in judged.samples.complete {
     invariant every _, best in largest { best.amount > 0 }
-    invariant every done, _ in @complete {
-      _rest.has(done) or @growth(done, frames, verdicts) <= (largest.get(done.frame)?.amount else 0)
+    invariant every done, _ in judged.samples.complete {
+      _rest.has(done) or growth_of(judged, done) <= (largest.get(done.frame)?.amount else 0)
     }
 
-    proof growth_from_baseline(self, cell, frames, verdicts, baselines)
-    growth = growth_in(cell, ticks, verdicts, baselines) else continue
+    proof growth_from_baseline(judged, cell, baselines)
+    growth = growth_in(cell, ticks, judged.verdicts, baselines) else continue
     if largest.get(cell.frame) is some(best) and best.outranks(growth) { continue }
     largest[cell.frame] = growth
   }
 
-  prove every cell: Cell { @complete.has(cell) or @growth(cell, frames, verdicts) <= 0 } by {
-    no_mean_is_negative(self, cell.path, frames, verdicts, :ordinary)
+  prove every cell: Cell {
+    judged.samples.complete.has(cell) or growth_of(judged, cell) <= 0
+  } by {
+    no_mean_is_negative(judged, cell.path, :ordinary)
   }
 
   largest
@@ -328,22 +296,21 @@ fn Samples.paths_that_ran(self, shown: [SlowFrame]) -> Map<Int, List<PathId>> {
   ran
 }
 
-fn Samples.grown_in(
-  self,
+fn grown_in(
+  judged: Judged,
   frame: Int,
   ran: [PathId],
-  verdicts: [Verdict],
   baselines: Map<PathId, Baseline>,
   limit: Int,
 ) -> Excerpt<Row> {
   claim every row in result.shown {
     any path, baseline in baselines {
       row.path == baseline.path
-        and row.slow == @ticks(Cell { frame, path }) * 10
+        and row.slow == judged.samples.ticks(Cell { frame, path }) * 10
         and row.ordinary == baseline.mean
         and row.slow > row.ordinary
-        and verdicts.get(frame) == :slow
-        and @complete.has(Cell { frame, path })
+        and judged.verdicts.get(frame) == :slow
+        and judged.samples.complete.has(Cell { frame, path })
         and not baseline.left_out_where_run.holds(frame)
     }
   }
@@ -351,17 +318,22 @@ fn Samples.grown_in(
   var growths = List<Growth>()
   for path in ran {
     invariant every growth in growths {
-      growth.amount > 0 and verdicts.get(frame) == :slow and any done, baseline in baselines {
-        growth.path == baseline.path
-          and growth.ordinary == baseline.mean
-          and growth.amount == @ticks(Cell { frame, path: done }) * 10 - baseline.mean
-          and @complete.has(Cell { frame, path: done })
-          and not baseline.left_out_where_run.holds(frame)
-      }
+      growth.amount > 0
+        and judged.verdicts.get(frame) == :slow
+        and any done, baseline in baselines {
+          growth.path == baseline.path
+            and growth.ordinary == baseline.mean
+            and growth.amount
+              == judged.samples.ticks(Cell { frame, path: done }) * 10 - baseline.mean
+            and judged.samples.complete.has(Cell { frame, path: done })
+            and not baseline.left_out_where_run.holds(frame)
+        }
     }
 
     cell = Cell { frame, path }
-    growths.push(growth_in(cell, @complete[cell], verdicts, baselines) else continue)
+    growths.push(
+      growth_in(cell, judged.samples.complete[cell], judged.verdicts, baselines) else continue
+    )
   }
 
   growths.sort_with((growth, other) => growth.outranks(other))
@@ -376,34 +348,27 @@ fn Growth.row(self) -> Row {
 data NotCompared { path: PathId, text: Text, has_mean: Bool }
 
 // The paths that aren't compared in each of these frames, in order, by the frame's index.
-fn Samples.not_compared_in(
-  self,
-  shown: [SlowFrame],
-  frames: Frames,
-  verdicts: [Verdict],
-  paths: CallPaths,
-  limit: Int,
-) -> Map<Int, Excerpt<Text>> {
-  var flags = List.filled(verdicts.size, false)
+fn not_compared_in(judged: Judged, shown: [SlowFrame], limit: Int) -> Map<Int, Excerpt<Text>> {
+  var flags = List.filled(judged.verdicts.size, false)
   for frame in shown { flags[frame.index] = true }
   chosen = Chosen(flags)
-  ordinary = FramesOfKind(frames, verdicts, :ordinary)
+  ordinary = FramesOfKind(judged, :ordinary)
 
   var found = List<NotCompared>()
-  for path in @incomplete.paths() {
-    left_out = @incomplete.of_path(path)
+  for path in judged.samples.incomplete.paths() {
+    left_out = judged.samples.incomplete.of_path(path)
     has_mean = ordinary.count_without(left_out) > 0
     if not has_mean or left_out.count(chosen) > 0 {
-      found.push(NotCompared { path, text: paths.text(path), has_mean })
+      found.push(NotCompared { path, text: judged.paths.text(path), has_mean })
     }
   }
 
   found.sort_by(each => each.text[..])
   holders = chosen.holders(found.size, limit, at => {
     if found[at].has_mean {
-      @incomplete.of_path(found[at].path)
+      judged.samples.incomplete.of_path(found[at].path)
     } else {
-      FrameSet.all(verdicts.size)
+      FrameSet.all(judged.verdicts.size)
     }
   })
 

@@ -2,13 +2,14 @@
 import cli
 import io
 import system
-import ./comparison { Limits, Rules, Samples, overdue_frame }
+import ./comparison { Limits, Samples, compare, explain }
 import ./folded { Folded }
 import ./frames { Frames }
 import ./replay { Replay }
 import ./report
 import ./sections { Section }
 import ./trace
+import ./verdicts { Judged, Rules }
 
 // Folds a game profiler's trace into call stacks. Reads standard input if there's no FILE.
 data Options { command: Command }
@@ -84,25 +85,21 @@ fn run_fold(options: Fold) -> Text {
   folded.text(replay.paths)
 }
 
-fn read_samples(file: cli.FileOrDash?, thread: Text?) -> (Samples, Replay) {
+fn read_judged(file: cli.FileOrDash?, thread: Text?, deadline: Int, keep_unknown: Bool) -> Judged {
   var samples = Samples()
   replay = read_trace(file, thread, (section, frames) => samples.add(section, frames))
-  (samples, replay)
+  Judged(samples, replay, Rules { deadline, keep_unknown })
 }
 
 fn run_compare(options: Compare) -> Text {
-  (samples, replay) = read_samples(options.file, options.thread)
-  rules = Rules { deadline: options.deadline, keep_unknown: options.keep_unknown }
-  overdue = overdue_frame(replay.frames, replay.now, rules.deadline)
-  report.text(samples.compare(replay.frames, replay.paths, rules), overdue, options.top)
+  judged = read_judged(options.file, options.thread, options.deadline, options.keep_unknown)
+  report.text(compare(judged), judged.verdicts, judged.overdue, options.top)
 }
 
 fn run_hitches(options: Hitches) -> Text {
-  (samples, replay) = read_samples(options.file, options.thread)
-  rules = Rules { deadline: options.deadline, keep_unknown: options.keep_unknown }
+  judged = read_judged(options.file, options.thread, options.deadline, options.keep_unknown)
   limits = Limits { frames: options.top, paths: options.paths }
-  overdue = overdue_frame(replay.frames, replay.now, rules.deadline)
-  report.hitches_text(samples.explain(replay.frames, replay.paths, rules, limits), overdue)
+  report.hitches_text(explain(judged, limits), judged.verdicts, judged.overdue)
 }
 
 fn run(command: Command) -> Text {

@@ -1,18 +1,17 @@
 // Writes a comparison, or an explanation of the slow frames, for a person to read.
 import unicode
-import ./comparison {
-  Cause, Comparison, Excerpt, Hitch, Hitches, Overdue, Row, Verdict, has_both_kinds,
-}
+import ./comparison { Cause, Comparison, Excerpt, Hitch, Hitches, Row }
+import ./verdicts { Overdue, Verdict, has_both_kinds }
 
-pub fn text(comparison: Comparison, overdue: Overdue?, top: Int) -> Text {
-  summary(comparison.verdicts, overdue)
+pub fn text(comparison: Comparison, verdicts: [Verdict], overdue: Overdue?, top: Int) -> Text {
+  summary(verdicts, overdue)
     + "\n"
-    + findings(comparison, top)
+    + findings(comparison, verdicts, top)
     + not_compared_list(comparison.not_compared, top)
 }
 
-pub fn hitches_text(hitches: Hitches, overdue: Overdue?) -> Text {
-  Hitches { verdicts, causes, without_cause, longest } = hitches
+pub fn hitches_text(hitches: Hitches, verdicts: [Verdict], overdue: Overdue?) -> Text {
+  Hitches { causes, without_cause, longest } = hitches
   var text = summary(verdicts, overdue) + "\n"
   if not has_both_kinds(verdicts) { return text + why_no_contrast(verdicts) }
 
@@ -33,9 +32,9 @@ fn why_no_contrast(verdicts: [Verdict]) -> Text {
   }
 }
 
-fn findings(comparison: Comparison, top: Int) -> Text {
-  if not has_both_kinds(comparison.verdicts) {
-    why_no_contrast(comparison.verdicts)
+fn findings(comparison: Comparison, verdicts: [Verdict], top: Int) -> Text {
+  if not has_both_kinds(verdicts) {
+    why_no_contrast(verdicts)
   } else if not comparison.ranking.is_empty() {
     ranking_table(comparison.ranking, top)
   } else if comparison.not_compared.is_empty() {

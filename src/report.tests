@@ -1,6 +1,6 @@
 test "the table shows the top rows, and says what was left out" {
+  verdicts: List<Verdict> = [:slow, :ordinary, :has_loss, :ordinary, :has_unknown, :unfinished]
   comparison = Comparison {
-    verdicts: [:slow, :ordinary, :has_loss, :ordinary, :has_unknown, :unfinished],
     ranking: [
       Row { path: "update;physics", slow: 123_456, ordinary: 5 },
       Row { path: "draw", slow: 30, ordinary: 0 },
@@ -8,7 +8,7 @@ test "the table shows the top rows, and says what was left out" {
     ],
   }
 
-  expect text(comparison, none, 2) == """
+  expect text(comparison, verdicts, none, 2) == """
     Compared 1 slow frame with 2 ordinary frames.
     Left out 1 frame with lost lines.
     Left out 1 frame with unknown callers (see --keep-unknown).
@@ -19,11 +19,11 @@ test "the table shows the top rows, and says what was left out" {
     and 1 more (see --top)
 
     """
-  expect text(comparison, none, each(3, 4)).ends_with("  audio\n")
+  expect text(comparison, verdicts, none, each(3, 4)).ends_with("  audio\n")
 }
 
 fn conclusion(verdicts: [Verdict]) -> Text {
-  text(Comparison { verdicts, ranking: [] }, none, 1).lines().last()
+  text(Comparison { ranking: [] }, verdicts, none, 1).lines().last()
     else panic("a report has lines")
 }
 
@@ -35,13 +35,13 @@ test "a report with no rows says why" {
 }
 
 test "the paths that weren't compared come last, and --top cuts them apart from the ranking" {
+  verdicts: List<Verdict> = [:slow, :ordinary]
   comparison = Comparison {
-    verdicts: [:slow, :ordinary],
     ranking: [Row { path: "draw", slow: 30, ordinary: 0 }],
     not_compared: ["audio;mix", "load level", "net"],
   }
 
-  expect text(comparison, none, 2) == """
+  expect text(comparison, verdicts, none, 2) == """
     Compared 1 slow frame with 1 ordinary frame.
 
     growth  slow  ordinary  path (mean own ticks per frame)
@@ -53,18 +53,15 @@ test "the paths that weren't compared come last, and --top cuts them apart from 
     and 1 more (see --top)
 
     """
-  expect text(comparison, none, each(3, 4)).ends_with("  load level\n  net\n")
+  expect text(comparison, verdicts, none, each(3, 4)).ends_with("  load level\n  net\n")
 }
 
 test "a path that wasn't compared is spelled as the ranking would spell it" {
   path = "a\u{9b}b\u{202e}c\u{200e} d"
-  comparison = Comparison {
-    verdicts: [:slow, :ordinary],
-    ranking: [Row { path, slow: 30, ordinary: 0 }],
-    not_compared: [path],
-  }
+  verdicts: List<Verdict> = [:slow, :ordinary]
+  comparison = Comparison { ranking: [Row { path, slow: 30, ordinary: 0 }], not_compared: [path] }
 
-  lines = text(comparison, none, 1).lines()
+  lines = text(comparison, verdicts, none, 1).lines()
   expect lines[6] == "  a\u{fffd}b\u{fffd}c d" and lines[3].ends_with(lines[6])
 }
 
@@ -77,14 +74,14 @@ test "hitches spells paths as compare does, and has commas only in counts of fra
     not_compared: Excerpt { shown: [path], total: 1002 },
   }
 
+  verdicts = List.filled(2300, Verdict.slow) + [Verdict.ordinary]
   hitches = Hitches {
-    verdicts: List.filled(2300, Verdict.slow) + [Verdict.ordinary],
     causes: [Cause { path, frames: 1100, overrun: 5000, worst: frame }],
     without_cause: 1200,
     longest: Excerpt { shown: [hitch], total: 2300 },
   }
 
-  expect hitches_text(hitches, Overdue { number: 9000, overrun: 8000 }) == """
+  expect hitches_text(hitches, verdicts, Overdue { number: 9000, overrun: 8000 }) == """
     Compared 2,300 slow frames with 1 ordinary frame.
     Left out frame 9000, which was already 8000 over when the trace ended.
 

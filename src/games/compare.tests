@@ -1,5 +1,6 @@
 // Checks `compare` against a plain version.
-import ../comparison { Row, Rules, Verdict }
+import ../comparison { Row }
+import ../verdicts { Rules, Verdict }
 import ./game
 import ./outcome { read_game }
 import ./plain { plain_frames, plain_paths }
@@ -20,7 +21,7 @@ test "the comparison matches a plain one" (seed: u32, keep_unknown: Bool) {
     }
   }
 
-  expect outcome.comparison.verdicts == verdicts + [Verdict.unfinished]
+  expect outcome.verdicts == verdicts + [Verdict.unfinished]
   expect outcome.comparison.ranking == rows.sorted_by(row => row.ordinary - row.slow)
   expect outcome.comparison.not_compared == not_compared
 }
@@ -29,7 +30,7 @@ test "--thread compares the same frames, and no fewer paths" (seed: u32) {
   played = game.play(seed, 150, each(0, 2, 5))
   whole = read_game(played)
   part = read_game(played, thread: "thread-0")
-  expect part.comparison.verdicts == whole.comparison.verdicts
+  expect part.verdicts == whole.verdicts
   expect part.comparison.not_compared.all(path => whole.comparison.not_compared.has(path))
   expect part.hitches.longest.shown.map(hitch => hitch.frame)
     == whole.hitches.longest.shown.map(hitch => hitch.frame)

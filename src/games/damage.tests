@@ -1,9 +1,10 @@
 // Traces that no game would write have to be refused, or read without harm.
 import random
-import ../comparison { Rules, Samples }
+import ../comparison { Samples, compare, explain }
 import ../records
 import ../sections { Section }
 import ../trace { BadLine, Reader, read_all }
+import ../verdicts { Judged, Rules }
 import ./game
 import ./harm
 import ./outcome { usual_limits }
@@ -15,8 +16,9 @@ fn expect_harmless(lines: [[u8]]) {
     samples.add(section, frames)
   })
 
-  _ = samples.compare(replay.frames, replay.paths, Rules { deadline: 10 })
-  _ = samples.explain(replay.frames, replay.paths, Rules { deadline: 10 }, usual_limits)
+  judged = Judged(samples, replay, Rules { deadline: 10 })
+  _ = compare(judged)
+  _ = explain(judged, usual_limits)
   harm.expect_no_harm(lines.filter_map(line => records.parse(line)), closed)
 }
 

@@ -1,7 +1,8 @@
 // Checks `fold`, with and without --frame, against a plain version.
-import ../comparison { Limits, Rules }
+import ../comparison { Limits }
 import ../folded { Folded }
 import ../trace { read_all }
+import ../verdicts { Rules }
 import ./game { Game }
 import ./outcome { read_game }
 import ./plain { PlainFrame, plain_paths }

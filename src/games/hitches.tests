@@ -1,5 +1,6 @@
 // Checks `hitches` against a plain version.
-import ../comparison { Cause, Excerpt, Hitch, Limits, Row, Rules, SlowFrame }
+import ../comparison { Cause, Excerpt, Hitch, Limits, Row, SlowFrame }
+import ../verdicts { Rules }
 import ./game
 import ./outcome { read_game }
 import ./plain { PlainFrame, PlainPath, plain_frames, plain_paths }
@@ -68,7 +69,6 @@ test "the slow frames are explained as a plain version explains them" (
   outcome = read_game(played, rules, limits, thread)
   paths = plain_paths(played, outcome.seen, thread)
   hitches = plain_hitches(plain_frames(played, outcome.seen, rules), paths, rules.deadline)
-  expect outcome.hitches.verdicts == outcome.comparison.verdicts
   expect outcome.hitches.causes == plain_causes(hitches, paths)
   expect outcome.hitches.without_cause == hitches.count(hitch => hitch.cause() is none)
 

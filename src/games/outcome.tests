@@ -1,9 +1,10 @@
 // Runs the program on a generated game. The other tests in this folder compare the outcome with the
 // truth about the game.
-import ../comparison { Limits, Rules, Samples }
+import ../comparison { Limits, Samples, compare, explain }
 import ../folded { Folded }
 import ../sections { Section, Span }
 import ../trace { read_all }
+import ../verdicts { Judged, Rules, Verdict }
 import ./game { Game }
 
 // A section as the program reported it, with its own ticks listed one by one.
@@ -19,6 +20,7 @@ pub data Seen {
 pub data Outcome {
   seen: List<Seen>,
   folded: Text,
+  verdicts: List<Verdict>,
   comparison: comparison.Comparison,
   hitches: comparison.Hitches,
 }
@@ -48,11 +50,13 @@ pub fn read_game(
     possible_spans: section.own + section.unseen,
   })
 
+  judged = Judged(samples, replay, rules)
   Outcome {
     seen,
-    folded: folded.text(replay.paths),
-    comparison: samples.compare(replay.frames, replay.paths, rules),
-    hitches: samples.explain(replay.frames, replay.paths, rules, limits),
+    folded: folded.text(judged.paths),
+    verdicts: judged.verdicts,
+    comparison: compare(judged),
+    hitches: explain(judged, limits),
   }
 }
 

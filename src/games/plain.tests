@@ -1,5 +1,5 @@
 // A game's frames and paths, worked out a tick at a time, for the plain versions of the commands.
-import ../comparison { Rules, Verdict }
+import ../verdicts { Rules, Verdict }
 import ./game { Game }
 import ./outcome { Seen }
 
