@@ -4,9 +4,8 @@ part hitches, proofs/comparison
 import ./call_paths { PathId }
 import ./frame_sets { Chosen, FrameSet, Range, Ranges }
 import ./frames { Frame, Frames }
-import ./path_frames { PathFrames }
 import ./records { Number, Tick }
-import ./sections { Section, Span }
+import ./samples { Cell, Samples }
 import ./verdicts { Judged, Verdict, has_both_kinds }
 
 // The mean of a path's own ticks in each kind of frame, in tenths of a tick.
@@ -17,116 +16,6 @@ pub fn Row.growth(self) -> i128 { @slow - @ordinary }
 pub data Comparison {
   ranking: List<Row>,
   not_compared: List<Text> = [],  // the paths that have no slow mean, or no ordinary one
-}
-
-data Cell { frame: Int, path: PathId }
-
-// Which frames count isn't known until the trace ends, so this keeps a total for each.
-pub type Samples {
-  complete: Map<Cell, i128> = Map(),
-  incomplete: PathFrames = PathFrames(),
-  pub readonly frames_with_unknown: Ranges = Ranges(),
-}
-  claim every _, ticks in @complete { ticks > 0 }
-
-pub fn Samples.new() -> Samples { Samples {} }
-
-// Call it as the section closes, since a later loss didn't cut it.
-pub fn Samples.add(edit self, section: Section, frames: Frames) {
-  // An incomplete section adds to no total.
-  claim if not section.is_complete { identical(@complete, old @complete) }
-
-  // A complete one adds its own ticks on a watched thread to its path, each in its frame, and
-  // changes no other total.
-  claim every cell: Cell {
-    @ticks(cell) - (old self).ticks(cell)
-      == if section.is_complete and cell.path == section.path {
-        section.own.sum(span => if span.is_watched { frames.ticks_in(cell.frame, span) } else { 0 })
-      } else {
-        0
-      }
-  }
-
-  // A frame stops counting for a path just if an incomplete section with it may have run there, on
-  // a watched thread.
-  claim every cell: Cell {
-    @is_left_out(cell, frames)
-      == ((old self).is_left_out(cell, frames)
-        or (not section.is_complete
-          and section.stands_for(cell.path)
-          and may_have_run_watched(section, cell.frame, frames)))
-  }
-
-  claim every frame: Int {
-    @has_unknown(frame, frames)
-      == ((old self).has_unknown(frame, frames)
-        or (stands_for_unknown(section) and frames.may_have_run(section, frame)))
-  }
-
-  if section.is_complete {
-    for span in section.own {
-      if span.is_watched { @count(section.path, span, frames) }
-    }
-  }
-
-  is_known =
-    section.has_known_path and (section.hidden else []).all(hidden => hidden.has_known_path)
-  if not is_known {
-    @frames_with_unknown.add_all(frames.touched_by(section.possible_spans()))
-  }
-
-  if section.is_complete { return }
-
-  spans = if frames.has_cut(section.number) {
-    section.possible_spans()
-  } else {
-    section.own.filter(span => span.is_watched)
-  }
-
-  paths = [section.path] + (section.hidden else []).map(hidden => hidden.path)
-  @incomplete.add(paths, frames.touched_by(spans))
-}
-
-spec fn Samples.ticks(self, cell: Cell) -> Int { @complete.get(cell) else 0 }
-
-// Nothing runs in an empty frame, though a range may pass over it.
-spec fn Samples.is_left_out(self, cell: Cell, frames: Frames) -> Bool {
-  @incomplete.holds(cell.path, cell.frame) and not frames.is_empty(cell.frame)
-}
-
-pub spec fn Samples.has_unknown(self, frame: Int, frames: Frames) -> Bool {
-  @frames_with_unknown.holds(frame) and not frames.is_empty(frame)
-}
-
-// A section that has had a line lost since it began may have run on any thread.
-spec fn may_have_run_watched(section: Section, frame: Int, frames: Frames) -> Bool {
-  if section.number <= frames.last_lost { return frames.may_have_run(section, frame) }
-  section.own.any(span => span.is_watched and frames.ticks_in(frame, span) > 0)
-}
-
-spec fn stands_for_unknown(section: Section) -> Bool {
-  not section.has_known_path or (section.hidden else []).any(hidden => not hidden.has_known_path)
-}
-
-fn Samples.count(edit self, path: PathId, span: Span, frames: Frames) {
-  claim every cell: Cell {
-    @ticks(cell) - (old self).ticks(cell)
-      == if cell.path == path { frames.ticks_in(cell.frame, span) } else { 0 }
-  }
-
-  shares = frames.split(span)
-  for at, share in shares {
-    invariant every cell: Cell {
-      @ticks(cell) - (old self).ticks(cell)
-        == if cell.path == path {
-          shares[..at].count(done => done.frame == cell.frame) * frames.ticks_in(cell.frame, span)
-        } else {
-          0
-        }
-    }
-
-    @complete.get_or_insert(Cell { frame: share.frame, path }, 0) += share.ticks
-  }
 }
 
 pub fn compare(judged: Judged) -> Comparison {
@@ -242,10 +131,11 @@ data Total {
 }
 
 // The set is right about each frame in which the path ran complete.
-spec fn Samples.answers_where_run(self, left_out: FrameSet, path: PathId) -> Bool {
+spec fn answers_where_run(samples: Samples, left_out: FrameSet, path: PathId) -> Bool {
   every frame: Int {
     cell = Cell { frame, path }
-    not @complete.has(cell) or left_out.holds(frame) == @incomplete.holds(cell.path, cell.frame)
+    not samples.complete.has(cell)
+      or left_out.holds(frame) == samples.incomplete.holds(cell.path, cell.frame)
   }
 }
 
@@ -302,20 +192,16 @@ fn means_by_path(judged: Judged, kind: Verdict) -> Map<PathId, i128> {
   means
 }
 
-spec fn Samples.has_run(self, path: PathId) -> Bool {
-  any cell, _ in @complete { cell.path == path }
-}
-
 fn totals_by_path(judged: Judged, kind: Verdict) -> Map<PathId, Total> {
   claim every path: PathId { result.has(path) == judged.samples.has_run(path) }
   claim every path, total in result { total.ticks == tick_count(judged, path, kind) }
   claim every path, total in result { total.frames == frame_count(judged, path, kind) }
   claim every path, total in result {
-    judged.samples.answers_where_run(total.left_out_where_run, path)
+    answers_where_run(judged.samples, total.left_out_where_run, path)
   }
 
   of_kind = FramesOfKind(judged, kind)
-  frames_run = judged.samples.frames_run_by_path()
+  frames_run = frames_run_by_path(judged.samples)
   var totals = Map<PathId, Total>()
   spec var added: [Cell] = []
   for cell, ticks in judged.samples.complete {
@@ -327,7 +213,7 @@ fn totals_by_path(judged: Judged, kind: Verdict) -> Map<PathId, Total> {
     invariant every path, total in totals { total.frames == frame_count(judged, path, kind) }
 
     invariant every path, total in totals {
-      judged.samples.answers_where_run(total.left_out_where_run, path)
+      answers_where_run(judged.samples, total.left_out_where_run, path)
     }
 
     invariant every path: PathId {
@@ -359,17 +245,17 @@ fn totals_by_path(judged: Judged, kind: Verdict) -> Map<PathId, Total> {
 }
 
 // For each path that has frames left out, those in which its complete sections have ticks.
-fn Samples.frames_run_by_path(self) -> Map<PathId, Ranges> {
-  claim every cell, _ in @complete {
+fn frames_run_by_path(samples: Samples) -> Map<PathId, Ranges> {
+  claim every cell, _ in samples.complete {
     if result.get(cell.path) is some(ranges) {
       ranges.holds(cell.frame)
     } else {
-      not @incomplete.holds(cell.path, cell.frame)
+      not samples.incomplete.holds(cell.path, cell.frame)
     }
   }
 
-  var found = Map.of(@incomplete.paths(), path => (path, Ranges()))
-  for cell, _ in @complete {
+  var found = Map.of(samples.incomplete.paths(), path => (path, Ranges()))
+  for cell, _ in samples.complete {
     if edit found.get(cell.path) is some(ranges) {
       ranges.add(Range { first: cell.frame, end: cell.frame + 1 })
     }

@@ -1,10 +1,4 @@
-import ./games/game
 import ./verdicts { Rules, judge_trace }
-
-test "a frame is slow only if it's longer than the deadline" {
-  expect judge_trace("1 0 t frame\n2 10 t frame\n3 21 t frame").verdicts
-    == [:ordinary, :slow, :unfinished]
-}
 
 test "a section counts in each frame that it ran in, and as 0 in the others" {
   lines = """
@@ -146,60 +140,6 @@ test "each unknown section in a job leaves out the frames since the one before i
 test "an unknown section can't have run before the loss that it began in" {
   rest = "15 40 t frame\n16 50 t frame\n20 60 t frame\n21 60 t resume 12\n22 61 t end 18"
   expect judge_trace(steady_read + rest).verdicts[3..] == [:ordinary, :has_loss, :unfinished]
-}
-
-fn frames_in(set: FrameSet, frames: Frames) -> List<Int> {
-  List
-    .filled_by(frames.all.size, frame => frame)
-    .filter(frame => set.has(frame) and not frames.is_empty(frame))
-}
-
-// A path's own ticks in a frame, as the game knows them.
-data TrueCell { complete: Int = 0, has_cut_ticks: Bool = false }
-
-test "a frame counts for a path only with the game's true ticks" (seed: u32) {
-  played = game.play(seed, 150, each(2, 6))
-  starts = played.frame_starts()
-  var truth = Map<(Int, Text), TrueCell>()
-  for number, _ in played.sections {
-    for tick in played.own_ticks(number) {
-      frame = starts.find_last_where(start => start.tick <= tick) else continue
-      if played.has_lost_any(starts[frame].number, starts[frame + 1].number) { continue }
-      edit cell = truth.get_or_insert((frame, played.path(number)), TrueCell {})
-      if played.is_complete(number) {
-        cell.complete += 1
-      } else if played.has_sign_of(number, tick) {
-        cell.has_cut_ticks = true
-      }
-    }
-  }
-
-  judged = judge_trace(played.trace())
-  samples = judged.samples
-  left_out = samples.incomplete.paths().flat_map(
-    path => frames_in(samples.incomplete.of_path(path), judged.frames)
-      .map(frame => (frame, judged.paths.text(path)))
-  )
-  with_unknown = frames_in(FrameSet.of(samples.frames_with_unknown), judged.frames)
-  counted = Map.of_pairs(
-    samples.complete.map((cell, ticks) => ((cell.frame, judged.paths.text(cell.path)), ticks))
-  )
-  for (frame, path), cell in truth {
-    expect (counted.get((frame, path)) else 0) == cell.complete
-    if cell.has_cut_ticks {
-      expect left_out.has((frame, path))
-      if path.starts_with("[unknown]") { expect with_unknown.has(frame) }
-    }
-  }
-
-  // A frame is left out only for the path of a cut section that had begun by its end.
-  for (frame, path) in left_out {
-    expect played.sections.any(
-      (number, _) => number < starts[frame + 1].number
-        and played.path(number) == path
-        and not played.is_complete(number)
-    )
-  }
 }
 
 test "a frame in which an unknown path ran is compared only on request" {

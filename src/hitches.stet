@@ -52,7 +52,7 @@ pub fn explain(judged: Judged, limits: Limits) -> Hitches {
   (causes, without_cause) = count_causes(slow, largest_growths(judged, baselines))
 
   shown = slow.first_items(limits.frames)
-  ran = judged.samples.paths_that_ran(shown)
+  ran = paths_that_ran(judged.samples, shown)
   not_compared = not_compared_in(judged, shown, limits.paths)
   hitches = shown.map(frame => Hitch {
     frame,
@@ -130,7 +130,7 @@ spec fn has_baselines(judged: Judged, baselines: Map<PathId, Baseline>) -> Bool 
   }
     and every path, baseline in baselines {
       baseline.mean == mean_of(judged, path, :ordinary)
-        and judged.samples.answers_where_run(baseline.left_out_where_run, path)
+        and answers_where_run(judged.samples, baseline.left_out_where_run, path)
     }
 }
 
@@ -149,7 +149,7 @@ fn baselines_by_path(judged: Judged) -> Map<PathId, Baseline> {
 
     invariant every done, baseline in baselines {
       baseline.mean == mean_of(judged, done, :ordinary)
-        and judged.samples.answers_where_run(baseline.left_out_where_run, done)
+        and answers_where_run(judged.samples, baseline.left_out_where_run, done)
     }
 
     if total.frames <= 0 { continue }
@@ -287,9 +287,9 @@ fn count_causes(slow: [SlowFrame], largest: Map<Int, Growth>) -> (List<Cause>, I
 }
 
 // The paths whose complete sections have ticks in each of these frames, by the frame's index.
-fn Samples.paths_that_ran(self, shown: [SlowFrame]) -> Map<Int, List<PathId>> {
+fn paths_that_ran(samples: Samples, shown: [SlowFrame]) -> Map<Int, List<PathId>> {
   var ran = Map.of(shown, frame => (frame.index, List<PathId>()))
-  for cell, _ in @complete {
+  for cell, _ in samples.complete {
     if edit ran.get(cell.frame) is some(paths) { paths.push(cell.path) }
   }
 

@@ -2,11 +2,12 @@
 import cli
 import io
 import system
-import ./comparison { Limits, Samples, compare, explain }
+import ./comparison { Limits, compare, explain }
 import ./folded { Folded }
 import ./frames { Frames }
 import ./replay { Replay }
 import ./report
+import ./samples { Samples }
 import ./sections { Section }
 import ./trace
 import ./verdicts { Judged, Rules }

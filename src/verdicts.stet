@@ -1,10 +1,10 @@
 // Judges each frame of a trace as slow or ordinary, or leaves it out of the comparison.
 import ./call_paths { CallPaths }
-import ./comparison { Samples }
 import ./frame_sets { FrameSet }
 import ./frames { Frames }
 import ./records { Number, Tick }
 import ./replay { Replay }
+import ./samples { Samples }
 
 pub data Rules {
   deadline: Int,

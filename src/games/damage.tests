@@ -1,7 +1,8 @@
 // Traces that no game would write have to be refused, or read without harm.
 import random
-import ../comparison { Samples, compare, explain }
+import ../comparison { compare, explain }
 import ../records
+import ../samples { Samples }
 import ../sections { Section }
 import ../trace { BadLine, Reader, read_all }
 import ../verdicts { Judged, Rules }

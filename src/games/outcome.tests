@@ -1,7 +1,8 @@
 // Runs the program on a generated game. The other tests in this folder compare the outcome with the
 // truth about the game.
-import ../comparison { Limits, Samples, compare, explain }
+import ../comparison { Limits, compare, explain }
 import ../folded { Folded }
+import ../samples { Samples }
 import ../sections { Section, Span }
 import ../trace { read_all }
 import ../verdicts { Judged, Rules, Verdict }
