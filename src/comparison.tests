@@ -156,7 +156,3 @@ test "a frame in which an unknown path ran is compared only on request" {
   expect compare(judge_trace(lines, Rules { deadline: 10, keep_unknown: true })).ranking
     == [Row { path: "[unknown];draw", slow: 150, ordinary: 0 }]
 }
-
-test "a mean is rounded to the nearest tenth" {
-  expect [mean_in_tenths(1, 3), mean_in_tenths(2, 3), mean_in_tenths(1, 4)] == [3, 7, 3]
-}

@@ -186,6 +186,19 @@ fn Growth.outranks(self, other: Growth) -> Bool {
   @amount > other.amount or (@amount == other.amount and @path < other.path)
 }
 
+proof fn growth_from_baseline(judged: Judged, cell: Cell, baselines: Map<PathId, Baseline>) {
+  require has_baselines(judged, baselines) and judged.samples.complete.has(cell)
+  require judged.verdicts.get(cell.frame) != :slow or not judged.frames.is_empty(cell.frame)
+  claim growth_of(judged, cell)
+    == if judged.verdicts.get(cell.frame) == :slow
+        and baselines.get(cell.path) is some(baseline)
+        and not baseline.left_out_where_run.holds(cell.frame) {
+          judged.samples.ticks(cell) * 10 - baseline.mean
+        } else {
+          0
+        }
+}
+
 // For each slow frame in which a compared path grew, the one that grew most.
 fn largest_growths(judged: Judged, baselines: Map<PathId, Baseline>) -> Map<Int, Growth> {
   proved require has_baselines(judged, baselines)

@@ -1,6 +1,6 @@
 // The means are defined frame by frame, but worked out in one pass over the cells that were stored.
 // These lemmas say what each cell adds to such a pass, given the cells that are `done`.
-part of comparison
+part of means
 
 proof fn sum_differs_on(cells: [Cell], one: Cell, f: fn(Cell) -> Int, g: fn(Cell) -> Int) {
   require every cell in cells { cell == one or f(cell) == g(cell) }
@@ -91,23 +91,10 @@ proof fn leaves_out_none(judged: Judged, path: PathId, end: Int, kind: Verdict) 
   if end > 0 { leaves_out_none(judged, path, end - 1, kind) }
 }
 
-proof fn no_ticks_without_a_run(judged: Judged, path: PathId, kind: Verdict) {
+pub proof fn no_ticks_without_a_run(judged: Judged, path: PathId, kind: Verdict) {
   claim judged.samples.has_run(path) or tick_count(judged, path, kind) == 0
 }
 
-proof fn no_mean_is_negative(judged: Judged, path: PathId, kind: Verdict) {
+pub proof fn no_mean_is_negative(judged: Judged, path: PathId, kind: Verdict) {
   claim mean_of(judged, path, kind) >= 0
-}
-
-proof fn growth_from_baseline(judged: Judged, cell: Cell, baselines: Map<PathId, Baseline>) {
-  require has_baselines(judged, baselines) and judged.samples.complete.has(cell)
-  require judged.verdicts.get(cell.frame) != :slow or not judged.frames.is_empty(cell.frame)
-  claim growth_of(judged, cell)
-    == if judged.verdicts.get(cell.frame) == :slow
-        and baselines.get(cell.path) is some(baseline)
-        and not baseline.left_out_where_run.holds(cell.frame) {
-          judged.samples.ticks(cell) * 10 - baseline.mean
-        } else {
-          0
-        }
 }
