@@ -1,16 +1,7 @@
-// Contrasts each path's own ticks in slow frames with its own ticks in ordinary ones.
-part hitches
-
+// Ranks the paths whose mean is larger in the slow frames than in the ordinary ones.
 import ./call_paths { PathId }
-import ./frame_sets { Chosen, FrameSet }
-import ./frames { Frame, Frames }
-import ./means {
-  FramesOfKind, answers_where_run, counts, frame_count, has_means, mean_in_tenths, mean_of,
-  means_by_path, no_mean_is_negative, no_ticks_without_a_run, totals_by_path, without_means,
-}
-import ./records { Number, Tick }
-import ./samples { Cell, Samples }
-import ./verdicts { Judged, Verdict, has_both_kinds }
+import ./means { has_means, mean_of, means_by_path, no_ticks_without_a_run, without_means }
+import ./verdicts { Judged }
 
 // The mean of a path's own ticks in each kind of frame, in tenths of a tick.
 pub data Row { path: Text, slow: i128, ordinary: i128 }

@@ -1,7 +1,8 @@
 // A loss mustn't multiply the memory that it takes to compare a trace. Here jobs wait deep in their
 // calls, and do nothing but resume and pause through many frames.
 import tasks
-import ./comparison { Limits, compare, explain }
+import ./comparison { compare }
+import ./hitches { Limits, explain }
 import ./trace { read_all }
 import ./verdicts { Rules, judge_trace }
 

@@ -1,5 +1,15 @@
 // Measures each slow frame on its own against the ordinary means, and finds what caused it.
-part of comparison
+import ./call_paths { PathId }
+import ./comparison { Row }
+import ./frame_sets { Chosen, FrameSet }
+import ./frames { Frame, Frames }
+import ./means {
+  FramesOfKind, answers_where_run, counts, frame_count, mean_in_tenths, mean_of,
+  no_mean_is_negative, totals_by_path,
+}
+import ./records { Number, Tick }
+import ./samples { Cell, Samples }
+import ./verdicts { Judged, Verdict, has_both_kinds }
 
 // `index` is its place among the frames, and `number` is that of the line which starts it.
 pub data SlowFrame { index: Int, number: Number, start: Tick, length: Int, overrun: Int }
@@ -14,13 +24,13 @@ pub data Excerpt<T> { shown: List<T> = [], total: Int = 0 }
 // In each row, the slow mean is that of this frame alone.
 pub data Hitch { frame: SlowFrame, grown: Excerpt<Row>, not_compared: Excerpt<Text> }
 
-pub data Hitches {
+pub data Explanation {
   causes: List<Cause> = [],
   without_cause: Int = 0,  // how many slow frames have no single cause
   longest: Excerpt<Hitch> = Excerpt {},
 }
 
-pub fn explain(judged: Judged, limits: Limits) -> Hitches {
+pub fn explain(judged: Judged, limits: Limits) -> Explanation {
   require judged.rules.deadline > 0
 
   // Whatever the limits, the counts add up to the number of slow frames.
@@ -45,7 +55,7 @@ pub fn explain(judged: Judged, limits: Limits) -> Hitches {
     }
   }
 
-  if not has_both_kinds(judged.verdicts) { return Hitches {} }
+  if not has_both_kinds(judged.verdicts) { return Explanation {} }
 
   baselines = baselines_by_path(judged)
   slow = slow_frames(judged.frames, judged.verdicts, judged.rules.deadline)
@@ -60,7 +70,7 @@ pub fn explain(judged: Judged, limits: Limits) -> Hitches {
     not_compared: not_compared[frame.index],
   })
 
-  Hitches { causes, without_cause, longest: Excerpt { shown: hitches, total: slow.size } }
+  Explanation { causes, without_cause, longest: Excerpt { shown: hitches, total: slow.size } }
 }
 
 // The frame is slow and counts for the path, and so does an ordinary one.

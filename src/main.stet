@@ -2,9 +2,10 @@
 import cli
 import io
 import system
-import ./comparison { Limits, compare, explain }
+import ./comparison { compare }
 import ./folded { Folded }
 import ./frames { Frames }
+import ./hitches { Limits, explain }
 import ./replay { Replay }
 import ./report
 import ./samples { Samples }
@@ -16,18 +17,18 @@ import ./verdicts { Judged, Rules }
 data Options { command: Command }
 
 type Command =
-  | fold(Fold)        // write each call path with its own ticks
-  | compare(Compare)  // rank the paths that grew most in slow frames
-  | hitches(Hitches)  // explain each slow frame, and count them by cause
+  | fold(FoldOptions)        // write each call path with its own ticks
+  | compare(CompareOptions)  // rank the paths that grew most in slow frames
+  | hitches(HitchesOptions)  // explain each slow frame, and count them by cause
 
 type Positive = Int where it >= 1
 
-data Fold {
+data FoldOptions {
   file: cli.FileOrDash?,
   frame: Int?,  // count only the ticks in the frame that's started by the line with this number
 }
 
-data Compare {
+data CompareOptions {
   file: cli.FileOrDash?,
   deadline: Positive,  // a frame that takes more ticks than this is slow
   top: Positive = 20,  // show at most N paths in each list
@@ -35,7 +36,7 @@ data Compare {
   keep_unknown: Bool,  // also compare frames that ran a section whose begin line was lost
 }
 
-data Hitches {
+data HitchesOptions {
   file: cli.FileOrDash?,
   deadline: Positive,   // a frame that takes more ticks than this is slow
   top: Positive = 5,    // show at most N frames
@@ -45,13 +46,13 @@ data Hitches {
 }
 
 Options is cli.Cli { command as "COMMAND" }
-Fold is cli.Cli { file as "FILE", frame as "--frame NUMBER" }
+FoldOptions is cli.Cli { file as "FILE", frame as "--frame NUMBER" }
 
-Compare is cli.Cli {
+CompareOptions is cli.Cli {
   file as "FILE", deadline as "--deadline TICKS", thread as "--thread NAME"
 }
 
-Hitches is cli.Cli {
+HitchesOptions is cli.Cli {
   file as "FILE", deadline as "--deadline TICKS", thread as "--thread NAME"
 }
 
@@ -69,7 +70,7 @@ fn read_trace(file: cli.FileOrDash?, thread: Text?, on_section: fn(Section, Fram
   replay
 }
 
-fn run_fold(options: Fold) -> Text {
+fn run_fold(options: FoldOptions) -> Text {
   var folded = Folded()
   replay = read_trace(options.file, none, (section, frames) => match options.frame {
     some(number) => folded.add_in_frame(section, frames, number)
@@ -92,12 +93,12 @@ fn read_judged(file: cli.FileOrDash?, thread: Text?, deadline: Int, keep_unknown
   Judged(samples, replay, Rules { deadline, keep_unknown })
 }
 
-fn run_compare(options: Compare) -> Text {
+fn run_compare(options: CompareOptions) -> Text {
   judged = read_judged(options.file, options.thread, options.deadline, options.keep_unknown)
   report.text(compare(judged), judged.verdicts, judged.overdue, options.top)
 }
 
-fn run_hitches(options: Hitches) -> Text {
+fn run_hitches(options: HitchesOptions) -> Text {
   judged = read_judged(options.file, options.thread, options.deadline, options.keep_unknown)
   limits = Limits { frames: options.top, paths: options.paths }
   report.hitches_text(explain(judged, limits), judged.verdicts, judged.overdue)

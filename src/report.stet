@@ -1,6 +1,7 @@
 // Writes a comparison, or an explanation of the slow frames, for a person to read.
 import unicode
-import ./comparison { Cause, Comparison, Excerpt, Hitch, Hitches, Row }
+import ./comparison { Comparison, Row }
+import ./hitches { Cause, Excerpt, Explanation, Hitch }
 import ./verdicts { Overdue, Verdict, has_both_kinds }
 
 pub fn text(comparison: Comparison, verdicts: [Verdict], overdue: Overdue?, top: Int) -> Text {
@@ -10,8 +11,8 @@ pub fn text(comparison: Comparison, verdicts: [Verdict], overdue: Overdue?, top:
     + not_compared_list(comparison.not_compared, top)
 }
 
-pub fn hitches_text(hitches: Hitches, verdicts: [Verdict], overdue: Overdue?) -> Text {
-  Hitches { causes, without_cause, longest } = hitches
+pub fn hitches_text(explanation: Explanation, verdicts: [Verdict], overdue: Overdue?) -> Text {
+  Explanation { causes, without_cause, longest } = explanation
   var text = summary(verdicts, overdue) + "\n"
   if not has_both_kinds(verdicts) { return text + why_no_contrast(verdicts) }
 

@@ -67,7 +67,7 @@ test "a path that wasn't compared is spelled as the ranking would spell it" {
 
 test "hitches spells paths as compare does, and has commas only in counts of frames in sentences" {
   path = "a\u{9b}b\u{202e}c\u{200e} d"
-  frame = comparison.SlowFrame { index: 0, number: 1000, start: 2000, length: 4000, overrun: 3000 }
+  frame = hitches.SlowFrame { index: 0, number: 1000, start: 2000, length: 4000, overrun: 3000 }
   hitch = Hitch {
     frame,
     grown: Excerpt { shown: [Row { path, slow: 35_000, ordinary: 10_005 }], total: 1001 },
@@ -75,13 +75,13 @@ test "hitches spells paths as compare does, and has commas only in counts of fra
   }
 
   verdicts = List.filled(2300, Verdict.slow) + [Verdict.ordinary]
-  hitches = Hitches {
+  explanation = Explanation {
     causes: [Cause { path, frames: 1100, overrun: 5000, worst: frame }],
     without_cause: 1200,
     longest: Excerpt { shown: [hitch], total: 2300 },
   }
 
-  expect hitches_text(hitches, verdicts, Overdue { number: 9000, overrun: 8000 }) == """
+  expect hitches_text(explanation, verdicts, Overdue { number: 9000, overrun: 8000 }) == """
     Compared 2,300 slow frames with 1 ordinary frame.
     Left out frame 9000, which was already 8000 over when the trace ended.
 

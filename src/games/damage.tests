@@ -1,6 +1,7 @@
 // Traces that no game would write have to be refused, or read without harm.
 import random
-import ../comparison { compare, explain }
+import ../comparison { compare }
+import ../hitches { explain }
 import ../records
 import ../samples { Samples }
 import ../sections { Section }

@@ -1,6 +1,6 @@
 // Checks `fold`, with and without --frame, against a plain version.
-import ../comparison { Limits }
 import ../folded { Folded }
+import ../hitches { Limits }
 import ../trace { read_all }
 import ../verdicts { Rules }
 import ./game { Game }

@@ -1,5 +1,6 @@
 // Checks `hitches` against a plain version.
-import ../comparison { Cause, Excerpt, Hitch, Limits, Row, SlowFrame }
+import ../comparison { Row }
+import ../hitches { Cause, Excerpt, Hitch, Limits, SlowFrame }
 import ../verdicts { Rules }
 import ./game
 import ./outcome { read_game }

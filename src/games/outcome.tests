@@ -1,7 +1,8 @@
 // Runs the program on a generated game. The other tests in this folder compare the outcome with the
 // truth about the game.
-import ../comparison { Limits, compare, explain }
+import ../comparison { Comparison, compare }
 import ../folded { Folded }
+import ../hitches { Explanation, Limits, explain }
 import ../samples { Samples }
 import ../sections { Section, Span }
 import ../trace { read_all }
@@ -22,8 +23,8 @@ pub data Outcome {
   seen: List<Seen>,
   folded: Text,
   verdicts: List<Verdict>,
-  comparison: comparison.Comparison,
-  hitches: comparison.Hitches,
+  comparison: Comparison,
+  hitches: Explanation,
 }
 
 pub const usual_limits = Limits { frames: 5, paths: 3 }
