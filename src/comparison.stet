@@ -1,5 +1,6 @@
 // Ranks the paths whose mean is larger in the slow frames than in the ordinary ones.
 import ./call_paths { PathId }
+import ./excerpts { Excerpt }
 import ./means { has_means, mean_of, means_by_path, no_ticks_without_a_run, without_means }
 import ./verdicts { Judged }
 
@@ -9,13 +10,23 @@ pub data Row { path: Text, slow: i128, ordinary: i128 }
 pub fn Row.growth(self) -> i128 { @slow - @ordinary }
 
 pub data Comparison {
-  ranking: List<Row>,
-  not_compared: List<Text> = [],  // the paths that have no slow mean, or no ordinary one
+  ranking: Excerpt<Row> = Excerpt {},
+  not_compared: Excerpt<Text> = Excerpt {},  // the paths that have no slow mean, or no ordinary one
 }
 
-pub fn compare(judged: Judged) -> Comparison {
+pub fn compare(judged: Judged, top: Int) -> Comparison {
+  claim result.ranking.is_start_of(whole_ranking(judged), top)
+  claim result.not_compared.is_start_of(all_not_compared(judged), top)
+
+  Comparison {
+    ranking: Excerpt.of(whole_ranking(judged), top),
+    not_compared: Excerpt.of(all_not_compared(judged), top),
+  }
+}
+
+fn whole_ranking(judged: Judged) -> List<Row> {
   // The ranking has just the paths whose mean grew, with the largest growth first.
-  claim every row in result.ranking {
+  claim every row in result {
     row.slow > row.ordinary and any path: PathId {
       is_row(judged, row, path) and row.path == judged.paths.text(path)
     }
@@ -23,28 +34,13 @@ pub fn compare(judged: Judged) -> Comparison {
 
   claim every path: PathId {
     if has_grown(judged, path) {
-      any row in result.ranking {
+      any row in result {
         is_row(judged, row, path) and row.path == judged.paths.text(path)
       }
     }
   }
 
-  claim is_ranked(result.ranking)
-
-  // No path is dropped without a word, and none that could be ranked is listed instead.
-  claim if judged.verdicts.has(:slow) and judged.verdicts.has(:ordinary) {
-    every path: PathId {
-      has_means(judged, path) or result.not_compared.has(judged.paths.text(path))
-    }
-  } else {
-    result.not_compared.is_empty()
-  }
-
-  claim every text in result.not_compared {
-    any path: PathId {
-      not has_means(judged, path) and text == judged.paths.text(path)
-    }
-  }
+  claim is_ranked(result)
 
   ordinary_means = means_by_path(judged, :ordinary)
   slow_means = means_by_path(judged, :slow)
@@ -74,8 +70,26 @@ pub fn compare(judged: Judged) -> Comparison {
     no_ticks_without_a_run(judged, path, :slow)
   }
 
-  not_compared = without_means(judged).map(path => judged.paths.text(path)).sorted()
-  Comparison { ranking: rank(rows), not_compared }
+  rank(rows)
+}
+
+fn all_not_compared(judged: Judged) -> List<Text> {
+  // No path is dropped without a word, and none that could be ranked is listed instead.
+  claim if judged.verdicts.has(:slow) and judged.verdicts.has(:ordinary) {
+    every path: PathId {
+      has_means(judged, path) or result.has(judged.paths.text(path))
+    }
+  } else {
+    result.is_empty()
+  }
+
+  claim every text in result {
+    any path: PathId {
+      not has_means(judged, path) and text == judged.paths.text(path)
+    }
+  }
+
+  without_means(judged).map(path => judged.paths.text(path)).sorted()
 }
 
 spec fn is_row(judged: Judged, row: Row, path: PathId) -> Bool {

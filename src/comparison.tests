@@ -9,7 +9,7 @@ test "a section counts in each frame that it ran in, and as 0 in the others" {
     5 32 t end 3
     6 40 t frame
     """
-  expect compare(judge_trace(lines)).ranking == [Row { path: "load", slow: 120, ordinary: 15 }]
+  expect whole_ranking(judge_trace(lines)) == [Row { path: "load", slow: 120, ordinary: 15 }]
 }
 
 test "only paths that grew are ranked, by growth and then by name" {
@@ -37,7 +37,8 @@ test "a frame in which a path ran incomplete doesn't count toward that path's me
     """
   judged = judge_trace(lines)
   expect judged.verdicts == [:ordinary, :slow, :slow, :has_loss, :unfinished]
-  expect compare(judged) == Comparison { ranking: [Row { path: "load", slow: 60, ordinary: 20 }] }
+  expect whole_ranking(judged) == [Row { path: "load", slow: 60, ordinary: 20 }]
+  expect all_not_compared(judged).is_empty()
 }
 
 // `read` takes 8 ticks in a slow frame and in an ordinary one. Then a third run of it begins.
@@ -70,7 +71,7 @@ test "a cut section doesn't count as 0 where its job got its ticks" {
   ending = each("", "20 50 t resume 12\n21 51 t end 13\n22 51 t end 12", "23 51 t end 12")
   judged = judge_trace(steady_read + rest + ending)
   expect judged.verdicts == [:slow, :ordinary, :has_loss, :ordinary, :unfinished]
-  expect compare(judged) == Comparison { ranking: [] }
+  expect compare(judged, 20) == Comparison {}
 }
 
 test "a cut section doesn't count as 0 where nothing got its ticks" {
@@ -83,12 +84,12 @@ test "a cut section doesn't count as 0 where nothing got its ticks" {
     """
   judged = judge_trace(steady_read + rest)
   expect judged.verdicts == [:slow, :ordinary, :has_loss, :ordinary, :unfinished]
-  expect compare(judged) == Comparison { ranking: [] }
+  expect compare(judged, 20) == Comparison {}
 }
 
 test "a cut section leaves its path's mean alone while it's paused, or if it never shows again" {
   rest = "15 40 t frame\n16 50 t frame\n" + each("", "17 50 t resume 12\n18 51 t end 13")
-  expect compare(judge_trace(steady_read + rest)).ranking
+  expect whole_ranking(judge_trace(steady_read + rest))
     == [Row { path: "job;read", slow: 80, ordinary: 40 }]
 }
 
@@ -101,7 +102,7 @@ test "a cut section doesn't count as 0 between two losses that it could have end
   )
   judged = judge_trace(steady_read + rest)
   expect judged.verdicts == [:slow, :ordinary, :has_loss, :ordinary, :unfinished]
-  expect compare(judged) == Comparison { ranking: [] }
+  expect compare(judged, 20) == Comparison {}
 }
 
 test "a frame is left out if a job that ran in it turns out to hold an unknown section" {
@@ -152,7 +153,7 @@ test "a frame in which an unknown path ran is compared only on request" {
     """
   judged = judge_trace(lines)
   expect judged.verdicts == [:has_unknown, :has_unknown, :unfinished]
-  expect compare(judged) == Comparison { ranking: [] }
-  expect compare(judge_trace(lines, Rules { deadline: 10, keep_unknown: true })).ranking
+  expect compare(judged, 20) == Comparison {}
+  expect whole_ranking(judge_trace(lines, Rules { deadline: 10, keep_unknown: true }))
     == [Row { path: "[unknown];draw", slow: 150, ordinary: 0 }]
 }

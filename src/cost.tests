@@ -88,7 +88,7 @@ fn expect_fits(lines: [Text], memory: Int, top: Int = 5) {
   has_both_kinds = tasks.isolated(limits: tasks.Limits { memory }, () => {
     judged = judge_trace(trace, Rules { deadline, keep_unknown: true })
     _ = explain(judged, Limits { frames: top, paths: 3 })
-    _ = compare(judged)
+    _ = compare(judged, 20)
     verdicts.has_both_kinds(judged.verdicts)
   })
 

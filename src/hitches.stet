@@ -1,6 +1,7 @@
 // Measures each slow frame on its own against the ordinary means, and finds what caused it.
 import ./call_paths { PathId }
 import ./comparison { Row }
+import ./excerpts { Excerpt }
 import ./frame_sets { Chosen, FrameSet }
 import ./frames { Frame, Frames }
 import ./means {
@@ -17,9 +18,6 @@ pub data SlowFrame { index: Int, number: Number, start: Tick, length: Int, overr
 pub data Cause { path: Text, frames: Int, overrun: Int, worst: SlowFrame }
 
 pub data Limits { frames: Int, paths: Int }
-
-// The start of a list, and how long the whole of it is.
-pub data Excerpt<T> { shown: List<T> = [], total: Int = 0 }
 
 // In each row, the slow mean is that of this frame alone.
 pub data Hitch { frame: SlowFrame, grown: Excerpt<Row>, not_compared: Excerpt<Text> }

@@ -95,7 +95,7 @@ fn read_judged(file: cli.FileOrDash?, thread: Text?, deadline: Int, keep_unknown
 
 fn run_compare(options: CompareOptions) -> Text {
   judged = read_judged(options.file, options.thread, options.deadline, options.keep_unknown)
-  report.text(compare(judged), judged.verdicts, judged.overdue, options.top)
+  report.comparison_text(compare(judged, options.top), judged.verdicts, judged.overdue)
 }
 
 fn run_hitches(options: HitchesOptions) -> Text {

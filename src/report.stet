@@ -1,14 +1,15 @@
 // Writes a comparison, or an explanation of the slow frames, for a person to read.
 import unicode
 import ./comparison { Comparison, Row }
-import ./hitches { Cause, Excerpt, Explanation, Hitch }
+import ./excerpts { Excerpt }
+import ./hitches { Cause, Explanation, Hitch }
 import ./verdicts { Overdue, Verdict, has_both_kinds }
 
-pub fn text(comparison: Comparison, verdicts: [Verdict], overdue: Overdue?, top: Int) -> Text {
-  summary(verdicts, overdue)
-    + "\n"
-    + findings(comparison, verdicts, top)
-    + not_compared_list(comparison.not_compared, top)
+pub fn comparison_text(comparison: Comparison, verdicts: [Verdict], overdue: Overdue?) -> Text {
+  text = summary(verdicts, overdue) + "\n"
+  if not has_both_kinds(verdicts) { return text + why_no_contrast(verdicts) }
+
+  text + findings(comparison) + not_compared_list(comparison.not_compared)
 }
 
 pub fn hitches_text(explanation: Explanation, verdicts: [Verdict], overdue: Overdue?) -> Text {
@@ -19,7 +20,7 @@ pub fn hitches_text(explanation: Explanation, verdicts: [Verdict], overdue: Over
   text.add(causes_table(causes) + without_cause_line(without_cause))
   for hitch in longest.shown { text.add("\n" + hitch_text(hitch)) }
 
-  more = more_line(longest.total, longest.shown.size, "--top")
+  more = more_line(longest, "--top")
   if more.is_empty() { text } else { text + "\n" + more }
 }
 
@@ -33,11 +34,9 @@ fn why_no_contrast(verdicts: [Verdict]) -> Text {
   }
 }
 
-fn findings(comparison: Comparison, verdicts: [Verdict], top: Int) -> Text {
-  if not has_both_kinds(verdicts) {
-    why_no_contrast(verdicts)
-  } else if not comparison.ranking.is_empty() {
-    ranking_table(comparison.ranking, top)
+fn findings(comparison: Comparison) -> Text {
+  if not comparison.ranking.is_empty() {
+    ranking_table(comparison.ranking)
   } else if comparison.not_compared.is_empty() {
     "No path grew in the slow frames.\n"
   } else {
@@ -69,21 +68,21 @@ fn count_frames(verdicts: [Verdict], kind: Verdict, noun: Str) -> Text {
   verdicts.count(verdict => verdict == kind).with_noun(noun, "{noun}s")
 }
 
-fn ranking_table(ranking: [Row], top: Int) -> Text {
+fn ranking_table(ranking: Excerpt<Row>) -> Text {
   var cells: List<List<Text>> = [["growth", "slow", "ordinary", "path (mean own ticks per frame)"]]
-  for row in ranking[..min(top, ranking.size)] {
+  for row in ranking.shown {
     cells.push(["+{tenths(row.growth())}", tenths(row.slow), tenths(row.ordinary), row.path])
   }
 
-  unicode.format_table(cells, [:right, :right, :right]) + more_line(ranking.size, top, "--top")
+  unicode.format_table(cells, [:right, :right, :right]) + more_line(ranking, "--top")
 }
 
-fn not_compared_list(paths: [Text], top: Int) -> Text {
+fn not_compared_list(paths: Excerpt<Text>) -> Text {
   if paths.is_empty() { return "" }
 
   "\nNot compared (incomplete in every slow frame, or in every ordinary one):\n"
-    + indented(paths.first_items(top))
-    + more_line(paths.size, top, "--top")
+    + indented(paths.shown)
+    + more_line(paths, "--top")
 }
 
 // A table replaces what isn't safe to print, so this spells a path just as the ranking does.
@@ -116,25 +115,25 @@ fn hitch_text(hitch: Hitch) -> Text {
 }
 
 fn growth_table(grown: Excerpt<Row>) -> Text {
-  if grown.total == 0 { return "No compared path grew.\n" }
+  if grown.is_empty() { return "No compared path grew.\n" }
 
   var cells: List<List<Text>> = [["growth", "ticks", "ordinary", "path"]]
   for row in grown.shown {
     cells.push(["+{tenths(row.growth())}", "{row.slow / 10}", tenths(row.ordinary), row.path])
   }
 
-  unicode.format_table(cells, [:right, :right, :right])
-    + more_line(grown.total, grown.shown.size, "--paths")
+  unicode.format_table(cells, [:right, :right, :right]) + more_line(grown, "--paths")
 }
 
 fn frame_not_compared_list(paths: Excerpt<Text>) -> Text {
-  if paths.total == 0 { return "" }
+  if paths.is_empty() { return "" }
 
-  "Not compared:\n" + indented(paths.shown) + more_line(paths.total, paths.shown.size, "--paths")
+  "Not compared:\n" + indented(paths.shown) + more_line(paths, "--paths")
 }
 
-fn more_line(count: Int, limit: Int, option: Str) -> Text {
-  if count > limit { "and {count - limit} more (see {option})\n" } else { "" }
+fn more_line<T>(list: Excerpt<T>, option: Str) -> Text {
+  more = list.count_not_shown()
+  if more > 0 { "and {more} more (see {option})\n" } else { "" }
 }
 
 fn tenths(amount: i128) -> Text {

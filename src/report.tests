@@ -1,14 +1,22 @@
-test "the table shows the top rows, and says what was left out" {
-  verdicts: List<Verdict> = [:slow, :ordinary, :has_loss, :ordinary, :has_unknown, :unfinished]
+// What `compare --top` writes for these lists.
+fn text(verdicts: [Verdict], ranking: List<Row>, not_compared: List<Text>, top: Int) -> Text {
   comparison = Comparison {
-    ranking: [
-      Row { path: "update;physics", slow: 123_456, ordinary: 5 },
-      Row { path: "draw", slow: 30, ordinary: 0 },
-      Row { path: "audio", slow: 2, ordinary: 1 },
-    ],
+    ranking: Excerpt.of(ranking, top),
+    not_compared: Excerpt.of(not_compared, top),
   }
 
-  expect text(comparison, verdicts, none, 2) == """
+  comparison_text(comparison, verdicts, none)
+}
+
+test "the table shows the top rows, and says what was left out" {
+  verdicts: List<Verdict> = [:slow, :ordinary, :has_loss, :ordinary, :has_unknown, :unfinished]
+  ranking: List<Row> = [
+    Row { path: "update;physics", slow: 123_456, ordinary: 5 },
+    Row { path: "draw", slow: 30, ordinary: 0 },
+    Row { path: "audio", slow: 2, ordinary: 1 },
+  ]
+
+  expect text(verdicts, ranking, [], 2) == """
     Compared 1 slow frame with 2 ordinary frames.
     Left out 1 frame with lost lines.
     Left out 1 frame with unknown callers (see --keep-unknown).
@@ -19,12 +27,11 @@ test "the table shows the top rows, and says what was left out" {
     and 1 more (see --top)
 
     """
-  expect text(comparison, verdicts, none, each(3, 4)).ends_with("  audio\n")
+  expect text(verdicts, ranking, [], each(3, 4)).ends_with("  audio\n")
 }
 
 fn conclusion(verdicts: [Verdict]) -> Text {
-  text(Comparison { ranking: [] }, verdicts, none, 1).lines().last()
-    else panic("a report has lines")
+  text(verdicts, [], [], 1).lines().last() else panic("a report has lines")
 }
 
 test "a report with no rows says why" {
@@ -35,13 +42,9 @@ test "a report with no rows says why" {
 }
 
 test "the paths that weren't compared come last, and --top cuts them apart from the ranking" {
-  verdicts: List<Verdict> = [:slow, :ordinary]
-  comparison = Comparison {
-    ranking: [Row { path: "draw", slow: 30, ordinary: 0 }],
-    not_compared: ["audio;mix", "load level", "net"],
-  }
-
-  expect text(comparison, verdicts, none, 2) == """
+  ranking: List<Row> = [Row { path: "draw", slow: 30, ordinary: 0 }]
+  not_compared: List<Text> = ["audio;mix", "load level", "net"]
+  expect text([:slow, :ordinary], ranking, not_compared, 2) == """
     Compared 1 slow frame with 1 ordinary frame.
 
     growth  slow  ordinary  path (mean own ticks per frame)
@@ -53,15 +56,13 @@ test "the paths that weren't compared come last, and --top cuts them apart from 
     and 1 more (see --top)
 
     """
-  expect text(comparison, verdicts, none, each(3, 4)).ends_with("  load level\n  net\n")
+  expect text([:slow, :ordinary], ranking, not_compared, each(3, 4))
+    .ends_with("  load level\n  net\n")
 }
 
 test "a path that wasn't compared is spelled as the ranking would spell it" {
   path = "a\u{9b}b\u{202e}c\u{200e} d"
-  verdicts: List<Verdict> = [:slow, :ordinary]
-  comparison = Comparison { ranking: [Row { path, slow: 30, ordinary: 0 }], not_compared: [path] }
-
-  lines = text(comparison, verdicts, none, 1).lines()
+  lines = text([:slow, :ordinary], [Row { path, slow: 30, ordinary: 0 }], [path], 1).lines()
   expect lines[6] == "  a\u{fffd}b\u{fffd}c d" and lines[3].ends_with(lines[6])
 }
 

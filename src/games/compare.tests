@@ -22,8 +22,8 @@ test "the comparison matches a plain one" (seed: u32, keep_unknown: Bool) {
   }
 
   expect outcome.verdicts == verdicts + [Verdict.unfinished]
-  expect outcome.comparison.ranking == rows.sorted_by(row => row.ordinary - row.slow)
-  expect outcome.comparison.not_compared == not_compared
+  expect outcome.comparison.ranking.shown == rows.sorted_by(row => row.ordinary - row.slow)
+  expect outcome.comparison.not_compared.shown == not_compared
 }
 
 test "--thread compares the same frames, and no fewer paths" (seed: u32) {
@@ -31,7 +31,9 @@ test "--thread compares the same frames, and no fewer paths" (seed: u32) {
   whole = read_game(played)
   part = read_game(played, thread: "thread-0")
   expect part.verdicts == whole.verdicts
-  expect part.comparison.not_compared.all(path => whole.comparison.not_compared.has(path))
+  expect part.comparison.not_compared.shown.all(
+    path => whole.comparison.not_compared.shown.has(path)
+  )
   expect part.hitches.longest.shown.map(hitch => hitch.frame)
     == whole.hitches.longest.shown.map(hitch => hitch.frame)
 }

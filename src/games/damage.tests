@@ -19,7 +19,7 @@ fn expect_harmless(lines: [[u8]]) {
   })
 
   judged = Judged(samples, replay, Rules { deadline: 10 })
-  _ = compare(judged)
+  _ = compare(judged, 20)
   _ = explain(judged, usual_limits)
   harm.expect_no_harm(lines.filter_map(line => records.parse(line)), closed)
 }

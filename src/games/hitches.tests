@@ -1,6 +1,7 @@
 // Checks `hitches` against a plain version.
 import ../comparison { Row }
-import ../hitches { Cause, Excerpt, Hitch, Limits, SlowFrame }
+import ../excerpts { Excerpt }
+import ../hitches { Cause, Hitch, Limits, SlowFrame }
 import ../verdicts { Rules }
 import ./game
 import ./outcome { read_game }

@@ -23,7 +23,7 @@ pub data Outcome {
   seen: List<Seen>,
   folded: Text,
   verdicts: List<Verdict>,
-  comparison: Comparison,
+  comparison: Comparison,  // with its whole lists
   hitches: Explanation,
 }
 
@@ -57,7 +57,7 @@ pub fn read_game(
     seen,
     folded: folded.text(judged.paths),
     verdicts: judged.verdicts,
-    comparison: compare(judged),
+    comparison: compare(judged, Int.max_value()),
     hitches: explain(judged, limits),
   }
 }
