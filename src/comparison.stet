@@ -1,16 +1,12 @@
 // Ranks the paths whose mean is larger in the slow frames than in the ordinary ones.
 import ./call_paths { PathId }
 import ./excerpts { Excerpt }
+import ./growths { Growth }
 import ./means { has_means, mean_of, means_by_path, no_ticks_without_a_run, without_means }
 import ./verdicts { Judged }
 
-// The mean of a path's own ticks in each kind of frame, in tenths of a tick.
-pub data Row { path: Text, slow: i128, ordinary: i128 }
-
-pub fn Row.growth(self) -> i128 { @slow - @ordinary }
-
 pub data Comparison {
-  ranking: Excerpt<Row> = Excerpt {},
+  ranking: Excerpt<Growth> = Excerpt {},
   not_compared: Excerpt<Text> = Excerpt {},  // the paths that have no slow mean, or no ordinary one
 }
 
@@ -24,18 +20,18 @@ pub fn compare(judged: Judged, top: Int) -> Comparison {
   }
 }
 
-fn whole_ranking(judged: Judged) -> List<Row> {
+fn whole_ranking(judged: Judged) -> List<Growth> {
   // The ranking has just the paths whose mean grew, with the largest growth first.
-  claim every row in result {
-    row.slow > row.ordinary and any path: PathId {
-      is_row(judged, row, path) and row.path == judged.paths.text(path)
+  claim every growth in result {
+    growth.exact_amount() > 0 and any path: PathId {
+      is_growth_in_mean(judged, growth, path) and growth.path == judged.paths.text(path)
     }
   }
 
   claim every path: PathId {
     if has_grown(judged, path) {
-      any row in result {
-        is_row(judged, row, path) and row.path == judged.paths.text(path)
+      any growth in result {
+        is_growth_in_mean(judged, growth, path) and growth.path == judged.paths.text(path)
       }
     }
   }
@@ -44,24 +40,26 @@ fn whole_ranking(judged: Judged) -> List<Row> {
 
   ordinary_means = means_by_path(judged, :ordinary)
   slow_means = means_by_path(judged, :slow)
-  var rows = List<Row>()
+  var growths = List<Growth>()
   for path, slow in slow_means {
     invariant every done, mean in slow_means {
       if not _rest.has(done) and ordinary_means.get(done) is some(ordinary) {
-        any row in rows {
-          row.slow == mean and row.ordinary == ordinary and row.path == judged.paths.text(done)
+        any growth in growths {
+          growth.slow == :mean(mean)
+            and growth.ordinary == ordinary
+            and growth.path == judged.paths.text(done)
         }
       }
     }
 
-    invariant every row in rows {
+    invariant every growth in growths {
       any done: PathId {
-        is_row(judged, row, done) and row.path == judged.paths.text(done)
+        is_growth_in_mean(judged, growth, done) and growth.path == judged.paths.text(done)
       }
     }
 
     ordinary = ordinary_means.get(path) else continue
-    rows.push(Row { path: judged.paths.text(path), slow, ordinary })
+    growths.push(Growth { path: judged.paths.text(path), slow: :mean(slow), ordinary })
   }
 
   prove every path: PathId {
@@ -70,7 +68,7 @@ fn whole_ranking(judged: Judged) -> List<Row> {
     no_ticks_without_a_run(judged, path, :slow)
   }
 
-  rank(rows)
+  ranked(growths)
 }
 
 fn all_not_compared(judged: Judged) -> List<Text> {
@@ -92,29 +90,28 @@ fn all_not_compared(judged: Judged) -> List<Text> {
   without_means(judged).map(path => judged.paths.text(path)).sorted()
 }
 
-spec fn is_row(judged: Judged, row: Row, path: PathId) -> Bool {
+spec fn is_growth_in_mean(judged: Judged, growth: Growth, path: PathId) -> Bool {
   has_means(judged, path)
-    and row.slow == mean_of(judged, path, :slow)
-    and row.ordinary == mean_of(judged, path, :ordinary)
+    and growth.slow is :mean(slow)
+    and slow == mean_of(judged, path, :slow)
+    and growth.ordinary == mean_of(judged, path, :ordinary)
 }
 
 spec fn has_grown(judged: Judged, path: PathId) -> Bool {
   has_means(judged, path) and mean_of(judged, path, :slow) > mean_of(judged, path, :ordinary)
 }
 
-spec fn is_ranked(rows: [Row]) -> Bool {
-  every i in 1..rows.size {
-    rows[i - 1].slow - rows[i - 1].ordinary >= rows[i].slow - rows[i].ordinary
-  }
+spec fn is_ranked(growths: [Growth]) -> Bool {
+  every i in 1..growths.size { growths[i - 1].exact_amount() >= growths[i].exact_amount() }
 }
 
-fn rank(rows: [Row]) -> List<Row> {
-  claim is_permutation(result, rows.filter(row => row.slow > row.ordinary))
-  claim every row in result { row.slow > row.ordinary }
-  claim every row in rows { row.slow <= row.ordinary or result.has(row) }
+fn ranked(growths: [Growth]) -> List<Growth> {
+  claim is_permutation(result, growths.filter(growth => growth.exact_amount() > 0))
+  claim every growth in result { growth.exact_amount() > 0 }
+  claim every growth in growths { growth.exact_amount() <= 0 or result.has(growth) }
   claim is_ranked(result)
 
-  var ranking = rows.filter(row => row.slow > row.ordinary)
-  ranking.sort_by(row => (-row.growth(), row.path[..]))
+  var ranking = growths.filter(growth => growth.amount() > 0)
+  ranking.sort_with((growth, other) => growth.rank().is_above(other.rank()))
   ranking
 }

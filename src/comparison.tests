@@ -9,14 +9,15 @@ test "a section counts in each frame that it ran in, and as 0 in the others" {
     5 32 t end 3
     6 40 t frame
     """
-  expect whole_ranking(judge_trace(lines)) == [Row { path: "load", slow: 120, ordinary: 15 }]
+  expect whole_ranking(judge_trace(lines))
+    == [Growth { path: "load", slow: :mean(120), ordinary: 15 }]
 }
 
 test "only paths that grew are ranked, by growth and then by name" {
   rows = [("b", 5, 3), ("same", 9, 9), ("a", 2, 0), ("less", 1, 9), ("most", 4, 1)].map(
-    ((path, slow, ordinary)) => Row { path, slow, ordinary }
+    ((path, slow, ordinary)) => Growth { path, slow: :mean(slow), ordinary }
   )
-  expect rank(rows).map(row => row.path) == ["most", "a", "b"]
+  expect ranked(rows).map(row => row.path) == ["most", "a", "b"]
 }
 
 test "a frame in which a path ran incomplete doesn't count toward that path's mean" {
@@ -37,7 +38,7 @@ test "a frame in which a path ran incomplete doesn't count toward that path's me
     """
   judged = judge_trace(lines)
   expect judged.verdicts == [:ordinary, :slow, :slow, :has_loss, :unfinished]
-  expect whole_ranking(judged) == [Row { path: "load", slow: 60, ordinary: 20 }]
+  expect whole_ranking(judged) == [Growth { path: "load", slow: :mean(60), ordinary: 20 }]
   expect all_not_compared(judged).is_empty()
 }
 
@@ -90,7 +91,7 @@ test "a cut section doesn't count as 0 where nothing got its ticks" {
 test "a cut section leaves its path's mean alone while it's paused, or if it never shows again" {
   rest = "15 40 t frame\n16 50 t frame\n" + each("", "17 50 t resume 12\n18 51 t end 13")
   expect whole_ranking(judge_trace(steady_read + rest))
-    == [Row { path: "job;read", slow: 80, ordinary: 40 }]
+    == [Growth { path: "job;read", slow: :mean(80), ordinary: 40 }]
 }
 
 test "a cut section doesn't count as 0 between two losses that it could have ended in" {
@@ -155,5 +156,5 @@ test "a frame in which an unknown path ran is compared only on request" {
   expect judged.verdicts == [:has_unknown, :has_unknown, :unfinished]
   expect compare(judged, 20) == Comparison {}
   expect whole_ranking(judge_trace(lines, Rules { deadline: 10, keep_unknown: true }))
-    == [Row { path: "[unknown];draw", slow: 150, ordinary: 0 }]
+    == [Growth { path: "[unknown];draw", slow: :mean(150), ordinary: 0 }]
 }

@@ -1,9 +1,9 @@
 // Measures each slow frame on its own against the ordinary means, and finds what caused it.
 import ./call_paths { PathId }
-import ./comparison { Row }
 import ./excerpts { Excerpt }
 import ./frame_sets { Chosen, FrameSet }
 import ./frames { Frame, Frames }
+import ./growths { Growth, Rank, Tenths }
 import ./means {
   FramesOfKind, answers_where_run, counts, frame_count, mean_in_tenths, mean_of,
   no_mean_is_negative, totals_by_path,
@@ -19,8 +19,7 @@ pub data Cause { path: Text, frames: Int, overrun: Int, worst: SlowFrame }
 
 pub data Limits { frames: Int, paths: Int }
 
-// In each row, the slow mean is that of this frame alone.
-pub data Hitch { frame: SlowFrame, grown: Excerpt<Row>, not_compared: Excerpt<Text> }
+pub data Hitch { frame: SlowFrame, grown: Excerpt<Growth>, not_compared: Excerpt<Text> }
 
 pub data Explanation {
   causes: List<Cause> = [],
@@ -45,10 +44,10 @@ pub fn explain(judged: Judged, limits: Limits) -> Explanation {
   }
 
   claim every hitch in result.longest.shown {
-    every row in hitch.grown.shown {
+    every growth in hitch.grown.shown {
       any path: PathId {
-        row.path == judged.paths.text(path)
-          and is_growth_row(judged, row, Cell { frame: hitch.frame.index, path })
+        growth.path == judged.paths.text(path)
+          and is_growth_in_frame(judged, growth, Cell { frame: hitch.frame.index, path })
       }
     }
   }
@@ -90,11 +89,12 @@ spec fn is_cause(judged: Judged, path: PathId, frame: SlowFrame) -> Bool {
   }
 }
 
-spec fn is_growth_row(judged: Judged, row: Row, cell: Cell) -> Bool {
+spec fn is_growth_in_frame(judged: Judged, growth: Growth, cell: Cell) -> Bool {
   is_compared(judged, cell)
-    and row.slow == judged.samples.ticks(cell) * 10
-    and row.ordinary == mean_of(judged, cell.path, :ordinary)
-    and row.slow > row.ordinary
+    and growth.slow is :in_frame(ticks)
+    and ticks == judged.samples.ticks(cell)
+    and growth.ordinary == mean_of(judged, cell.path, :ordinary)
+    and ticks * 10 > growth.ordinary
 }
 
 // Longest first. The sort is stable, so the earlier of two equal frames stays first.
@@ -129,7 +129,7 @@ spec fn is_measured(frame: SlowFrame, frames: Frames, deadline: Int) -> Bool {
 }
 
 // What a path's ticks in a slow frame are measured against. The set is as in a Total.
-data Baseline { path: Text, mean: i128, left_out_where_run: FrameSet }
+data Baseline { path: Text, mean: Tenths, left_out_where_run: FrameSet }
 
 spec fn has_baselines(judged: Judged, baselines: Map<PathId, Baseline>) -> Bool {
   every path: PathId {
@@ -172,26 +172,18 @@ fn baselines_by_path(judged: Judged) -> Map<PathId, Baseline> {
   baselines
 }
 
-// A path's growth in one frame, in tenths of a tick. It borrows the path's text, as there's one of
-// these for each path in each slow frame.
-data Growth { path: Str, amount: i128, ordinary: i128 }
-
 // Returns none unless the frame is slow, and the path is compared in it and grew.
-fn growth_in(
+fn rank_in(
   cell: Cell,
   ticks: i128,
   verdicts: [Verdict],
   baselines: Map<PathId, Baseline>,
-) -> Growth? {
+) -> Rank? {
   if verdicts[cell.frame] is not :slow { return none }
   baseline = try baselines.get(cell.path)
   amount = ticks * 10 - baseline.mean
   if amount <= 0 or baseline.left_out_where_run.has(cell.frame) { return none }
-  Growth { path: baseline.path, amount, ordinary: baseline.mean }
-}
-
-fn Growth.outranks(self, other: Growth) -> Bool {
-  @amount > other.amount or (@amount == other.amount and @path < other.path)
+  Rank { amount, path: baseline.path }
 }
 
 proof fn growth_from_baseline(judged: Judged, cell: Cell, baselines: Map<PathId, Baseline>) {
@@ -208,7 +200,7 @@ proof fn growth_from_baseline(judged: Judged, cell: Cell, baselines: Map<PathId,
 }
 
 // For each slow frame in which a compared path grew, the one that grew most.
-fn largest_growths(judged: Judged, baselines: Map<PathId, Baseline>) -> Map<Int, Growth> {
+fn largest_growths(judged: Judged, baselines: Map<PathId, Baseline>) -> Map<Int, Rank> {
   proved require has_baselines(judged, baselines)
   proved require every frame, verdict in judged.verdicts {
     verdict != :slow or not judged.frames.is_empty(frame)
@@ -224,7 +216,7 @@ fn largest_growths(judged: Judged, baselines: Map<PathId, Baseline>) -> Map<Int,
     growth_of(judged, cell) <= (result.get(cell.frame)?.amount else 0)
   }
 
-  var largest = Map<Int, Growth>()
+  var largest = Map<Int, Rank>()
   for cell, ticks in judged.samples.complete {
     invariant every _, best in largest { best.amount > 0 }
     invariant every done, _ in judged.samples.complete {
@@ -232,9 +224,9 @@ fn largest_growths(judged: Judged, baselines: Map<PathId, Baseline>) -> Map<Int,
     }
 
     proof growth_from_baseline(judged, cell, baselines)
-    growth = growth_in(cell, ticks, judged.verdicts, baselines) else continue
-    if largest.get(cell.frame) is some(best) and best.outranks(growth) { continue }
-    largest[cell.frame] = growth
+    rank = rank_in(cell, ticks, judged.verdicts, baselines) else continue
+    if largest.get(cell.frame) is some(best) and best.is_above(rank) { continue }
+    largest[cell.frame] = rank
   }
 
   prove every cell: Cell {
@@ -247,21 +239,21 @@ fn largest_growths(judged: Judged, baselines: Map<PathId, Baseline>) -> Map<Int,
 }
 
 // The path that grew most is the cause only if it grew by at least half of the overrun.
-fn cause_of(frame: SlowFrame, largest: Map<Int, Growth>) -> Str? {
+fn cause_of(frame: SlowFrame, largest: Map<Int, Rank>) -> Str? {
   growth = try largest.get(frame.index)
   if growth.amount * 2 >= i128(frame.overrun) * 10 { growth.path } else { none }
 }
 
-spec fn has_cause(frame: SlowFrame, largest: Map<Int, Growth>) -> Bool {
+spec fn has_cause(frame: SlowFrame, largest: Map<Int, Rank>) -> Bool {
   largest.get(frame.index) is some(growth) and growth.amount >= frame.overrun * 5
 }
 
-spec fn is_caused_by(frame: SlowFrame, path: Str, largest: Map<Int, Growth>) -> Bool {
+spec fn is_caused_by(frame: SlowFrame, path: Str, largest: Map<Int, Rank>) -> Bool {
   has_cause(frame, largest) and largest.get(frame.index)?.path == path
 }
 
 // Returns the causes, and how many frames have none. The frames have to come longest first.
-fn count_causes(slow: [SlowFrame], largest: Map<Int, Growth>) -> (List<Cause>, Int) {
+fn count_causes(slow: [SlowFrame], largest: Map<Int, Rank>) -> (List<Cause>, Int) {
   // Each frame is counted once, under its own cause or as having none.
   claim result.0.sum(cause => cause.frames) + result.1 == slow.size
   claim result.1 == slow.count(frame => not has_cause(frame, largest))
@@ -323,46 +315,45 @@ fn grown_in(
   ran: [PathId],
   baselines: Map<PathId, Baseline>,
   limit: Int,
-) -> Excerpt<Row> {
-  claim every row in result.shown {
+) -> Excerpt<Growth> {
+  claim every growth in result.shown {
     any path, baseline in baselines {
-      row.path == baseline.path
-        and row.slow == judged.samples.ticks(Cell { frame, path }) * 10
-        and row.ordinary == baseline.mean
-        and row.slow > row.ordinary
+      growth.path == baseline.path
+        and growth.slow is :in_frame(ticks)
+        and ticks == judged.samples.ticks(Cell { frame, path })
+        and growth.ordinary == baseline.mean
+        and ticks * 10 > growth.ordinary
         and judged.verdicts.get(frame) == :slow
         and judged.samples.complete.has(Cell { frame, path })
         and not baseline.left_out_where_run.holds(frame)
     }
   }
 
-  var growths = List<Growth>()
+  var grown = List<(Rank, PathId)>()
   for path in ran {
-    invariant every growth in growths {
-      growth.amount > 0
+    invariant every (rank, done) in grown {
+      cell = Cell { frame, path: done }
+      baselines.get(done) is some(baseline)
+        and rank.amount == judged.samples.ticks(cell) * 10 - baseline.mean
+        and rank.amount > 0
         and judged.verdicts.get(frame) == :slow
-        and any done, baseline in baselines {
-          growth.path == baseline.path
-            and growth.ordinary == baseline.mean
-            and growth.amount
-              == judged.samples.ticks(Cell { frame, path: done }) * 10 - baseline.mean
-            and judged.samples.complete.has(Cell { frame, path: done })
-            and not baseline.left_out_where_run.holds(frame)
-        }
+        and judged.samples.complete.has(cell)
+        and not baseline.left_out_where_run.holds(frame)
     }
 
     cell = Cell { frame, path }
-    growths.push(
-      growth_in(cell, judged.samples.complete[cell], judged.verdicts, baselines) else continue
-    )
+    rank = rank_in(cell, judged.samples.complete[cell], judged.verdicts, baselines) else continue
+    grown.push((rank, path))
   }
 
-  growths.sort_with((growth, other) => growth.outranks(other))
-  Excerpt { shown: growths.first_items(limit).map(growth => growth.row()), total: growths.size }
-}
+  grown.sort_with(((rank, _), (other, _)) => rank.is_above(other))
+  shown = grown.first_items(limit).map(((_, path)) => {
+    baseline = baselines[path]
+    ticks = judged.samples.complete[Cell { frame, path }]
+    Growth { path: baseline.path, slow: :in_frame(ticks), ordinary: baseline.mean }
+  })
 
-fn Growth.row(self) -> Row {
-  Row { path: @path, slow: @ordinary + @amount, ordinary: @ordinary }
+  Excerpt { shown, total: grown.size }
 }
 
 // A path that isn't compared in some slow frames, or in any if it has no ordinary mean.

@@ -1,8 +1,9 @@
-// Each path's mean own ticks in the slow frames, or in the ordinary ones, in tenths of a tick.
+// Each path's mean own ticks in the slow frames, or in the ordinary ones.
 part proofs/means
 
 import ./call_paths { PathId }
 import ./frame_sets { Chosen, FrameSet, Range, Ranges }
+import ./growths { Tenths }
 import ./samples { Cell, Samples }
 import ./verdicts { Judged, Verdict }
 
@@ -44,14 +45,14 @@ spec fn nearest_tenth(ticks: Int, frames: Int) -> Int {
 }
 
 // A path that has no frames left has no mean.
-pub fn means_by_path(judged: Judged, kind: Verdict) -> Map<PathId, i128> {
+pub fn means_by_path(judged: Judged, kind: Verdict) -> Map<PathId, Tenths> {
   claim every path: PathId {
     result.has(path) == (judged.samples.has_run(path) and frame_count(judged, path, kind) > 0)
   }
 
   claim every path, mean in result { mean == mean_of(judged, path, kind) }
 
-  var means = Map<PathId, i128>()
+  var means = Map<PathId, Tenths>()
   for path, total in totals_by_path(judged, kind) {
     if total.frames > 0 { means[path] = mean_in_tenths(total.ticks, total.frames) }
   }
@@ -60,7 +61,7 @@ pub fn means_by_path(judged: Judged, kind: Verdict) -> Map<PathId, i128> {
 }
 
 // Rounds a half up.
-pub fn mean_in_tenths(ticks: i128, frames: Int) -> i128 {
+pub fn mean_in_tenths(ticks: i128, frames: Int) -> Tenths {
   require frames > 0
   claim result == nearest_tenth(ticks, frames)
 

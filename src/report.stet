@@ -1,7 +1,8 @@
 // Writes a comparison, or an explanation of the slow frames, for a person to read.
 import unicode
-import ./comparison { Comparison, Row }
+import ./comparison { Comparison }
 import ./excerpts { Excerpt }
+import ./growths { Growth, Tenths }
 import ./hitches { Cause, Explanation, Hitch }
 import ./verdicts { Overdue, Verdict, has_both_kinds }
 
@@ -36,7 +37,7 @@ fn why_no_contrast(verdicts: [Verdict]) -> Text {
 
 fn findings(comparison: Comparison) -> Text {
   if not comparison.ranking.is_empty() {
-    ranking_table(comparison.ranking)
+    growth_table(comparison.ranking, "slow", "path (mean own ticks per frame)", "--top")
   } else if comparison.not_compared.is_empty() {
     "No path grew in the slow frames.\n"
   } else {
@@ -68,13 +69,18 @@ fn count_frames(verdicts: [Verdict], kind: Verdict, noun: Str) -> Text {
   verdicts.count(verdict => verdict == kind).with_noun(noun, "{noun}s")
 }
 
-fn ranking_table(ranking: Excerpt<Row>) -> Text {
-  var cells: List<List<Text>> = [["growth", "slow", "ordinary", "path (mean own ticks per frame)"]]
-  for row in ranking.shown {
-    cells.push(["+{tenths(row.growth())}", tenths(row.slow), tenths(row.ordinary), row.path])
+fn growth_table(growths: Excerpt<Growth>, slow_title: Str, path_title: Str, option: Str) -> Text {
+  var cells: List<List<Text>> = [["growth", slow_title, "ordinary", path_title]]
+  for growth in growths.shown {
+    slow = match growth.slow {
+      :mean(mean) => tenths(mean)
+      :in_frame(ticks) => "{ticks}"
+    }
+
+    cells.push(["+{tenths(growth.amount())}", slow, tenths(growth.ordinary), growth.path])
   }
 
-  unicode.format_table(cells, [:right, :right, :right]) + more_line(ranking, "--top")
+  unicode.format_table(cells, [:right, :right, :right]) + more_line(growths, option)
 }
 
 fn not_compared_list(paths: Excerpt<Text>) -> Text {
@@ -110,19 +116,14 @@ fn without_cause_line(frames: Int) -> Text {
 fn hitch_text(hitch: Hitch) -> Text {
   frame = hitch.frame
   "Frame {frame.number} at tick {frame.start} took {frame.length} ticks, {frame.overrun} over.\n"
-    + growth_table(hitch.grown)
+    + frame_growths(hitch.grown)
     + frame_not_compared_list(hitch.not_compared)
 }
 
-fn growth_table(grown: Excerpt<Row>) -> Text {
+fn frame_growths(grown: Excerpt<Growth>) -> Text {
   if grown.is_empty() { return "No compared path grew.\n" }
 
-  var cells: List<List<Text>> = [["growth", "ticks", "ordinary", "path"]]
-  for row in grown.shown {
-    cells.push(["+{tenths(row.growth())}", "{row.slow / 10}", tenths(row.ordinary), row.path])
-  }
-
-  unicode.format_table(cells, [:right, :right, :right]) + more_line(grown, "--paths")
+  growth_table(grown, "ticks", "path", "--paths")
 }
 
 fn frame_not_compared_list(paths: Excerpt<Text>) -> Text {
@@ -136,7 +137,7 @@ fn more_line<T>(list: Excerpt<T>, option: Str) -> Text {
   if more > 0 { "and {more} more (see {option})\n" } else { "" }
 }
 
-fn tenths(amount: i128) -> Text {
+fn tenths(amount: Tenths) -> Text {
   require amount >= 0
 
   "{amount / 10}.{amount % 10}"

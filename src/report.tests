@@ -1,5 +1,5 @@
 // What `compare --top` writes for these lists.
-fn text(verdicts: [Verdict], ranking: List<Row>, not_compared: List<Text>, top: Int) -> Text {
+fn text(verdicts: [Verdict], ranking: List<Growth>, not_compared: List<Text>, top: Int) -> Text {
   comparison = Comparison {
     ranking: Excerpt.of(ranking, top),
     not_compared: Excerpt.of(not_compared, top),
@@ -10,10 +10,10 @@ fn text(verdicts: [Verdict], ranking: List<Row>, not_compared: List<Text>, top: 
 
 test "the table shows the top rows, and says what was left out" {
   verdicts: List<Verdict> = [:slow, :ordinary, :has_loss, :ordinary, :has_unknown, :unfinished]
-  ranking: List<Row> = [
-    Row { path: "update;physics", slow: 123_456, ordinary: 5 },
-    Row { path: "draw", slow: 30, ordinary: 0 },
-    Row { path: "audio", slow: 2, ordinary: 1 },
+  ranking: List<Growth> = [
+    Growth { path: "update;physics", slow: :mean(123_456), ordinary: 5 },
+    Growth { path: "draw", slow: :mean(30), ordinary: 0 },
+    Growth { path: "audio", slow: :mean(2), ordinary: 1 },
   ]
 
   expect text(verdicts, ranking, [], 2) == """
@@ -42,7 +42,7 @@ test "a report with no rows says why" {
 }
 
 test "the paths that weren't compared come last, and --top cuts them apart from the ranking" {
-  ranking: List<Row> = [Row { path: "draw", slow: 30, ordinary: 0 }]
+  ranking: List<Growth> = [Growth { path: "draw", slow: :mean(30), ordinary: 0 }]
   not_compared: List<Text> = ["audio;mix", "load level", "net"]
   expect text([:slow, :ordinary], ranking, not_compared, 2) == """
     Compared 1 slow frame with 1 ordinary frame.
@@ -62,7 +62,8 @@ test "the paths that weren't compared come last, and --top cuts them apart from 
 
 test "a path that wasn't compared is spelled as the ranking would spell it" {
   path = "a\u{9b}b\u{202e}c\u{200e} d"
-  lines = text([:slow, :ordinary], [Row { path, slow: 30, ordinary: 0 }], [path], 1).lines()
+  lines =
+    text([:slow, :ordinary], [Growth { path, slow: :mean(30), ordinary: 0 }], [path], 1).lines()
   expect lines[6] == "  a\u{fffd}b\u{fffd}c d" and lines[3].ends_with(lines[6])
 }
 
@@ -71,7 +72,10 @@ test "hitches spells paths as compare does, and has commas only in counts of fra
   frame = hitches.SlowFrame { index: 0, number: 1000, start: 2000, length: 4000, overrun: 3000 }
   hitch = Hitch {
     frame,
-    grown: Excerpt { shown: [Row { path, slow: 35_000, ordinary: 10_005 }], total: 1001 },
+    grown: Excerpt {
+      shown: [Growth { path, slow: :in_frame(3500), ordinary: 10_005 }],
+      total: 1001,
+    },
     not_compared: Excerpt { shown: [path], total: 1002 },
   }
 

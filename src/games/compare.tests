@@ -1,9 +1,9 @@
 // Checks `compare` against a plain version.
-import ../comparison { Row }
+import ../growths { Growth }
 import ../verdicts { Rules, Verdict }
 import ./game
 import ./outcome { read_game }
-import ./plain { plain_frames, plain_paths }
+import ./plain { largest_first, plain_frames, plain_paths }
 
 test "the comparison matches a plain one" (seed: u32, keep_unknown: Bool) {
   played = game.play(seed, 150, each(0, 2))
@@ -11,18 +11,19 @@ test "the comparison matches a plain one" (seed: u32, keep_unknown: Bool) {
   thread: Text? = each(none, "thread-0")
   outcome = read_game(played, rules, thread: thread)
   frames = plain_frames(played, outcome.seen, rules)
-  var rows = List<Row>(), not_compared = List<Text>()
+  var grown = List<(Int, Growth)>(), not_compared = List<Text>()
   verdicts = frames.map(frame => frame.verdict)
   for path in plain_paths(played, outcome.seen, thread) {
     if path.mean(frames, :slow) is some(slow) and path.mean(frames, :ordinary) is some(ordinary) {
-      if slow > ordinary { rows.push(Row { path: path.text, slow, ordinary }) }
+      growth = Growth { path: path.text, slow: :mean(slow), ordinary }
+      if slow > ordinary { grown.push((slow - ordinary, growth)) }
     } else if verdicts.has(:slow) and verdicts.has(:ordinary) {
       not_compared.push(path.text)
     }
   }
 
   expect outcome.verdicts == verdicts + [Verdict.unfinished]
-  expect outcome.comparison.ranking.shown == rows.sorted_by(row => row.ordinary - row.slow)
+  expect outcome.comparison.ranking.shown == largest_first(grown).map(((_, growth)) => growth)
   expect outcome.comparison.not_compared.shown == not_compared
 }
 

@@ -150,8 +150,9 @@ test "a path has the ticks in a folded frame that hitches shows" (seed: u32, kee
   rules = Rules { deadline: each(4, 10), keep_unknown }
   for hitch in read_game(played, rules, Limits { frames: 150, paths: 150 }).hitches.longest.shown {
     folded = ticks_by_label(fold_frame(played, hitch.frame.number))
-    for row in hitch.grown.shown {
-      expect folded[row.path] * 10 == row.slow and not folded.has("{row.path};[incomplete]")
+    for growth in hitch.grown.shown {
+      expect growth.slow == :in_frame(folded[growth.path])
+      expect not folded.has("{growth.path};[incomplete]")
     }
   }
 }

@@ -1,14 +1,14 @@
 // Checks `hitches` against a plain version.
-import ../comparison { Row }
 import ../excerpts { Excerpt }
+import ../growths { Growth }
 import ../hitches { Cause, Hitch, Limits, SlowFrame }
 import ../verdicts { Rules }
 import ./game
 import ./outcome { read_game }
-import ./plain { PlainFrame, PlainPath, plain_frames, plain_paths }
+import ./plain { PlainFrame, PlainPath, largest_first, plain_frames, plain_paths }
 
-// A slow frame, with all the paths that grew in it and all that weren't compared.
-data PlainHitch { frame: SlowFrame, grown: List<Row>, not_compared: List<Text> }
+// A slow frame, with all the paths that grew in it, by how much, and all that weren't compared.
+data PlainHitch { frame: SlowFrame, grown: List<(Int, Growth)>, not_compared: List<Text> }
 
 // Longest first, and then earliest.
 fn plain_hitches(frames: [PlainFrame], paths: [PlainPath], deadline: Int) -> List<PlainHitch> {
@@ -17,11 +17,12 @@ fn plain_hitches(frames: [PlainFrame], paths: [PlainPath], deadline: Int) -> Lis
   var hitches = List<PlainHitch>()
   for index, frame in frames {
     if frame.verdict != :slow { continue }
-    var grown = List<Row>(), not_compared = List<Text>()
+    var grown = List<(Int, Growth)>(), not_compared = List<Text>()
     for path in paths {
       if path.counts(frame) and path.mean(frames, :ordinary) is some(ordinary) {
-        slow = path.ticks_in(frame) * 10
-        if slow > ordinary { grown.push(Row { path: path.text, slow, ordinary }) }
+        ticks = path.ticks_in(frame)
+        growth = Growth { path: path.text, slow: :in_frame(ticks), ordinary }
+        if ticks * 10 > ordinary { grown.push((ticks * 10 - ordinary, growth)) }
       } else {
         not_compared.push(path.text)
       }
@@ -31,7 +32,7 @@ fn plain_hitches(frames: [PlainFrame], paths: [PlainPath], deadline: Int) -> Lis
     overrun = length - deadline
     hitches.push(PlainHitch {
       frame: SlowFrame { index, number: frame.number, start: frame.from, length, overrun },
-      grown: grown.sorted_by(row => row.ordinary - row.slow),
+      grown: largest_first(grown),
       not_compared,
     })
   }
@@ -40,8 +41,8 @@ fn plain_hitches(frames: [PlainFrame], paths: [PlainPath], deadline: Int) -> Lis
 }
 
 fn PlainHitch.cause(self) -> Text? {
-  row = try @grown.first()
-  if row.slow - row.ordinary >= @frame.overrun * 5 { row.path } else { none }
+  (amount, growth) = try @grown.first()
+  if amount >= @frame.overrun * 5 { growth.path } else { none }
 }
 
 fn plain_causes(hitches: [PlainHitch], paths: [PlainPath]) -> List<Cause> {
@@ -76,7 +77,7 @@ test "the slow frames are explained as a plain version explains them" (
 
   cut = hitches.map(hitch => Hitch {
     frame: hitch.frame,
-    grown: excerpt(hitch.grown, limits.paths),
+    grown: excerpt(hitch.grown.map(((_, growth)) => growth), limits.paths),
     not_compared: excerpt(hitch.not_compared, limits.paths),
   })
 

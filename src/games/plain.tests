@@ -1,4 +1,5 @@
 // A game's frames and paths, worked out a tick at a time, for the plain versions of the commands.
+import ../growths { Growth }
 import ../verdicts { Rules, Verdict }
 import ./game { Game }
 import ./outcome { Seen }
@@ -71,4 +72,10 @@ pub fn PlainPath.mean(self, frames: [PlainFrame], kind: Verdict) -> Int? {
   counted = frames.filter(frame => frame.verdict == kind and @counts(frame))
   ticks = counted.sum(frame => @ticks_in(frame))
   (F64(ticks * 10) / F64(counted.size)).round().to_int()
+}
+
+// Each growth comes with its amount, as the plain version worked it out. Equal ones keep their
+// order.
+pub fn largest_first(grown: [(Int, Growth)]) -> List<(Int, Growth)> {
+  grown.sorted_by(((amount, _)) => -amount)
 }
