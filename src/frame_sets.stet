@@ -1,5 +1,10 @@
 // Sets of frames. They're kept as ranges, so that a long wait costs no more than a short one.
-import sorted { SortedSet }
+//
+// - A Range is one run of frames, by their places in the trace.
+// - Collect frames in a Ranges. It's quick to add to, but can't be asked what it holds.
+// - Turn that into a FrameSet to ask about it. That's in order, and can't be added to.
+// - Use a Chosen to count how many frames of one kind, such as the slow ones, each of many sets
+//   holds. It takes room for every frame, and then a count takes just a step for each range.
 
 // The frames from `first` up to, but not including, `end`.
 pub data Range { first: Int, end: Int } where 0 <= first <= end
@@ -45,7 +50,7 @@ pub fn Ranges.add_all(edit self, other: Ranges) {
   }
 }
 
-pub type FrameSet { ranges: List<Range> }
+pub type FrameSet { pub readonly ranges: List<Range> }
   claim are_apart(@ranges)
 
 spec fn are_apart(ranges: [Range]) -> Bool {
@@ -73,10 +78,6 @@ pub fn FrameSet.of(found: Ranges) -> FrameSet {
   }
 
   FrameSet { ranges }
-}
-
-pub fn FrameSet.all(frame_count: Size) -> FrameSet {
-  FrameSet { ranges: [Range { first: 0, end: frame_count }] }
 }
 
 pub fn FrameSet.has(self, frame: Int) -> Bool {
@@ -114,6 +115,13 @@ pub fn Chosen.new(take flags: List<Bool>) -> Chosen {
   for frame, is_chosen in flags { before.push(before[frame] + Int(is_chosen)) }
 
   Chosen { flags, before }
+}
+
+pub fn Chosen.size(self) -> Int { @before[@flags.size] }
+
+// Where the chosen frames of this range come among all the chosen ones.
+pub fn Chosen.places_in(self, range: Range) -> Range {
+  Range { first: @before[range.first], end: @before[range.end] }
 }
 
 // How many of the flagged frames before `end` are in the set.
@@ -157,71 +165,6 @@ proof fn counts_all(set: FrameSet, chosen: Chosen, first: Int, end: Int) {
     == chosen.before[end] - chosen.before[first]
 
   if first < end { counts_all(set, chosen, first, end - 1) }
-}
-
-// The sets that hold a frame: the first few, by their positions, and how many there are in all.
-pub data Holders { first: List<Int> = [], count: Int = 0 }
-
-// Returns the holders of each chosen frame, in order. It asks for one set at a time, as together
-// they could take gigabytes. It takes time for each range, where asking each set about each frame
-// could take minutes.
-pub fn Chosen.holders(
-  self,
-  set_count: Int,
-  limit: Int,
-  set_at: fn(Int) -> FrameSet,
-) -> List<Holders> {
-  size = @before[@flags.size]
-  var holders = List.filled(size, Holders {})
-  var with_room = SortedSet.of(List.filled_by(size, at => at))
-  var count_changes = List.filled(size + 1, 0)
-  for set in 0..set_count {
-    for range in set_at(set).ranges {
-      (first, end) = (@before[range.first], @before[range.end])
-      if first == end { continue }
-
-      count_changes[first] += 1
-      count_changes[end] -= 1
-      for at in with_room.iter().at_least(first).less_than(end).map(at => at) {
-        if holders[at].first.size < limit {
-          holders[at].first.push(set)
-        } else {
-          _ = with_room.remove(at)
-        }
-      }
-    }
-  }
-
-  var count = 0
-  for at, edit each in holders {
-    count += count_changes[at]
-    each.count = count
-  }
-
-  holders
-}
-
-test "the sets that hold each chosen frame are found" (
-  ends: List<List<(u8, u8)>>,
-  frames: List<u8>,
-) {
-  sets = ends.map(pairs => {
-    var found = Ranges()
-    for (first, size) in pairs {
-      found.add(Range { first: first % 16, end: first % 16 + size % 4 })
-    }
-
-    FrameSet.of(found)
-  })
-
-  limit = each(1, 2, sets.size)
-  flags = List.filled_by(20, frame => frames.any(number => number % 20 == frame))
-  expected = List.filled_by(20, frame => frame).filter(frame => flags[frame]).map(frame => {
-    holding = List.filled_by(sets.size, at => at).filter(at => sets[at].has(frame))
-    Holders { first: copy holding.first_items(limit), count: holding.size }
-  })
-
-  expect Chosen(flags).holders(sets.size, limit, at => sets[at]) == expected
 }
 
 test "ranges may overlap, nest, be empty and come in any order" {

@@ -1,13 +1,14 @@
 // Measures each slow frame on its own against the ordinary means, and finds what caused it.
 import ./call_paths { PathId }
 import ./excerpts { Excerpt }
-import ./frame_sets { Chosen, FrameSet }
+import ./frame_sets { FrameSet }
 import ./frames { Frame, Frames }
 import ./growths { Growth, Rank, Tenths }
 import ./means {
-  FramesOfKind, answers_where_run, counts, frame_count, mean_in_tenths, mean_of,
-  no_mean_is_negative, totals_by_path,
+  answers_where_run, counts, frame_count, mean_in_tenths, mean_of, no_mean_is_negative,
+  totals_by_path,
 }
+import ./not_compared { not_compared_in }
 import ./records { Number, Tick }
 import ./samples { Cell, Samples }
 import ./verdicts { Judged, Verdict, has_both_kinds }
@@ -60,7 +61,7 @@ pub fn explain(judged: Judged, limits: Limits) -> Explanation {
 
   shown = slow.first_items(limits.frames)
   ran = paths_that_ran(judged.samples, shown)
-  not_compared = not_compared_in(judged, shown, limits.paths)
+  not_compared = not_compared_in(judged, shown.map(frame => frame.index), limits.paths)
   hitches = shown.map(frame => Hitch {
     frame,
     grown: grown_in(judged, frame.index, ran[frame.index], baselines, limits.paths),
@@ -354,43 +355,4 @@ fn grown_in(
   })
 
   Excerpt { shown, total: grown.size }
-}
-
-// A path that isn't compared in some slow frames, or in any if it has no ordinary mean.
-data NotCompared { path: PathId, text: Text, has_mean: Bool }
-
-// The paths that aren't compared in each of these frames, in order, by the frame's index.
-fn not_compared_in(judged: Judged, shown: [SlowFrame], limit: Int) -> Map<Int, Excerpt<Text>> {
-  var flags = List.filled(judged.verdicts.size, false)
-  for frame in shown { flags[frame.index] = true }
-  chosen = Chosen(flags)
-  ordinary = FramesOfKind(judged, :ordinary)
-
-  var found = List<NotCompared>()
-  for path in judged.samples.incomplete.paths() {
-    left_out = judged.samples.incomplete.of_path(path)
-    has_mean = ordinary.count_without(left_out) > 0
-    if not has_mean or left_out.count(chosen) > 0 {
-      found.push(NotCompared { path, text: judged.paths.text(path), has_mean })
-    }
-  }
-
-  found.sort_by(each => each.text[..])
-  holders = chosen.holders(found.size, limit, at => {
-    if found[at].has_mean {
-      judged.samples.incomplete.of_path(found[at].path)
-    } else {
-      FrameSet.all(judged.verdicts.size)
-    }
-  })
-
-  var lists = Map<Int, Excerpt<Text>>()
-  for at, index in shown.map(frame => frame.index).sorted() {
-    lists[index] = Excerpt {
-      shown: holders[at].first.map(set => found[set].text),
-      total: holders[at].count,
-    }
-  }
-
-  lists
 }
