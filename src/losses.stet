@@ -1,7 +1,7 @@
 // Remembers which lines were lost and which sections that cut, so that later lines can name them.
 import ./call_paths { CallPaths }
 import ./records { Number, Tick, unknown_name }
-import ./sections { Hidden, Section, has_only_added_unseen, spans_between }
+import ./sections { Section, has_only_added_unseen, spans_between }
 
 data Gap { first: Number, last: Number, end_tick: Tick } where first <= last
 
@@ -53,27 +53,15 @@ pub fn Losses.add_cut(edit self, section: Section, first_lost: Number, unseen_si
   proved require not @is_unclaimed(section.job)
   claim every job: Number { @holds(job) == ((old self).holds(job) or job == section.job) }
 
-  Section { number, job, path, has_known_path, .. } = section
+  Section { number, job, .. } = section
   if number == job {
-    emptied = Section {
-      ..section,
-      own: [],
-      unseen: [],
-      spans_given: 0,
-      is_complete: false,
-      hidden: [],
-    }
-
+    emptied = Section { ..section.as_hidden().reopened_in(job), hidden: [] }
     @cut[job] = CutJob { job: emptied, unseen_since }
     if section.hidden is none { @hides_from[job] = first_lost }
   }
 
   edit inside = @cut[job].job.hidden else panic("a cut job hides what it had open")
-  if number != job {
-    has_known_caller = not @found_in_gaps.has(number)
-    inside.push(Hidden { number, path, has_known_path, has_known_caller })
-  }
-
+  if number != job { inside.push(section.as_hidden()) }
   inside.extend(section.hidden else [])
   @jobs[number] = job
 }
@@ -124,6 +112,7 @@ fn Losses.take_job_of(edit self, number: Number, edit paths: CallPaths) -> CutJo
     path: paths.extend(none, unknown_name),
     is_complete: false,
     has_known_path: false,
+    has_known_caller: false,
     hidden: [],
   }
 

@@ -29,18 +29,17 @@ pub data Section {
   path: PathId,
   own: List<Span> = [],  // when it was running and none of its children were
   is_complete: Bool = true,
-  has_known_path: Bool = true,  // false if its begin line was lost, or a caller's was
+  has_known_path: Bool = true,    // false if its begin line was lost, or a caller's was
+  has_known_caller: Bool = true,  // false if its own was
 
   // What may be open inside it after a loss, outermost first, besides sections whose begin lines
   // were lost. It's none once a line has shown what's open inside it.
   hidden: List<Hidden>? = none,
 
   // When it may have been running after a loss, though no line showed it. These aren't charged.
-  // An unknown section leaves out the spans that an earlier one in its job has, as they share a
-  // path.
   unseen: List<Span> = [],
 
-  // How many of its own spans it has given to unknown sections that turned up inside it.
+  // How many of its own spans unknown sections inside it have got. Only `give_spans_to` uses this.
   spans_given: Size = 0,
 }
 
@@ -51,17 +50,24 @@ pub fn Section.own_ticks(self) -> i128 {
   @own.sum(span => i128(span.to - span.from))
 }
 
-// When it, or a section that's hidden in it, may have been the innermost.
+// When it, or a section that's hidden in it, may have been the innermost. For an unknown section,
+// this lacks the spans that an earlier one in its job has already reported under their shared path.
 pub fn Section.possible_spans(self) -> List<Span> { @unseen + @own }
 
-// When an unknown section that turns up inside it may have run, less what an earlier one was given.
-// Many may turn up in a row, and each would otherwise repeat all of a long wait.
-pub fn Section.give_spans_to_unknown(edit self) -> List<Span> {
+// `inner` has turned up inside this section after a loss, so it may have run whenever this did.
+pub fn Section.give_spans_to(edit self, edit inner: Section) {
   claim self == Section { ..old self, spans_given: @spans_given }
+  claim inner == Section { ..old inner, unseen: inner.unseen }
 
-  spans = if @spans_given > 0 { copy @own[@spans_given..] } else { @possible_spans() }
+  if inner.has_known_caller or not (inner.hidden else []).is_empty() {
+    inner.unseen = @possible_spans()
+    return
+  }
+
+  // Its only path is [unknown]. Many such sections may turn up in a row, and each would repeat all
+  // of a long wait if it got the spans that an earlier one did.
+  inner.unseen = if @spans_given > 0 { copy @own[@spans_given..] } else { @possible_spans() }
   @spans_given = @own.size
-  spans
 }
 
 // A job is charged the ticks of whatever is hidden in it.
@@ -69,8 +75,20 @@ pub spec fn Section.stands_for(self, path: PathId) -> Bool {
   @path == path or (@hidden else []).any(hidden => hidden.path == path)
 }
 
+// What's remembered of a section that a loss has cut.
+pub fn Section.as_hidden(self) -> Hidden {
+  Hidden {
+    number: @number,
+    path: @path,
+    has_known_path: @has_known_path,
+    has_known_caller: @has_known_caller,
+  }
+}
+
+// It comes back incomplete, with nothing of its time before the loss.
 pub fn Hidden.reopened_in(self, job: Number) -> Section {
-  Section { number: @number, job, path: @path, is_complete: false, has_known_path: @has_known_path }
+  Hidden { number, path, has_known_path, has_known_caller } = self
+  Section { number, job, path, is_complete: false, has_known_path, has_known_caller }
 }
 
 // At most one section was added, and it only says when a cut job may have run.

@@ -132,12 +132,7 @@ pub fn Thread.uncover(edit self, number: Number) -> Bool {
   unknown = hidden[..last + 1].find_last_where(section => not section.has_known_caller)
   first = unknown else 0
   var found = hidden[first..last + 1].map(section => section.reopened_in(job.job))
-  found[last - first].unseen = if unknown == last {
-    job.give_spans_to_unknown()
-  } else {
-    job.possible_spans()
-  }
-
+  job.give_spans_to(edit found[last - first])
   job.hidden = if unknown is none { none } else { copy hidden[..first] }
   @open.append(found)
   true
@@ -150,14 +145,7 @@ pub fn Thread.put_on_top(edit self, take section: Section) {
 
   if edit @open.last() is some(running) {
     section.job = running.job
-
-    // What's hidden in it has other paths, which need all of the spans.
-    hides_nothing = (section.hidden else []).is_empty()
-    section.unseen = if hides_nothing {
-      running.give_spans_to_unknown()
-    } else {
-      running.possible_spans()
-    }
+    running.give_spans_to(edit section)
   }
 
   @open.push(section)
