@@ -1,5 +1,6 @@
 // Adds up sections by call path, in the format that flame graph tools read.
 import ./call_paths { CallPaths, PathId }
+import ./cuts
 import ./frames { Frames }
 import ./records { incomplete_mark }
 import ./sections { Section, length }
@@ -83,16 +84,13 @@ pub fn Folded.add_in_frame(edit self, section: Section, frames: Frames, number: 
 }
 
 // The section is incomplete, and it or one that's hidden in it has this line's path. It may have
-// run in the frame, by the same measure as in Samples.add, or a line was lost there since it began.
+// run in the frame, or a line was lost there since it began.
 spec fn Line.marks(self, section: Section, frames: Frames, frame: Int) -> Bool {
-  last_lost = frames.all.get(frame)?.last_lost else 0
+  last_lost = frames.all.get(frame)?.last_lost_here else 0
   not @is_complete
     and not section.is_complete
-    and ((section.stands_for(@path) and frames.may_have_run(section, frame))
-      or (section.path == @path and section.number <= last_lost)
-      or (section.hidden else []).any(
-        hidden => hidden.path == @path and hidden.number <= last_lost
-      ))
+    and ((cuts.stands_for(section, @path) and cuts.may_have_run(section, frames, frame))
+      or cuts.had_begun(section, @path, last_lost))
 }
 
 // Starts the lines of an incomplete section, and of those that are hidden in it, if they were cut
@@ -104,13 +102,7 @@ fn Folded.mark(edit self, section: Section, frames: Frames, at: Int) {
       and @ticks.has(line) == ((old @ticks).has(line) or line.marks(section, frames, at))
   }
 
-  frame = frames.all[at]
-  may_have_run = section.own.any(span => frames.clip(at, span) is not none)
-    or section.unseen.any(span => frames.clip(at, span) is not none)
-  if may_have_run or frame.has_cut(section.number) { @start_mark(section, section.path) }
-  for hidden in section.hidden else [] {
-    if may_have_run or frame.has_cut(hidden.number) { @start_mark(section, hidden.path) }
-  }
+  cuts.for_each_path_in(section, frames, at, path => @start_mark(section, path))
 }
 
 // The path is the section's, or that of one which is hidden in it.

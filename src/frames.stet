@@ -2,27 +2,25 @@
 // the last has no length.
 import ./frame_sets { Range, Ranges }
 import ./records { Number, Tick }
-import ./sections { Section, Span }
+import ./sections { Span }
 
 // A frame is known by the number of the line that starts it.
 pub data Frame {
   number: Number,
   start: Tick,
-  last_lost: Int = 0,  // the number of the last line that was lost in it, or 0 if none was
+  last_lost_here: Int = 0,  // the number of the last line that was lost in it, or 0 if none was
 }
 
-pub fn Frame.has_loss(self) -> Bool { @last_lost > 0 }
-
-// Whether a loss in this frame cut the section with this number, which has to have been open up to
-// the latest loss.
-pub fn Frame.has_cut(self, section: Number) -> Bool { section <= @last_lost }
+pub fn Frame.has_loss(self) -> Bool { @last_lost_here > 0 }
 
 // The part of a span that falls in one frame.
 pub data Share { frame: Int, ticks: Int }
 
 pub type Frames {
   pub readonly all: List<Frame> = [],
-  pub readonly last_lost: Int = 0,  // as in a frame, but it may be before the first
+
+  // The number of the last line that the trace has lost so far, even before the first frame, or 0.
+  pub readonly last_lost_anywhere: Int = 0,
 }
   claim every i in 0..@all.size {
     every j in i..@all.size { @all[i].start <= @all[j].start }
@@ -35,7 +33,7 @@ pub fn Frames.new() -> Frames { Frames {} }
 
 pub fn Frames.start(edit self, number: Number, now: Tick) {
   require if @all.last() is some(latest) { latest.start <= now and latest.number < number }
-  claim @all == old @all + [Frame { number, start: now, last_lost: 0 }]
+  claim @all == old @all + [Frame { number, start: now, last_lost_here: 0 }]
 
   // So a section can be split as soon as it closes, without waiting for the later frames.
   claim every span: Span {
@@ -50,21 +48,21 @@ pub fn Frames.start(edit self, number: Number, now: Tick) {
 pub fn Frames.mark_loss(edit self, last_lost: Number) {
   claim @is_after_loss(old self, last_lost)
 
-  @last_lost = last_lost
-  if not @all.is_empty() { @all[@all.size - 1].last_lost = last_lost }
+  @last_lost_anywhere = last_lost
+  if not @all.is_empty() { @all[@all.size - 1].last_lost_here = last_lost }
 }
 
 // The loss is noted, the latest frame is marked, and nothing else has changed.
 pub spec fn Frames.is_after_loss(self, earlier: Frames, last_lost: Int) -> Bool {
-  @last_lost == last_lost and @all.size == earlier.all.size and every i, frame in earlier.all {
-    @all[i].number == frame.number
-      and @all[i].start == frame.start
-      and @all[i].last_lost == if i == @all.size - 1 { last_lost } else { frame.last_lost }
-  }
+  @last_lost_anywhere == last_lost
+    and @all.size == earlier.all.size
+    and every i, frame in earlier.all {
+      @all[i].number == frame.number
+        and @all[i].start == frame.start
+        and @all[i].last_lost_here
+          == if i == @all.size - 1 { last_lost } else { frame.last_lost_here }
+    }
 }
-
-// Whether any loss cut the section with this number, which has to have been open up to the latest.
-pub fn Frames.has_cut(self, section: Number) -> Bool { section <= @last_lost }
 
 // The place among the frames of the one that's started by the line with this number.
 pub fn Frames.find(self, number: Int) -> Int? {
@@ -167,8 +165,4 @@ pub spec fn Frames.ticks_in(self, frame: Int, span: Span) -> Int {
   if not 0 <= frame < @all.size { return 0 }
   end = if frame + 1 < @all.size { min(@all[frame + 1].start, span.to) } else { span.to }
   max(end - max(@all[frame].start, span.from), 0)
-}
-
-pub spec fn Frames.may_have_run(self, section: Section, frame: Int) -> Bool {
-  (section.unseen + section.own).any(span => @ticks_in(frame, span) > 0)
 }

@@ -36,5 +36,5 @@ test "a loss belongs to the latest frame, if one has started" {
   frames.start(3, 5)
   frames.mark_loss(4)
   frames.start(5, 9)
-  expect frames.all.map(frame => frame.last_lost) == [0, 4, 0]
+  expect frames.all.map(frame => frame.last_lost_here) == [0, 4, 0]
 }

@@ -45,7 +45,7 @@ pub type Replay {
     every section in sections { may_be_open(section, @losses, @last_number) }
   }
   claim every job: Number { job <= @last_number or not @losses.holds(job) }
-  claim @losses.last_lost() <= @last_number and @frames.last_lost == @losses.last_lost()
+  claim @losses.last_lost() <= @last_number and @frames.last_lost_anywhere == @losses.last_lost()
   // So a tick is marked as watched just if it was spent on the thread that was asked about.
   claim every name, thread in @threads {
     thread.is_watched == (@watched is none or @watched == name)
@@ -141,14 +141,14 @@ pub fn Replay.apply(edit self, record: Record, edit closed: List<Section>) {
         if (old @frames).all.get(i) is some(was) {
           frame.number == was.number
             and frame.start == was.start
-            and frame.last_lost
+            and frame.last_lost_here
               == if i == old @frames.all.size - 1 and record.number > old @last_number + 1 {
                 record.number - 1
               } else {
-                was.last_lost
+                was.last_lost_here
               }
         } else {
-          frame.number == record.number and frame.start == record.tick and frame.last_lost == 0
+          frame.number == record.number and frame.start == record.tick and frame.last_lost_here == 0
         }
       }
   }
@@ -181,6 +181,11 @@ fn Replay.follow(edit self, record: Record, edit closed: List<Section>) {
   if record.event is not :frame { thread.run_until(@now) }
   prove every section in thread.open { may_be_open(section, @losses, record.number - 1) }
   prove every section in thread.open { not @paused.has(section.job) }
+
+  // Without this step, showing that no job is on two threads needs a long search.
+  prove every name, other in (old self).threads {
+    name == record.thread or every section in thread.open { not other.holds(section.job) }
+  }
 
   match record.event {
     :begin(none, name) => {

@@ -1,5 +1,6 @@
 // Collects what each path did in each frame, as the trace is read.
 import ./call_paths { PathId }
+import ./cuts
 import ./frame_sets { Ranges }
 import ./frames { Frames }
 import ./path_frames { PathFrames }
@@ -39,14 +40,14 @@ pub fn Samples.add(edit self, section: Section, frames: Frames) {
     @is_left_out(cell, frames)
       == ((old self).is_left_out(cell, frames)
         or (not section.is_complete
-          and section.stands_for(cell.path)
-          and may_have_run_watched(section, cell.frame, frames)))
+          and cuts.stands_for(section, cell.path)
+          and cuts.may_have_run_watched(section, frames, cell.frame)))
   }
 
   claim every frame: Int {
     @has_unknown(frame, frames)
       == ((old self).has_unknown(frame, frames)
-        or (stands_for_unknown(section) and frames.may_have_run(section, frame)))
+        or (cuts.stands_for_unknown(section) and cuts.may_have_run(section, frames, frame)))
   }
 
   if section.is_complete {
@@ -55,22 +56,13 @@ pub fn Samples.add(edit self, section: Section, frames: Frames) {
     }
   }
 
-  is_known =
-    section.has_known_path and (section.hidden else []).all(hidden => hidden.has_known_path)
-  if not is_known {
-    @frames_with_unknown.add_all(frames.touched_by(section.possible_spans()))
+  if cuts.has_unknown_path(section) {
+    @frames_with_unknown.add_all(cuts.possible_frames(section, frames))
   }
 
-  if section.is_complete { return }
-
-  spans = if frames.has_cut(section.number) {
-    section.possible_spans()
-  } else {
-    section.own.filter(span => span.is_watched)
+  if not section.is_complete {
+    @incomplete.add(cuts.paths_of(section), cuts.possible_watched_frames(section, frames))
   }
-
-  paths = [section.path] + (section.hidden else []).map(hidden => hidden.path)
-  @incomplete.add(paths, frames.touched_by(spans))
 }
 
 pub spec fn Samples.ticks(self, cell: Cell) -> Int { @complete.get(cell) else 0 }
@@ -86,16 +78,6 @@ pub spec fn Samples.is_left_out(self, cell: Cell, frames: Frames) -> Bool {
 
 pub spec fn Samples.has_unknown(self, frame: Int, frames: Frames) -> Bool {
   @frames_with_unknown.holds(frame) and not frames.is_empty(frame)
-}
-
-// A section that has had a line lost since it began may have run on any thread.
-spec fn may_have_run_watched(section: Section, frame: Int, frames: Frames) -> Bool {
-  if section.number <= frames.last_lost { return frames.may_have_run(section, frame) }
-  section.own.any(span => span.is_watched and frames.ticks_in(frame, span) > 0)
-}
-
-spec fn stands_for_unknown(section: Section) -> Bool {
-  not section.has_known_path or (section.hidden else []).any(hidden => not hidden.has_known_path)
 }
 
 fn Samples.count(edit self, path: PathId, span: Span, frames: Frames) {

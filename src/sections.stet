@@ -70,11 +70,6 @@ pub fn Section.give_spans_to(edit self, edit inner: Section) {
   @spans_given = @own.size
 }
 
-// A job is charged the ticks of whatever is hidden in it.
-pub spec fn Section.stands_for(self, path: PathId) -> Bool {
-  @path == path or (@hidden else []).any(hidden => hidden.path == path)
-}
-
 // What's remembered of a section that a loss has cut.
 pub fn Section.as_hidden(self) -> Hidden {
   Hidden {

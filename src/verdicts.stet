@@ -48,7 +48,7 @@ pub spec fn is_verdict(
   rules: Rules,
 ) -> Bool {
   if not 0 <= frame < frames.all.size - 1 { return verdict == :unfinished }
-  has_loss = frames.all[frame].last_lost > 0
+  has_loss = frames.all[frame].last_lost_here > 0
   is_compared = not has_loss and (rules.keep_unknown or not samples.has_unknown(frame, frames))
   length = frames.all[frame + 1].start - frames.all[frame].start
   match verdict {
@@ -88,7 +88,9 @@ pub data Overdue { number: Number, overrun: Int }
 // `end` is the tick of the trace's last line. A frame that lost lines may really be several.
 fn overdue_frame(frames: Frames, end: Tick, deadline: Int) -> Overdue? {
   claim (result is not none)
-    == (frames.all.last() is some(last) and last.last_lost <= 0 and end > last.start + deadline)
+    == (frames.all.last() is some(last)
+      and last.last_lost_here <= 0
+      and end > last.start + deadline)
   claim if result is some(overdue) and frames.all.last() is some(last) {
     overdue.number == last.number and last.start + deadline + overdue.overrun == end
   }
