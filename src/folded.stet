@@ -11,16 +11,17 @@ pub type Folded {
   ticks: Map<Line, i128> = Map(),
   added: ProofOnly<List<Section>> = proof_only([]),
 
-  // By path. Each loss marks all that a job hides again, and this is quicker to ask than `ticks`.
+  // By path, whether `--frame` has given it an incomplete line that needs no ticks. Each loss marks
+  // all that a job hides again, and this is quicker to ask than `ticks`.
   is_marked: List<Bool> = [],
 }
-  claim every path: PathId {
-    @is_marked.get(Int(path)) != true or @ticks.has(Line { path, is_complete: false })
-  }
-  // Every section has a line, and its own ticks are counted there once, and nowhere else.
+  // Just the sections and the marks have lines.
   claim every line: Line {
-    @ticks.has(line) == @added.any(section => line.holds(section))
+    @ticks.has(line)
+      == (@added.any(section => line.holds(section))
+        or (not line.is_complete and @is_marked.get(Int(line.path)) == true))
   }
+  // A section's own ticks are counted on its line once, and nowhere else.
   claim every line: Line {
     (@ticks.get(line) else 0)
       == @added.sum(section => if line.holds(section) { length(section.own) } else { 0 })
@@ -31,13 +32,13 @@ spec fn Line.holds(self, section: Section) -> Bool {
 }
 
 pub fn Folded.new() -> Folded {
-  claim result.added.is_empty()
+  claim result.added.is_empty() and result.is_marked.is_empty()
 
   Folded {}
 }
 
 pub fn Folded.add(edit self, section: Section) {
-  claim @added == old @added + [section]
+  claim @added == old @added + [section] and @is_marked == old @is_marked
 
   line = Line { path: section.path, is_complete: section.is_complete }
   @ticks.get_or_insert(line, 0) += section.own_ticks()
@@ -73,7 +74,7 @@ pub fn Folded.add_in_frame(edit self, section: Section, frames: Frames, number: 
     0
   })
 
-  if not section.is_complete { @mark(section, frames, frame) }
+  if not section.is_complete { @mark_paths(section, frames, frame) }
   if ticks == 0 { return }
 
   @ticks.get_or_insert(Line { path: section.path, is_complete: section.is_complete }, 0) += ticks
@@ -95,18 +96,18 @@ spec fn Line.marks(self, section: Section, frames: Frames, frame: Int) -> Bool {
 
 // Starts the lines of an incomplete section, and of those that are hidden in it, if they were cut
 // in the frame or may have run there.
-fn Folded.mark(edit self, section: Section, frames: Frames, at: Int) {
+fn Folded.mark_paths(edit self, section: Section, frames: Frames, at: Int) {
   require not section.is_complete and 0 <= at < frames.all.size
   claim every line: Line {
     (@ticks.get(line) else 0) == ((old @ticks).get(line) else 0)
       and @ticks.has(line) == ((old @ticks).has(line) or line.marks(section, frames, at))
   }
 
-  cuts.for_each_path_in(section, frames, at, path => @start_mark(section, path))
+  cuts.for_each_path_in(section, frames, at, path => @mark(path))
 }
 
-// The path is the section's, or that of one which is hidden in it.
-fn Folded.start_mark(edit self, section: Section, path: PathId) {
+// Starts the path's incomplete line, with no ticks, unless it has one.
+fn Folded.mark(edit self, path: PathId) {
   claim every line: Line {
     (@ticks.get(line) else 0) == ((old @ticks).get(line) else 0)
       and @ticks.has(line)
@@ -115,7 +116,7 @@ fn Folded.start_mark(edit self, section: Section, path: PathId) {
 
   if @is_marked.get(Int(path)) == true { return }
 
-  @add(Section { number: section.number, job: section.job, path, is_complete: false })
+  _ = @ticks.get_or_insert(Line { path, is_complete: false }, 0)
   @is_marked.grow_to(Int(path) + 1, false)
   @is_marked[Int(path)] = true
 }
