@@ -78,10 +78,15 @@ fn is_possible_frame(section: Section, frames: Frames, frame: Int) -> Bool {
 pub fn for_each_path_in(section: Section, frames: Frames, frame: Int, visit: fn(PathId)) {
   require 0 <= frame < frames.all.size
 
-  is_possible = is_possible_frame(section, frames, frame)
-  last_lost = frames.all[frame].last_lost_here
-  if is_possible or section.number <= last_lost { visit(section.path) }
+  // One bound for both cases keeps the loop quick, and it runs for every loss in a deep job.
+  begun_by = if is_possible_frame(section, frames, frame) {
+    Int.max_value()
+  } else {
+    frames.all[frame].last_lost_here
+  }
+
+  if section.number <= begun_by { visit(section.path) }
   for hidden in section.hidden else [] {
-    if is_possible or hidden.number <= last_lost { visit(hidden.path) }
+    if hidden.number <= begun_by { visit(hidden.path) }
   }
 }
