@@ -52,8 +52,8 @@ pub fn possible_frames(section: Section, frames: Frames) -> Ranges {
   frames.touched_by(section.possible_spans())
 }
 
-// The same on a watched thread. One that's merely open at the trace's end ran just where it was
-// seen.
+// Where it may have run on a watched thread. A section that's merely open at the trace's end ran
+// just where it was seen.
 pub fn possible_watched_frames(section: Section, frames: Frames) -> Ranges {
   claim every frame: Int {
     (result.holds(frame) and not frames.is_empty(frame))
@@ -64,7 +64,7 @@ pub fn possible_watched_frames(section: Section, frames: Frames) -> Ranges {
   frames.touched_by(section.own.filter(span => span.is_watched))
 }
 
-// Asks `possible_frames` about one frame, without the time and memory that listing them all takes.
+// Answers as `possible_frames` does for one frame, without the time and memory of listing them all.
 fn is_possible_frame(section: Section, frames: Frames, frame: Int) -> Bool {
   require 0 <= frame < frames.all.size
   claim result == may_have_run(section, frames, frame)

@@ -30,7 +30,7 @@ pub data Section {
   own: List<Span> = [],  // when it was running and none of its children were
   is_complete: Bool = true,
   has_known_path: Bool = true,    // false if its begin line was lost, or a caller's was
-  has_known_caller: Bool = true,  // false if its own was
+  has_known_caller: Bool = true,  // false if its own begin line was lost
 
   // What may be open inside it after a loss, outermost first, besides sections whose begin lines
   // were lost. It's none once a line has shown what's open inside it.

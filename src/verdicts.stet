@@ -17,8 +17,7 @@ pub fn has_both_kinds(verdicts: [Verdict]) -> Bool {
   verdicts.has(:slow) and verdicts.has(:ordinary)
 }
 
-// A whole trace, with a verdict on each of its frames. `compare` and `hitches` both start from
-// this.
+// A whole trace, with a verdict on each frame. Both `compare` and `hitches` start from this.
 pub type Judged {
   pub readonly samples: Samples,
   pub readonly frames: Frames,
@@ -40,7 +39,7 @@ pub fn Judged.new(take samples: Samples, take replay: Replay, rules: Rules) -> J
   Judged { samples, frames: replay.frames, paths: replay.paths, rules, verdicts, overdue }
 }
 
-pub spec fn is_verdict(
+spec fn is_verdict(
   verdict: Verdict,
   samples: Samples,
   frames: Frames,
