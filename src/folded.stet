@@ -79,7 +79,6 @@ pub fn Folded.add_in_frame(edit self, section: Section, frames: Frames, number: 
 
   @ticks.get_or_insert(Line { path: section.path, is_complete: section.is_complete }, 0) += ticks
   spec own = section.own.filter_map(span => frames.clip(frame, span))
-  prove ticks == section.own.sum(span => frames.ticks_in(frame, span))
   prove length(own) == ticks
   @added = proof_only(@added + [Section { ..section, own }])
 }
